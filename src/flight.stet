@@ -1,0 +1,182 @@
+// One flight, from its gate at home to wherever it ends up. Fuel is counted in minutes of flying.
+import ./aircraft { Weight }
+import ./clock { Minute }
+import ./map { Point, airport }
+import ./places { Alternate, Home }
+import ./runway { Slot }
+import ./stacks { Hold }
+
+// The fuel that a plane must still have when it reaches its alternate.
+pub const reserve = 30
+
+// What a timetable adds to the straight line, for the way round by a stack and a gate.
+const routing_minutes = 10
+
+// A line of the timetable. `extra_fuel` is what the plane carries for holding.
+pub data Plan {
+  callsign: Text,
+  weight: Weight,
+  home: Home,
+  alternate: Alternate,
+  departs: Minute,
+  extra_fuel: Size,
+}
+
+pub fn Plan.trip_minutes(self) -> Int { @home.position.minutes_to(airport) + routing_minutes }
+
+// Returns the fuel that it takes to reach the alternate from `position`, with the reserve left.
+fn Plan.fuel_to_divert(self, position: Point) -> Int {
+  position.minutes_to(@alternate.position) + reserve
+}
+
+pub type DiversionReason = short_of_fuel | stacks_full
+
+pub type Phase =
+  | at_home
+  | inbound
+  | holding(Hold)
+  | cleared(Slot)
+  | diverting(DiversionReason)
+  | landed(Slot)
+  | diverted(DiversionReason)
+  | canceled
+
+// Returns whether the plane is in the air, and still means to land here.
+pub fn Phase.is_arriving(self) -> Bool { self is :inbound | :holding(_) | :cleared(_) }
+
+pub fn Phase.is_airborne(self) -> Bool { @is_arriving() or self is :diverting(_) }
+
+pub fn Phase.is_finished(self) -> Bool { self is :landed(_) | :diverted(_) | :canceled }
+
+pub type Flight {
+  pub readonly plan: Plan,
+  pub readonly phase: Phase = :at_home,
+  pub readonly position: Point,
+  pub readonly fuel: Int,
+  // The earliest time that it may leave home. Once it has left, this is when it did.
+  pub readonly leaves: Minute,
+  // When it first joined a stack. It keeps its place in the queue after a go-around.
+  pub readonly queued_at: Minute? = none,
+  pub readonly minutes_held: Size = 0,
+  pub readonly fuel_burned_holding: Size = 0,
+}
+  // **Fuel.** Wherever a plane is, it can reach its alternate and still have half an hour's fuel.
+  claim @fuel - @position.minutes_to(@plan.alternate.position) >= 30
+  // A flight ends at the airport that its outcome names.
+  claim if @phase is :diverted(_) { @position == @plan.alternate.position }
+  claim if @phase is :landed(_) { @position == airport }
+  // No flight leaves before its time in the timetable.
+  claim @leaves >= @plan.departs
+
+pub fn Flight.new(take plan: Plan) -> Flight {
+  fuel = plan.trip_minutes() + plan.extra_fuel + plan.fuel_to_divert(airport)
+  Flight { position: plan.home.position, fuel, leaves: plan.departs, plan }
+}
+
+// Returns the fuel that it can burn where it is, before it has to divert.
+pub fn Flight.spare_fuel(self) -> Int { @fuel - @plan.fuel_to_divert(@position) }
+
+// Returns when it lands if it leaves at `leaves`, and doesn't have to hold.
+pub fn Flight.expected(self) -> Minute { @leaves + @plan.trip_minutes() }
+
+pub fn Flight.reschedule(edit self, leaves: Minute) {
+  require @phase is :at_home and leaves >= @plan.departs
+
+  @leaves = leaves
+}
+
+pub fn Flight.take_off(edit self, now: Minute) {
+  require @phase is :at_home and now >= @leaves
+
+  @phase = :inbound
+  @leaves = now
+}
+
+pub fn Flight.cancel(edit self) {
+  require @phase is :at_home
+
+  @phase = :canceled
+}
+
+// Puts the plane in a stack, or moves it to another level.
+pub fn Flight.hold_at(edit self, hold: Hold, now: Minute) {
+  require @phase is :inbound | :holding(_)
+
+  @phase = :holding(hold)
+  if @queued_at is none { @queued_at = now }
+}
+
+pub fn Flight.clear_to_land(edit self, slot: Slot) {
+  require @phase is :holding(_) and slot.weight == @plan.weight
+
+  @phase = :cleared(slot)
+}
+
+pub fn Flight.go_around(edit self) {
+  require @phase is :cleared(_)
+
+  @phase = :inbound
+}
+
+pub fn Flight.land(edit self, now: Minute) {
+  :cleared(slot) = @phase else panic("it isn't cleared to land")
+  if slot.time != now or @position != airport { panic("it missed its slot") }
+  @phase = :landed(slot)
+}
+
+pub fn Flight.divert(edit self, reason: DiversionReason) {
+  require @phase.is_arriving()
+
+  @phase = :diverting(reason)
+}
+
+// Flies for a minute toward `target`, or circles there. If that would leave it short of fuel, it
+// turns for its alternate instead. Holding in a storm burns double.
+pub fn Flight.fly_toward(edit self, target: Point, is_in_storm: Bool) {
+  require @phase.is_arriving()
+
+  spec burn = if is_in_storm and (old @phase) is :holding(_) { 2 } else { 1 }
+  spec fuel_left = (old @fuel) - burn
+  spec next_position = (old @position).step_toward(target)
+
+  // It goes on for exactly as long as it safely can, and pays for every minute.
+  claim if fuel_left - next_position.minutes_to(@plan.alternate.position) >= 30 {
+    @phase == old @phase and @position == next_position and @fuel == fuel_left
+  } else {
+    @phase is :diverting(:short_of_fuel) | :diverted(:short_of_fuel)
+  }
+
+  is_holding = @phase is :holding(_)
+  burned = if is_holding and is_in_storm { 2 } else { 1 }
+  next = @position.step_toward(target)
+  if @fuel - burned < @plan.fuel_to_divert(next) {
+    @divert(:short_of_fuel)
+    return @fly_to_alternate()
+  }
+
+  @position = next
+  @fuel -= burned
+  if is_holding {
+    @minutes_held += 1
+    @fuel_burned_holding += burned
+  }
+}
+
+// Flies for a minute toward the alternate, above the weather, or lands if it's there.
+pub fn Flight.fly_to_alternate(edit self) {
+  require @phase is :diverting(_)
+
+  // Each minute takes it a minute closer, for a minute's fuel.
+  spec minutes_left = (old @position).minutes_to((old @plan).alternate.position)
+  claim (@phase is :diverted(_)) == (minutes_left == 0)
+  claim if minutes_left > 0 {
+    @position.minutes_to(@plan.alternate.position) == minutes_left - 1 and @fuel == old @fuel - 1
+  }
+
+  if @position != @plan.alternate.position {
+    @position = @position.step_toward(@plan.alternate.position)
+    @fuel -= 1
+  } else if @phase is :diverting(reason) {
+    @phase = :diverted(reason)
+  }
+}
