@@ -48,6 +48,11 @@ pub fn Phase.is_airborne(self) -> Bool { @is_arriving() or self is :diverting(_)
 
 pub fn Phase.is_finished(self) -> Bool { self is :landed(_) | :diverted(_) | :canceled }
 
+// Returns the slot that the plane has been given, or has used.
+pub fn Phase.slot(self) -> Slot? {
+  if self is :cleared(slot) | :landed(slot) { slot } else { none }
+}
+
 pub type Flight {
   pub readonly plan: Plan,
   pub readonly phase: Phase = :at_home,

@@ -1,0 +1,143 @@
+// All of a day's flights, and the rules that hold between them. A flight's phase is the only record
+// of its level or its landing slot, so there's no second list to fall out of step.
+import ./clock { Minute }
+import ./flight { Flight, Plan }
+import ./map { Point }
+import ./runway { Slot }
+import ./stacks { Hold, Level, Stack, top_level }
+
+// A flight's position in the timetable.
+pub type FlightId = Size
+
+pub type Traffic { pub readonly flights: List<Flight> }
+  // **Levels.** No two planes are assigned the same level of one stack.
+  claim every i in 0..@flights.size {
+    every j in 0..@flights.size { i == j or not share_a_level(@flights[i], @flights[j]) }
+  }
+  // **Gaps.** Any two landings, made or promised, are far enough apart.
+  claim every i in 0..@flights.size {
+    every j in 0..@flights.size { i == j or are_spaced(@flights[i], @flights[j]) }
+  }
+  // **Accounts.** No flight is added, dropped or swapped, and each can end only once.
+  claim every method {
+    @flights.size == (old @flights).size
+      and every i in 0..@flights.size { can_follow((old @flights)[i], @flights[i]) }
+  }
+
+spec fn share_a_level(a: Flight, b: Flight) -> Bool {
+  a.phase is :holding(first) and b.phase is :holding(second) and first == second
+}
+
+spec fn are_spaced(a: Flight, b: Flight) -> Bool {
+  if a.phase.slot() is some(first) and b.phase.slot() is some(second) {
+    first.is_clear_of(second)
+  } else {
+    true
+  }
+}
+
+spec fn can_follow(before: Flight, after: Flight) -> Bool {
+  after.plan == before.plan
+    and (not before.phase.is_finished() or after == before)
+    and (before.phase is :at_home
+      or (after.phase is not :at_home and after.leaves == before.leaves))
+}
+
+pub fn Traffic.new(timetable: [Plan]) -> Traffic {
+  claim result.flights.size == timetable.size
+  claim every i in 0..timetable.size {
+    result.flights[i].plan == timetable[i] and result.flights[i].phase is :at_home
+  }
+
+  Traffic { flights: timetable.map(plan => Flight.new(plan)) }
+}
+
+// Returns the flights that pass a test, in the timetable's order.
+pub fn Traffic.ids_where(self, passes: fn(Flight) -> Bool) -> List<FlightId> {
+  var ids = List<FlightId>()
+  for id, flight in @flights {
+    if passes(flight) { ids.push(id) }
+  }
+
+  ids
+}
+
+pub fn Traffic.reschedule(edit self, id: FlightId, leaves: Minute) {
+  @flights[id].reschedule(leaves)
+}
+
+pub fn Traffic.take_off(edit self, id: FlightId, now: Minute) { @flights[id].take_off(now) }
+
+pub fn Traffic.cancel(edit self, id: FlightId) { @flights[id].cancel() }
+
+pub fn Traffic.turn_away(edit self, id: FlightId) { @flights[id].divert(:stacks_full) }
+
+pub fn Traffic.go_around(edit self, id: FlightId) { @flights[id].go_around() }
+
+// Flies a plane for a minute toward `target`, and lands it if its slot has come.
+pub fn Traffic.fly_toward(edit self, id: FlightId, target: Point, is_in_storm: Bool, now: Minute) {
+  edit flight = @flights[id]
+  flight.fly_toward(target, is_in_storm)
+  if flight.phase is :cleared(slot) and slot.time == now { flight.land(now) }
+}
+
+pub fn Traffic.fly_to_alternate(edit self, id: FlightId) { @flights[id].fly_to_alternate() }
+
+pub fn Traffic.occupant(self, hold: Hold) -> FlightId? {
+  @flights.find_where(flight => flight.phase == :holding(hold))
+}
+
+// Returns the level above the highest plane in a stack, so that a newcomer never cuts in below
+// another. It's none if the top level is taken.
+pub fn Traffic.entry_level(self, stack: Stack) -> Level? {
+  claim if result is some(level) {
+    every flight in @flights { is_below(flight, stack, level) }
+  }
+
+  var highest = 0
+  for id, flight in @flights {
+    invariant every i in 0..id { is_below(@flights[i], stack, highest + 1) }
+
+    if flight.phase is :holding(hold) and hold.stack == stack { highest = max(highest, hold.level) }
+  }
+
+  Level.of(highest + 1)
+}
+
+spec fn is_below(flight: Flight, stack: Stack, level: Int) -> Bool {
+  if flight.phase is :holding(hold) and hold.stack == stack { hold.level < level } else { true }
+}
+
+pub fn Traffic.join_stack(edit self, id: FlightId, stack: Stack, now: Minute) {
+  level = @entry_level(stack) else panic("the stack is full")
+  @flights[id].hold_at(Hold { stack, level }, now)
+}
+
+// Lowers each plane that has an empty level below it. Working from the top means that a level is
+// only given away a minute after it was left, so a gap ripples up the stack.
+pub fn Traffic.step_down(edit self, stack: Stack, now: Minute) {
+  var level = top_level
+  while level > 1 {
+    below = Hold { stack, level: level - 1 }
+    if @occupant(Hold { stack, level }) is some(id) and @occupant(below) is none {
+      @flights[id].hold_at(below, now)
+      level -= 1  // It has had its step for this minute.
+    }
+
+    level -= 1
+  }
+}
+
+pub fn Traffic.is_free(self, slot: Slot) -> Bool {
+  @flights.all(flight => if flight.phase.slot() is some(taken) {
+    slot.is_clear_of(taken)
+  } else {
+    true
+  })
+}
+
+pub fn Traffic.clear_to_land(edit self, id: FlightId, slot: Slot) {
+  require @is_free(slot)
+
+  @flights[id].clear_to_land(slot)
+}
