@@ -2,8 +2,17 @@
 import ./aircraft { Weight }
 import ./clock { Minute }
 import ./flight { Plan }
+import ./weather { Storm, Vector, Weather }
 
 // Ashford is 24 minutes from the airport, and Northby is 18.
 pub fn sample_plan(departs: Minute = 660, weight: Weight = :medium, extra_fuel: Size = 20) -> Plan {
   Plan { callsign: "KS100", weight, home: :ashford, alternate: :northby, departs, extra_fuel }
+}
+
+// Returns a calm day with one storm, which stays over a square from `start` until `end`.
+pub fn storm_over(x: Int, y: Int, start: Minute, end: Minute) -> Weather {
+  center = Vector { x: F64(x), y: F64(y) }
+  Weather {
+    storms: [Storm { center, radius: 2.0, peak: (start + end) / 2, lifetime: end - start }],
+  }
 }
