@@ -1,0 +1,127 @@
+// One day at the airport, which moves on a minute at a time.
+import random
+import ./clock { Minute }
+import ./controller
+import ./flight { DiversionReason, Flight, Plan }
+import ./policy { Policy }
+import ./stacks { Stack }
+import ./timetable { noon }
+import ./traffic { FlightId, Traffic }
+import ./weather { Sky, Weather }
+
+// A flight that's still at home at this time is canceled.
+pub const curfew = 20 * 60
+
+// What each delay adds to one flight.
+pub const delay_minutes = 10
+
+const storm_crossings = [13 * 60 + 30, 15 * 60 + 30, 17 * 60 + 30]
+
+// What the player should hear about.
+pub type News = diverted(FlightId, DiversionReason) | canceled(FlightId)
+
+pub data Event { time: Minute, news: News }
+
+pub type Day {
+  pub policy: Policy = Policy.new(),
+  pub readonly weather: Weather,
+  pub readonly traffic: Traffic,
+  pub readonly now: Minute,
+  pub readonly last_departure: Minute? = none,
+  pub readonly events: List<Event> = [],
+}
+
+// The day begins just before its first departure.
+pub fn Day.new(plans: [Plan], take weather: Weather) -> Day {
+  first_departure = plans.map(plan => plan.departs).min() else noon
+  Day { weather, traffic: Traffic.new(plans), now: first_departure - 1 }
+}
+
+// Returns the day with this number as it stands at noon, when the first flights are on the radar.
+pub fn Day.generate(number: u32) -> Day {
+  var rng = random.new(number)
+  plans = timetable.generate(edit rng)
+  var day = Day.new(plans, Weather.generate(edit rng, storm_crossings))
+  day.run_until(noon)
+  day
+}
+
+pub fn Day.sky(self) -> Sky { @weather.at(@now) }
+
+pub fn Day.flight(self, id: FlightId) -> read Flight { @traffic.flights[id] }
+
+pub fn Day.is_over(self) -> Bool { @traffic.flights.all(flight => flight.phase.is_finished()) }
+
+// Keeps a flight at home for longer. One that has left is beyond reach.
+pub fn Day.delay(edit self, id: FlightId) {
+  if @flight(id).phase is :at_home {
+    @traffic.reschedule(id, max(@flight(id).leaves, @now) + delay_minutes)
+  }
+}
+
+// Takes back all of a flight's delays. It's still subject to the flow and to a ground stop.
+pub fn Day.release(edit self, id: FlightId) {
+  if @flight(id).phase is :at_home { @traffic.reschedule(id, @flight(id).plan.departs) }
+}
+
+// Returns the flights that are at home, in the order that they'll leave.
+pub fn Day.departure_queue(self) -> List<FlightId> {
+  @traffic.ids_where(flight => flight.phase is :at_home).sorted_by(id => @flight(id).leaves)
+}
+
+pub fn Day.advance(edit self) {
+  @now += 1
+  sky = @sky()
+  for id in @traffic.ids_where(flight => flight.phase.is_airborne()) { @fly(id, sky) }
+  for stack in Stack.all { @traffic.step_down(stack, @now) }
+  @send_departures()
+}
+
+fn Day.fly(edit self, id: FlightId, sky: Sky) {
+  position = @flight(id).position
+  match @flight(id).phase {
+    :inbound => @fly_inbound(id, sky)
+    :holding(hold) =>
+      @traffic.fly_toward(id, @policy.fix(hold.stack), sky.has_storm_at(position), @now)
+    :diverting(_) => return @traffic.fly_to_alternate(id)
+    :cleared(_) | :at_home | :landed(_) | :diverted(_) | :canceled => panic("it isn't flying")
+  }
+
+  if @flight(id).phase is :diverting(reason) { @announce(:diverted(id, reason)) }
+}
+
+// The stack is chosen afresh each minute, and the plane gets a level only when it's there.
+fn Day.fly_inbound(edit self, id: FlightId, sky: Sky) {
+  stack = controller.choose_stack(@flight(id).position, @traffic, @policy, sky)
+  fix = @policy.fix(stack)
+  @traffic.fly_toward(id, fix, false, @now)
+  if @flight(id).phase is not :inbound or @flight(id).position != fix { return }
+
+  if @traffic.entry_level(stack) is none {
+    @traffic.turn_away(id)
+  } else {
+    @traffic.join_stack(id, stack, @now)
+  }
+}
+
+fn Day.send_departures(edit self) {
+  for id in @departure_queue() {
+    if @now >= curfew {
+      @traffic.cancel(id)
+      @announce(:canceled(id))
+    } else if @flight(id).leaves <= @now and @policy.allows_departure(@now, @last_departure) {
+      @traffic.take_off(id, @now)
+      @last_departure = @now
+    }
+  }
+}
+
+fn Day.announce(edit self, news: News) { @events.push(Event { time: @now, news }) }
+
+pub fn Day.run_until(edit self, time: Minute) {
+  while @now < time { @advance() }
+}
+
+pub fn Day.run_to_end(edit self) {
+  while not @is_over() { @advance() }
+}

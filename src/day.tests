@@ -1,0 +1,81 @@
+import ./map { Point }
+import ./samples { sample_plan, storm_over }
+import ./stacks { Hold }
+
+// Returns a day on which these flights can never land.
+fn closed_day(plans: [Plan]) -> Day { Day.new(plans, storm_over(0, 0, 0, 1440)) }
+
+fn departure_times(take day: Day) -> List<Minute> {
+  day.run_to_end()
+  day.traffic.flights.map(flight => flight.leaves)
+}
+
+test "a flight leaves on time, joins the stack on its way and diverts when its fuel is low" {
+  var day = closed_day([sample_plan()])
+  day.run_until(676)
+  expect day.flight(0).phase == :inbound and day.flight(0).leaves == 660
+  day.advance()
+  expect day.flight(0).phase == :holding(Hold { stack: :alder, level: 1 })
+  day.run_to_end()
+  expect day.flight(0).phase == :diverted(:short_of_fuel) and day.flight(0).fuel == 30
+  expect day.events == [Event { time: 718, news: :diverted(0, :short_of_fuel) }]
+}
+
+test "planes overflow into the other stacks, and are turned away when all are full" {
+  var day = closed_day(List.filled(19, sample_plan(extra_fuel: 90)))
+  day.run_until(720)
+  expect day.traffic.flights.count(flight => flight.phase is :holding(_)) == 18
+  expect day.events.map(event => event.news) == [:diverted(18, :stacks_full)]
+}
+
+test "planes avoid a stack that's in a storm" {
+  var day = Day.new([sample_plan()], storm_over(-7, -3, 0, 1440))
+  while day.flight(0).queued_at is none { day.advance() }
+  expect day.flight(0).position == day.policy.fix(:cedar)
+}
+
+test "planes follow a stack that's moved, and keep their levels" {
+  var day = closed_day(List.filled(2, sample_plan()))
+  day.run_until(680)
+  for _ in 0..3 { day.policy.nudge_stack(:alder, Point { x: 0, y: -1 }) }
+  day.run_until(682)
+  expect day.flight(1).position == Point { x: -7, y: -5 }
+  day.run_until(685)
+  expect day.flight(1).position == Point { x: -7, y: -6 }
+  expect day.flight(1).phase == :holding(Hold { stack: :alder, level: 2 })
+}
+
+test "a delay keeps one flight at home, until it's taken back" {
+  var day = closed_day(List.filled(3, sample_plan(departs: 700)))
+  for id in [0, 0, 1] { day.delay(id) }
+  day.release(1)
+  expect day.departure_queue() == [1, 2, 0]
+  expect departure_times(day) == [720, 700, 700]
+}
+
+test "a flight that has left can't be delayed or released" {
+  var day = closed_day([sample_plan()])
+  day.delay(0)
+  day.run_until(675)
+  day.delay(0)
+  day.release(0)
+  expect departure_times(day) == [670]
+}
+
+test "a ground stop holds every flight, and the flow then lets them go one by one" {
+  var day = closed_day(List.filled(3, sample_plan()))
+  day.policy.is_ground_stopped = true
+  day.run_until(700)
+  day.policy.is_ground_stopped = false
+  day.policy.flow = :ten_an_hour
+  expect departure_times(day) == [701, 707, 713]
+}
+
+test "a flight that's never let go is canceled at the curfew" {
+  var day = closed_day([sample_plan()])
+  day.policy.is_ground_stopped = true
+  day.run_to_end()
+  expect day.now == 20 * 60 and day.flight(0).phase == :canceled
+}
+
+expect closed_day([]).is_over()
