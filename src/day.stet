@@ -18,7 +18,7 @@ pub const delay_minutes = 10
 const storm_crossings = [13 * 60 + 30, 15 * 60 + 30, 17 * 60 + 30]
 
 // What the player should hear about.
-pub type News = diverted(FlightId, DiversionReason) | canceled(FlightId)
+pub type News = went_around(FlightId) | diverted(FlightId, DiversionReason) | canceled(FlightId)
 
 pub data Event { time: Minute, news: News }
 
@@ -72,9 +72,22 @@ pub fn Day.departure_queue(self) -> List<FlightId> {
 pub fn Day.advance(edit self) {
   @now += 1
   sky = @sky()
+  @break_off_approaches(sky)
   for id in @traffic.ids_where(flight => flight.phase.is_airborne()) { @fly(id, sky) }
   for stack in Stack.all { @traffic.step_down(stack, @now) }
+  controller.clear_planes(edit @traffic, @policy, sky, @now)
   @send_departures()
+}
+
+// This comes before anything flies, so that no plane lands in a minute when its approach is closed.
+fn Day.break_off_approaches(edit self, sky: Sky) {
+  closed_out = @traffic.ids_where(
+    flight => flight.phase is :cleared(slot) and not sky.approach(slot.direction).is_usable()
+  )
+  for id in closed_out {
+    @traffic.go_around(id)
+    @announce(:went_around(id))
+  }
 }
 
 fn Day.fly(edit self, id: FlightId, sky: Sky) {
@@ -83,8 +96,9 @@ fn Day.fly(edit self, id: FlightId, sky: Sky) {
     :inbound => @fly_inbound(id, sky)
     :holding(hold) =>
       @traffic.fly_toward(id, @policy.fix(hold.stack), sky.has_storm_at(position), @now)
+    :cleared(slot) => @traffic.fly_toward(id, controller.waypoint(slot, @now), false, @now)
     :diverting(_) => return @traffic.fly_to_alternate(id)
-    :cleared(_) | :at_home | :landed(_) | :diverted(_) | :canceled => panic("it isn't flying")
+    :at_home | :landed(_) | :diverted(_) | :canceled => panic("it isn't flying")
   }
 
   if @flight(id).phase is :diverting(reason) { @announce(:diverted(id, reason)) }

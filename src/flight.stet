@@ -25,7 +25,7 @@ pub data Plan {
 pub fn Plan.trip_minutes(self) -> Int { @home.position.minutes_to(airport) + routing_minutes }
 
 // Returns the fuel that it takes to reach the alternate from `position`, with the reserve left.
-fn Plan.fuel_to_divert(self, position: Point) -> Int {
+pub fn Plan.fuel_to_divert(self, position: Point) -> Int {
   position.minutes_to(@alternate.position) + reserve
 }
 

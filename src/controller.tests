@@ -1,0 +1,94 @@
+// The controller is tested by what becomes of the flights in a day.
+import ./day { Day }
+import ./samples { sample_plan, storm_over }
+import ./weather { Weather, Wind }
+
+// Returns when each flight lands, or 0 if it doesn't.
+fn landing_times(take day: Day) -> List<Minute> {
+  day.run_to_end()
+  day.traffic.flights.map(flight => if flight.phase is :landed(slot) { slot.time } else { 0 })
+}
+
+test "a lone flight in clear weather lands without holding" {
+  var day = Day.new([sample_plan()], Weather {})
+  day.run_to_end()
+  expect day.flight(0).phase == :landed(Slot { time: 684, weight: :medium, direction: :eastward })
+  expect day.flight(0).minutes_held == 0
+}
+
+test "planes land in order, with a longer gap behind a heavy" {
+  plans = [sample_plan(), sample_plan(weight: :heavy), sample_plan(), sample_plan(weight: :light)]
+  expect landing_times(Day.new(plans, Weather {})) == [684, 686, 690, 693]
+}
+
+test "a tailwind spreads the landings out, and a strong one stops them" {
+  plans = List.filled(2, sample_plan())
+  expect landing_times(Day.new(plans, Weather { wind: Wind { mean: 7.0 } })) == [684, 687]
+  expect landing_times(Day.new(plans, Weather { wind: Wind { mean: 12.0 } })) == [0, 0]
+}
+
+test "when the storm clears, a plane that's short of fuel goes first" {
+  plans = [
+    sample_plan(extra_fuel: 60),
+    sample_plan(extra_fuel: 60),
+    sample_plan(departs: 665, extra_fuel: 10),
+  ]
+  expect landing_times(Day.new(plans, storm_over(0, 0, 600, 700))) == [709, 711, 707]
+}
+
+test "a plane isn't cleared for an approach that it can't afford" {
+  var day = Day.new([sample_plan(extra_fuel: 12)], storm_over(0, 0, 600, 700))
+  while not day.is_over() {
+    day.advance()
+    expect day.flight(0).phase is not :cleared(_)
+  }
+
+  expect day.events[0].time > 700
+}
+
+test "a plane goes around if a storm reaches its approach, and lands once it has passed" {
+  var day = Day.new([sample_plan()], storm_over(0, 0, 683, 695))
+  day.run_until(684)
+  expect day.events.map(event => event.news) == [:went_around(0)]
+  expect landing_times(day) == [702]
+}
+
+test "the other direction gets around a storm on one approach" {
+  var day = Day.new([sample_plan()], storm_over(-4, 0, 0, 1440))
+  expect landing_times(day) == [0]
+  day.policy.direction = :westward
+
+  // It's 22 minutes to Cedar, 6 to the far gate and 4 down the final.
+  expect landing_times(day) == [660 + 22 + 6 + 4]
+}
+
+test "planes that are cleared finish their approach when the runway is turned around" {
+  var day = Day.new(List.filled(2, sample_plan()), Weather {})
+  day.run_until(677)
+  day.policy.direction = :westward
+  day.run_to_end()
+  expect day.traffic.flights.map(flight => flight.phase.slot()?.direction) == [:eastward, :westward]
+  expect landing_times(day) == [684, 693]
+}
+
+test "a stack that's cut off from the gate waits until it's moved" {
+  var day = Day.new([sample_plan(extra_fuel: 90)], storm_over(0, 0, 600, 700))
+  day.run_until(680)
+  for _ in 0..4 { day.policy.nudge_stack(:alder, Point { x: -1, y: 0 }) }
+  day.run_until(690)
+
+  sky = storm_over(-8, -2, 0, 1440).at(100)
+  expect exposure(:alder, day.policy, sky) == :cut_off
+  expect landing_queue(day.traffic, :eastward, sky).is_empty()
+
+  for _ in 0..7 { day.policy.nudge_stack(:alder, Point { x: 0, y: 1 }) }
+  day.run_until(699)
+  expect exposure(:alder, day.policy, sky) == :clear
+  expect landing_queue(day.traffic, :eastward, sky) == [0]
+}
+
+test "a plane in a far stack doesn't take the slot of one that came before it" {
+  from_south = flight.Plan { ..sample_plan(departs: 657, extra_fuel: 90), home: :calder }
+  plans = [sample_plan(extra_fuel: 90), sample_plan(extra_fuel: 90), from_south]
+  expect landing_times(Day.new(plans, storm_over(0, 0, 600, 700))) == [707, 709, 711]
+}
