@@ -4,6 +4,7 @@ import ./clock { Minute }
 import ./controller
 import ./flight { DiversionReason, Flight, Plan }
 import ./policy { Policy }
+import ./report { Report, Sample }
 import ./stacks { Stack }
 import ./timetable { noon }
 import ./traffic { FlightId, Traffic }
@@ -29,6 +30,7 @@ pub type Day {
   pub readonly now: Minute,
   pub readonly last_departure: Minute? = none,
   pub readonly events: List<Event> = [],
+  pub readonly history: List<Sample> = [],
 }
 
 // The day begins just before its first departure.
@@ -51,6 +53,8 @@ pub fn Day.sky(self) -> Sky { @weather.at(@now) }
 pub fn Day.flight(self, id: FlightId) -> read Flight { @traffic.flights[id] }
 
 pub fn Day.is_over(self) -> Bool { @traffic.flights.all(flight => flight.phase.is_finished()) }
+
+pub fn Day.report(self) -> Report { Report.of(@traffic.flights, @history) }
 
 // Keeps a flight at home for longer. One that has left is beyond reach.
 pub fn Day.delay(edit self, id: FlightId) {
@@ -77,6 +81,7 @@ pub fn Day.advance(edit self) {
   for stack in Stack.all { @traffic.step_down(stack, @now) }
   controller.clear_planes(edit @traffic, @policy, sky, @now)
   @send_departures()
+  @history.push(Sample.take_at(@now, @traffic, sky))
 }
 
 // This comes before anything flies, so that no plane lands in a minute when its approach is closed.

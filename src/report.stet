@@ -1,0 +1,111 @@
+// The evening report, which is also the running score. It accounts for every flight, and puts a
+// price on each mistake.
+import ./clock { Minute }
+import ./flight { Flight }
+import ./traffic { Traffic }
+import ./weather { Sky }
+
+// The prices, in dollars.
+pub const fuel_kg_price = 1
+pub const idle_minute_price = 500
+pub const diversion_price = 8000
+pub const cancellation_price = 12000
+
+// A flight is late when it's more than this many minutes behind.
+const grace_minutes = 5
+
+// What the runway did for one minute. It's idle if the weather would let a late flight land at one
+// end or the other, and none does.
+pub type RunwayUse =
+  | closed
+  // A plane is landing, or the gap behind it hasn't passed.
+  | busy
+  // Nothing is late, so an empty runway costs nothing.
+  | quiet
+  // Idle, because the late flights were kept at home and too few were holding.
+  | starved
+  // Idle with late planes overhead, because of the runway's direction or where the stacks are.
+  | out_of_reach
+
+// One minute of the day. `holding` is how many planes were in the stacks.
+pub data Sample { time: Minute, runway: RunwayUse, holding: Size }
+
+pub fn Sample.take_at(now: Minute, traffic: Traffic, sky: Sky) -> Sample {
+  holding = traffic.flights.count(flight => flight.phase is :holding(_))
+  Sample { time: now, runway: runway_use(traffic.flights, sky, now), holding }
+}
+
+fn runway_use(flights: [Flight], sky: Sky, now: Minute) -> RunwayUse {
+  if not sky.is_flyable() {
+    :closed
+  } else if flights.any(flight => occupies_runway(flight, now)) {
+    :busy
+  } else if flights.any(
+    flight => flight.phase.is_arriving() and now > flight.expected() + grace_minutes
+  ) {
+    :out_of_reach
+  } else if flights.any(flight => is_overdue(flight, now)) {
+    :starved
+  } else {
+    :quiet
+  }
+}
+
+// This allows for the longest gap that the plane can need, so that no wake counts as idle time.
+fn occupies_runway(flight: Flight, now: Minute) -> Bool {
+  flight.phase is :landed(slot) and now < slot.time + slot.gap_for(:light)
+}
+
+fn is_overdue(flight: Flight, now: Minute) -> Bool {
+  is_awaited = flight.phase is :at_home or flight.phase.is_arriving()
+  is_awaited and now > flight.plan.departs + flight.plan.trip_minutes() + grace_minutes
+}
+
+// A plane that has turned for its alternate counts as diverted at once.
+pub data Report {
+  at_home: Size,
+  arriving: Size,
+  landed: Size,
+  diverted: Size,
+  canceled: Size,
+  minutes_held: Int,
+  fuel_kg: Int,
+  starved_minutes: Size,
+  out_of_reach_minutes: Size,
+}
+
+pub fn Report.of(flights: [Flight], history: [Sample]) -> Report {
+  // **Accounts.** Each flight is counted exactly once, and none is still on its way when all have
+  // finished.
+  claim result.at_home + result.arriving + result.landed + result.diverted + result.canceled
+    == flights.size
+  claim if flights.all(flight => flight.phase.is_finished()) {
+    result.landed + result.diverted + result.canceled == flights.size
+  }
+
+  Report {
+    at_home: flights.count(flight => flight.phase is :at_home),
+    arriving: flights.count(flight => flight.phase.is_arriving()),
+    landed: flights.count(flight => flight.phase is :landed(_)),
+    diverted: flights.count(flight => flight.phase is :diverting(_) | :diverted(_)),
+    canceled: flights.count(flight => flight.phase is :canceled),
+    minutes_held: flights.sum(flight => flight.minutes_held),
+    fuel_kg: flights.sum(flight => flight.fuel_burned_holding * flight.plan.weight.kg_a_minute),
+    starved_minutes: history.count(sample => sample.runway is :starved),
+    out_of_reach_minutes: history.count(sample => sample.runway is :out_of_reach),
+  }
+}
+
+pub fn Report.idle_minutes(self) -> Int { @starved_minutes + @out_of_reach_minutes }
+
+pub fn Report.fuel_cost(self) -> Int { @fuel_kg * fuel_kg_price }
+
+pub fn Report.idle_cost(self) -> Int { @idle_minutes() * idle_minute_price }
+
+pub fn Report.diversion_cost(self) -> Int { @diverted * diversion_price }
+
+pub fn Report.cancellation_cost(self) -> Int { @canceled * cancellation_price }
+
+pub fn Report.total_cost(self) -> Int {
+  @fuel_cost() + @idle_cost() + @diversion_cost() + @cancellation_cost()
+}
