@@ -16,7 +16,7 @@ pub const curfew = 20 * 60
 // What each delay adds to one flight.
 pub const delay_minutes = 10
 
-const storm_crossings = [13 * 60 + 30, 15 * 60 + 30, 17 * 60 + 30]
+const storm_crossings = [13 * 60 + 30, 15 * 60 + 45, 18 * 60]
 
 // What the player should hear about.
 pub type News = went_around(FlightId) | diverted(FlightId, DiversionReason) | canceled(FlightId)

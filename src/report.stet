@@ -7,7 +7,7 @@ import ./weather { Sky }
 
 // The prices, in dollars.
 pub const fuel_kg_price = 1
-pub const idle_minute_price = 500
+pub const idle_minute_price = 1000
 pub const diversion_price = 8000
 pub const cancellation_price = 12000
 

@@ -31,7 +31,7 @@ test "holding too few leaves the runway idle when the sky clears" {
   // The sky is clear from 720, and the flight lands at 745.
   report = evening(day)
   expect report.starved_minutes == 25 and report.out_of_reach_minutes == 0
-  expect report.fuel_kg == 0 and report.total_cost() == 25 * 500
+  expect report.fuel_kg == 0 and report.total_cost() == 25 * 1000
 }
 
 test "a delay that's timed to the end of the storm burns no fuel" {
@@ -40,14 +40,14 @@ test "a delay that's timed to the end of the storm burns no fuel" {
 
   // It was due at 694, so it's late from 700, and it lands at 704.
   report = evening(day)
-  expect report.fuel_kg == 0 and report.total_cost() == 4 * 500
+  expect report.fuel_kg == 0 and report.total_cost() == 4 * 1000
 }
 
 test "choosing the closed end doesn't hide an idle runway" {
   report = evening(Day.new([sample_plan()], storm_over(-4, 0, 0, 1440)))
   expect report.starved_minutes == 0 and report.out_of_reach_minutes > 10
   expect report.diverted == 1
-  expect report.total_cost() == report.fuel_kg + report.out_of_reach_minutes * 500 + 8000
+  expect report.total_cost() == report.fuel_kg + report.out_of_reach_minutes * 1000 + 8000
 }
 
 test "a runway that the weather has closed isn't idle" {

@@ -7,8 +7,8 @@ import ./places { Alternate, Home }
 
 pub const noon = 12 * 60
 
-// How many flights are due in each hour from noon. The runway can take a little over 20.
-const hourly_arrivals = [12, 16, 13, 17, 14, 16, 9]
+// How many flights are due in each hour from noon. The runway can take about 20.
+const hourly_arrivals = [11, 13, 10, 14, 11, 13, 8]
 
 const airlines = ["KS", "BR", "NV", "TQ", "WE"]
 
@@ -58,7 +58,7 @@ fn plan_for(edit rng: Rng, number: Int, due: Minute) -> Plan {
 test "a timetable is in order, and each flight has a callsign of its own" (seed: u32) {
   var rng = random.new(seed)
   plans = generate(edit rng)
-  expect plans.size == 97
+  expect plans.size == 80
   expect plans.map(plan => plan.departs).is_sorted()
   expect Set.of(plans.map(plan => plan.callsign)).size == plans.size
   expect plans.all(plan => plan.callsign.size == 5)

@@ -53,7 +53,7 @@ pub fn Weather.generate(edit rng: Rng, crossings: [Minute]) -> Weather {
 }
 
 fn storm_line(edit rng: Rng, crossing: Minute, heading: F64) -> List<Storm> {
-  drift = polar(uniform(edit rng, 0.12, 0.17), heading)
+  drift = polar(uniform(edit rng, 0.14, 0.19), heading)
   middle = Vector { x: uniform(edit rng, -2.0, 2.0), y: uniform(edit rng, -1.0, 1.0) }
   spacing = polar(uniform(edit rng, 3.0, 4.5), heading + tau / 4.0 + uniform(edit rng, -0.6, 0.6))
   [0.0, -1.0, 1.0].map(offset => Storm {

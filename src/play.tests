@@ -1,0 +1,172 @@
+// Whole days, played at random to check the rules, and by simple strategies to check the balance.
+import random { Rng }
+import ./controller
+import ./day { Day }
+import ./flight { Flight }
+import ./map { Point }
+import ./policy { Flow, Policy }
+import ./report { Report }
+import ./stacks { Stack }
+
+const steps = [
+  Point { x: 1, y: 0 },
+  Point { x: -1, y: 0 },
+  Point { x: 0, y: 1 },
+  Point { x: 0, y: -1 },
+]
+
+fn meddle(edit day: Day, edit rng: Rng) {
+  match rng.below(7) {
+    0 => day.policy.direction = day.policy.direction.opposite()
+    1 => day.policy.flow = Flow.all[rng.below(Flow.all.size)]
+    2 => day.policy.is_ground_stopped = rng.chance(0.3)
+    3 => day.delay(rng.below(day.traffic.flights.size))
+    4 => day.release(rng.below(day.traffic.flights.size))
+    else => day.policy.nudge_stack(Stack.all[rng.below(3)], steps[rng.below(4)]) catch _ {}
+  }
+}
+
+// Checks what one minute has done to one flight.
+fn check_minute(before: Flight, after: Flight, day: Day) {
+  expect before.position.minutes_to(after.position) <= 1
+  if before.phase.is_airborne() and not after.phase.is_finished() {
+    expect after.fuel < before.fuel
+  }
+
+  expect after.fuel >= after.position.minutes_to(after.plan.alternate.position) + 30
+
+  match (before.phase, after.phase) {
+    (:at_home, :inbound) => expect day.now >= before.leaves and not day.policy.is_ground_stopped
+    (:holding(was), :holding(now)) =>
+      expect now.stack == was.stack and 0 <= was.level - now.level <= 1
+    (:cleared(_), :landed(slot)) => {
+      expect slot.time == day.now and slot.weight == after.plan.weight
+      for x in 0..=4 {
+        expect not day.sky()
+          .has_storm_at(Point { x: if slot.direction is :eastward { -x } else { x }, y: 0 })
+      }
+
+      expect (if slot.direction is :eastward { day.sky().wind } else { -day.sky().wind }) <= 10
+    }
+    else => {}
+  }
+}
+
+fn check_evening(day: Day) {
+  report = day.report()
+  expect report.landed + report.diverted + report.canceled == 80
+  expect day.events.count(event => event.news is :diverted(_, _)) == report.diverted
+  expect day.events.count(event => event.news is :canceled(_)) == report.canceled
+
+  landings =
+    day.traffic.flights.filter_map(flight => flight.phase.slot()).sorted_by(slot => slot.time)
+  for index in 1..landings.size {
+    leader = landings[index - 1]
+    expect landings[index].time - leader.time >= if leader.weight is :heavy { 4 } else { 2 }
+  }
+}
+
+test "the rules hold all day whatever the player does, and the day ends before midnight" {
+  set_time_limit(120s)
+  number = u32(each(1..=20))
+  var day = Day.generate(number), rng = random.new(number)
+  busyness = each(0.05, 0.9)
+  while not day.is_over() {
+    while rng.chance(busyness) { meddle(edit day, edit rng) }
+    before = copy day.traffic.flights
+    day.advance()
+    for id, after in day.traffic.flights { check_minute(before[id], after, day) }
+
+    holds = day.traffic.flights.filter_map(flight => if flight.phase is :holding(hold) {
+      hold
+    } else {
+      none
+    })
+
+    expect Set.of(holds).size == holds.size
+    expect day.now < 24 * 60
+  }
+
+  check_evening(day)
+}
+
+// All but `hands_off` look after the runway and the stacks. They differ in what they keep at home.
+type Strategy = hands_off | never_delay | stop_for_every_storm | delay_just_enough
+
+fn play(strategy: Strategy, number: u32) -> Report {
+  var day = Day.generate(number)
+  while not day.is_over() {
+    if strategy is not :hands_off and day.now % 3 == 0 {
+      mind_the_runway(edit day)
+      mind_the_stacks(edit day)
+    }
+
+    match strategy {
+      :hands_off | :never_delay => {}
+      :stop_for_every_storm =>
+        day.policy.is_ground_stopped = [0, 15, 30, 45].any(minutes => is_closed(day, minutes))
+      :delay_just_enough => delay_for_storms(edit day)
+    }
+
+    day.advance()
+  }
+
+  day.report()
+}
+
+fn is_closed(day: Day, minutes_ahead: Int) -> Bool {
+  not day.weather.at(day.now + minutes_ahead).is_flyable()
+}
+
+fn mind_the_runway(edit day: Day) {
+  other = day.policy.direction.opposite()
+  match (day.sky().approach(day.policy.direction), day.sky().approach(other)) {
+    (:stormy | :too_windy, :open | :tailwind) | (:tailwind, :open) => day.policy.direction = other
+    else => {}
+  }
+}
+
+// Moves each stack a few squares, if that brings it nearer the gate or out of the weather.
+fn mind_the_stacks(edit day: Day) {
+  sky = day.sky()
+  for stack in Stack.all {
+    var choices: List<Policy> = [day.policy]
+    for step in steps {
+      var moved = day.policy
+      for _ in 0..4 {
+        moved.nudge_stack(stack, step) catch _ { break }
+        choices.push(moved)
+      }
+    }
+
+    best = choices.min_by(policy => {
+      minutes = policy.fix(stack).minutes_to(policy.direction.gate)
+      minutes + controller.exposure(stack, policy, sky).detour
+    })
+
+    day.policy = best else panic("it can stay put")
+  }
+}
+
+fn delay_for_storms(edit day: Day) {
+  day.policy.flow = :twenty_an_hour
+  for id in day.departure_queue() {
+    trip = day.flight(id).plan.trip_minutes()
+    if day.flight(id).leaves <= day.now + 1 and is_closed(day, trip) { day.delay(id) }
+  }
+}
+
+test "holding too many and holding too few both cost more than judging it well" {
+  set_time_limit(120s)
+  days: List<u32> = [1, 2, 3, 4, 5, 6]
+  [hands_off, too_many, too_few, just_enough] =
+    Strategy.all.map(strategy => days.map(number => play(strategy, number))) else panic("four")
+
+  expect too_many.sum(Report.fuel_cost) > too_few.sum(Report.fuel_cost)
+  expect too_few.sum(Report.idle_cost) > too_many.sum(Report.idle_cost)
+
+  best = just_enough.sum(Report.total_cost)
+  expect best * 3 < too_many.sum(Report.total_cost) * 2
+  expect best * 3 < too_few.sum(Report.total_cost) * 2
+  expect best * 2 < hands_off.sum(Report.total_cost)
+}
