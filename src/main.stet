@@ -1,4 +1,4 @@
-// holding
+// holding [--day N]
 //
 // Plays Holding Above the Storm on the terminal until the player quits.
 import cli
@@ -10,7 +10,14 @@ import ./app { App }
 import ./view
 
 // Runs the arrivals of a stormbound airport.
-data Options is cli.Cli {}
+data Options {
+  day: u32?,  // play day N, which always has the same flights and weather
+}
+
+Options is cli.Cli { day as "-d --day N" }
+
+// A day that's picked at random has a number that's short enough to remember.
+const random_days = 9999
 
 // How long the program has to finish after a signal such as SIGTERM.
 const time_to_stop = 5s
@@ -18,9 +25,11 @@ const time_to_stop = 5s
 // Takes over the terminal, runs the view until it ends, and then puts the terminal back.
 fn run_on_screen(edit app: App) -> ui.Ending {
   (ending, received) = terminal.full_screen(time_to_stop, screen => with ScreenIo = screen.io() {
-    ui.run(edit app, (edit draft, edit provider) => with ui.View = edit provider {
-      view.show(edit draft)
-    })
+    ui.run(
+      edit app,
+      ui.Options { uses_mouse: false },
+      (edit draft, edit provider) => with ui.View = edit provider { view.show(edit draft) },
+    )
   })
 
   // If a signal stopped the program, it exits by that signal once main has returned.
@@ -29,8 +38,8 @@ fn run_on_screen(edit app: App) -> ui.Ending {
 }
 
 fn main() -> u8 {
-  _ = cli.read<Options>("holding") catch e { return cli.report(e) }
-  var app = App.new()
+  options = cli.read<Options>("holding") catch e { return cli.report(e) }
+  var app = App.new(options.day else u32(1 + Random.below(random_days)))
   ending = run_on_screen(edit app) catch e {
     return io.report(1, "holding: can't use the terminal: {e}")
   }

@@ -1,6 +1,10 @@
 // The holding stacks, where planes circle at separate heights until they can land.
 
-pub type Stack = alder | birch | cedar
+pub table Stack | title: Str | letter: Char {
+  alder         | "Alder"    | 'a'
+  birch         | "Birch"    | 'b'
+  cedar         | "Cedar"    | 'c'
+}
 
 pub const top_level = 6
 

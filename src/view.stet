@@ -1,13 +1,101 @@
 // What the screen shows, and what each key does.
 import extra/term_ui as ui
+import extra/tui { Run, Style }
 import ./app { App }
 import ./clock { time_text }
+import ./look
+import ./map { Point }
+import ./radar
+import ./stacks { Stack }
+import ./weather { Approach }
+
+const min_columns = 80
+const min_rows = 24
+const refusal_time = 3s
 
 // This runs again after every key or timer, so the state changes only inside a handler.
 pub fn show(edit app: App) {
-  ui.panel("Holding Above the Storm", height: :fill, () => ui.label(time_text(app.now)))
-  if not app.is_paused and ui.every("minute", 500ms) { app.now += 1 }
-  if ui.is_pressed(:char(' '), help: "pause") { app.is_paused = not app.is_paused }
-  if ui.is_pressed(:char('q'), help: "quit") { ui.quit() }
-  ui.key_help()
+  ui.with_size((columns, rows) => {
+    if columns < min_columns or rows < min_rows {
+      ui.text("The game waits until the window is {min_columns} by {min_rows}. Press q to quit.")
+    } else {
+      tower(edit app)
+    }
+  })
+
+  if ui.is_pressed(:char('q')) { ui.quit() }
+}
+
+fn tower(edit app: App) {
+  header(app)
+  ui.canvas((edit frame) => radar.draw(edit frame, app.day, app.selected_stack))
+  refusal_line(edit app)
+  key_line([
+    ("a b c", "stack"),
+    ("←↑↓→", "move it"),
+    ("r", "runway"),
+    ("space", "pause"),
+    ("f", "speed"),
+    ("q", "quit"),
+  ])
+
+  policy_keys(edit app)
+  if ui.is_pressed(:char(' ')) { app.is_paused = not app.is_paused }
+  if ui.is_pressed(:char('f')) { app.next_speed() }
+  if not app.is_paused and ui.every("minute", app.speed.period) { app.day.advance() }
+}
+
+fn policy_keys(edit app: App) {
+  for stack in Stack.all {
+    if ui.is_pressed(:char(stack.letter)) { app.selected_stack = stack }
+  }
+
+  if ui.is_pressed(:left) { app.move_stack(Point { x: -1, y: 0 }) }
+  if ui.is_pressed(:right) { app.move_stack(Point { x: 1, y: 0 }) }
+  if ui.is_pressed(:up) { app.move_stack(Point { x: 0, y: -1 }) }
+  if ui.is_pressed(:down) { app.move_stack(Point { x: 0, y: 1 }) }
+  if ui.is_pressed(:char('r')) { app.turn_runway() }
+}
+
+table approach_label(approach: Approach) -> (Str, Style) {
+  :open      => ("open", look.good)
+  :tailwind  => ("slowed by tailwind", look.caution)
+  :too_windy => ("CLOSED by tailwind", look.danger)
+  :stormy    => ("CLOSED by storm", look.danger)
+}
+
+fn header(app: App) {
+  sky = app.day.sky()
+  direction = app.day.policy.direction
+  (state, state_style) = approach_label(sky.approach(direction))
+  pace = if app.is_paused { "PAUSED" } else { app.speed.mark }
+  ui.row(() => {
+    ui.label(" {time_text(app.day.now)} {pace.pad_end(6)} ", style: Style {
+      bold: true,
+      reverse: true,
+    })
+
+    ui.label("  Runway {direction.number} ", style: look.strong)
+    ui.label(state, style: state_style)
+    ui.spacer()
+    ui.label("{wind_text(sky.wind)}   Day {app.day_number} ")
+  })
+}
+
+fn wind_text(knots: Int) -> Text {
+  if knots == 0 { return "No wind" }
+  "Wind {if knots > 0 { "→" } else { "←" }} {knots.abs()} kt"
+}
+
+fn refusal_line(edit app: App) {
+  ui.label(" {app.refusal}", style: look.caution)
+  if not app.refusal.is_empty() and ui.after(app.refusal, refusal_time) { app.refusal.clear() }
+}
+
+fn key_line(keys: [(Str, Str)]) {
+  runs = keys.flat_map(((key, action)) => [
+    Run { text: " {key} ", style: look.strong },
+    Run { text: "{action} ", style: look.faint },
+  ])
+  ui.styled_text(runs, wraps: false)
 }

@@ -1,6 +1,6 @@
 // A Session runs the view with no terminal.
 
-type Player { app: App = App.new(), session: ui.Session = ui.Session.new((80, 24)) }
+type Player { app: App = App.new(1), session: ui.Session = ui.Session.new((80, 24)) }
 
 fn Player.screen(edit self) -> Text {
   edit app = @app
@@ -29,4 +29,40 @@ test "the clock runs until it's paused" {
   expect player.wait(2s).contains("12:04")
   _ = player.press(" ")
   expect player.wait(2s).contains("12:04")
+}
+
+test "f changes the speed" {
+  var player = Player {}
+  _ = player.press("f")
+  expect player.wait(3s).contains("12:20 >>> ")
+  _ = player.press("f")
+  expect player.wait(3s).contains("12:23 > ")
+}
+
+test "r turns the runway around" {
+  var player = Player {}
+  expect player.screen().contains("Runway 09") and player.screen().contains(">>═══")
+  expect player.press("r").contains("Runway 27") and player.screen().contains("═══<<")
+}
+
+test "the arrows move the chosen stack, and the screen says when they can't" {
+  var player = Player {}
+  expect player.press("b\x1b[A\x1b[C\x1b[C").contains("┃ B ┃")
+  expect player.app.day.policy.fix(:birch) == Point { x: 9, y: 2 }
+  expect player.press("\x1b[C".repeat(3)).contains("has to stay on the radar")
+  expect not player.wait(4s).contains("has to stay on the radar")
+}
+
+test "the radar shows a storm that closes the runway" {
+  var player = Player {}
+  while player.app.day.sky().is_flyable() { player.app.day.advance() }
+  expect player.screen().contains("CLOSED") and player.screen().contains("▓▓")
+}
+
+test "the game waits while the window is too small" {
+  var player = Player {}
+  player.session.resize(each((79, 24), (80, 23), (1, 1), (0, 0)))
+  _ = player.wait(2s)
+  player.session.resize((200, 60))
+  expect player.screen().contains("12:00")
 }
