@@ -1,0 +1,49 @@
+// What the player is told about the future: the weather to come, and when flights should arrive.
+import math { tau }
+import ./clock { Minute }
+import ./day { Day, curfew }
+import ./traffic { FlightId }
+import ./weather { Sky }
+
+// The forecast has the weather moving too fast or too slowly by up to this share, so it's right
+// about now and less so further ahead. Its error swings round in this many minutes.
+const max_error = 0.15
+const error_period = 200.0
+
+pub fn sky_at(day: Day, time: Minute) -> Sky {
+  // The wind's phase makes the error differ from day to day.
+  error = max_error * (F64(day.now) / error_period * tau + day.weather.wind.phase).sin()
+  slip = (F64(time - day.now) * error).round().to_int() else panic("it's less than the lead")
+  day.weather.at(time + slip)
+}
+
+pub data Departure { id: FlightId, leaves: Minute, arrives: Minute }
+
+pub fn Departure.misses_curfew(self) -> Bool { @leaves >= curfew }
+
+// Returns when each flight that's at home will leave under the present flow, in the timetable's
+// order. A ground stop is taken to end now, since that's what the player needs to weigh.
+pub fn departures(day: Day) -> List<Departure> {
+  var projected = List<Departure>(), last = day.last_departure
+  for id in day.departure_queue() {
+    flight = day.flight(id)
+    ready = max(flight.leaves, day.now + 1)
+    leaves = if last is some(time) { max(ready, time + day.policy.flow.gap) } else { ready }
+    projected.push(Departure { id, leaves, arrives: leaves + flight.plan.trip_minutes() })
+    last = leaves
+  }
+
+  projected.sorted_by(departure => departure.id)
+}
+
+// Returns when each flight that's still to come will want the runway. One that's late wants it now.
+pub fn arrivals(day: Day) -> List<Minute> {
+  airborne = day.traffic.flights.filter_map(flight => if flight.phase is :inbound {
+    max(flight.expected(), day.now)
+  } else {
+    none
+  })
+
+  airborne
+    + departures(day).filter_map(each => if each.misses_curfew() { none } else { each.arrives })
+}

@@ -1,0 +1,41 @@
+import ./policy { Flow }
+import ./samples { sample_plan, storm_over }
+
+test "each flight leaves when it was projected to, if the player changes nothing" {
+  var day = Day.generate(1)
+  day.policy.flow = each(Flow.all)
+  for id in [20, 20, 21, 40, 79] { day.delay(id) }
+  projected = departures(day)
+  day.run_to_end()
+  for departure in projected {
+    flight = day.flight(departure.id)
+    expect departure.misses_curfew() == (flight.phase is :canceled)
+    expect departure.misses_curfew() or flight.leaves == departure.leaves
+  }
+}
+
+test "a ground stop is projected to end now" {
+  var day = Day.new([sample_plan(), sample_plan(departs: 670)], storm_over(0, 0, 0, 1440))
+  day.run_until(665)
+  day.policy.is_ground_stopped = true
+  day.run_until(675)
+  expect arrivals(day) == [660 + 34, 676 + 34]
+}
+
+test "the forecast is right about now, and within ten minutes for an hour ahead" {
+  var day = Day.new([sample_plan()], storm_over(0, 0, 800, 900))
+  var errors = Set<Int>()
+  while day.now < 950 {
+    expect sky_at(day, day.now).is_flyable() == day.sky().is_flyable()
+    if 740 <= day.now < 780 {
+      closes = List
+        .filled_by(100, lead => day.now + lead)
+        .first_where(time => not sky_at(day, time).is_flyable())
+      errors.add((closes else panic("the storm isn't forecast")) - 801)
+    }
+
+    day.advance()
+  }
+
+  expect errors.all(error => error.abs() <= 10) and errors.size > 1
+}
