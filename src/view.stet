@@ -2,6 +2,7 @@
 import extra/term_ui as ui
 import extra/tui { Run, Style }
 import ./app { App }
+import ./boards
 import ./clock { time_text }
 import ./look
 import ./map { Point }
@@ -12,6 +13,18 @@ import ./weather { Approach }
 const min_columns = 80
 const min_rows = 24
 const refusal_time = 3s
+
+const key_rows: List<List<(Str, Str)>> = [
+  [("a b c", "stack"), ("←↑↓→", "move it"), ("r", "runway"), ("g", "ground stop"), ("- +", "flow")],
+  [
+    ("j k", "flight"),
+    ("d", "delay it"),
+    ("u", "undo"),
+    ("space", "pause"),
+    ("f", "speed"),
+    ("q", "quit"),
+  ],
+]
 
 // This runs again after every key or timer, so the state changes only inside a handler.
 pub fn show(edit app: App) {
@@ -28,21 +41,27 @@ pub fn show(edit app: App) {
 
 fn tower(edit app: App) {
   header(app)
-  ui.canvas((edit frame) => radar.draw(edit frame, app.day, app.selected_stack))
+  ui.row(() => {
+    ui.canvas((edit frame) => radar.draw(edit frame, app.day, app.selected_stack))
+    ui.column(width: :fixed(boards.width), () => side_boards(app))
+  })
+
   refusal_line(edit app)
-  key_line([
-    ("a b c", "stack"),
-    ("←↑↓→", "move it"),
-    ("r", "runway"),
-    ("space", "pause"),
-    ("f", "speed"),
-    ("q", "quit"),
-  ])
+  for keys in key_rows { key_line(keys) }
 
   policy_keys(edit app)
+  departure_keys(edit app)
   if ui.is_pressed(:char(' ')) { app.is_paused = not app.is_paused }
   if ui.is_pressed(:char('f')) { app.next_speed() }
   if not app.is_paused and ui.every("minute", app.speed.period) { app.day.advance() }
+}
+
+fn side_boards(app: App) {
+  ui.canvas(
+    height: :fixed(boards.stacks_height),
+    (edit frame) => boards.draw_stacks(edit frame, app.day, app.selected_stack),
+  )
+  ui.canvas((edit frame) => boards.draw_departures(edit frame, app.day, app.selected_flight()))
 }
 
 fn policy_keys(edit app: App) {
@@ -55,6 +74,18 @@ fn policy_keys(edit app: App) {
   if ui.is_pressed(:up) { app.move_stack(Point { x: 0, y: -1 }) }
   if ui.is_pressed(:down) { app.move_stack(Point { x: 0, y: 1 }) }
   if ui.is_pressed(:char('r')) { app.turn_runway() }
+}
+
+fn departure_keys(edit app: App) {
+  edit policy = app.day.policy
+  if ui.is_pressed(:char('g')) { policy.is_ground_stopped = not policy.is_ground_stopped }
+  if ui.is_pressed(:char('-')) { policy.flow = policy.flow.tighter() }
+  if ui.is_pressed(:char('+')) or ui.is_pressed(:char('=')) { policy.flow = policy.flow.looser() }
+
+  if ui.is_pressed(:char('j')) { app.move_selection(1) }
+  if ui.is_pressed(:char('k')) { app.move_selection(-1) }
+  if ui.is_pressed(:char('d')) { app.delay_selected() }
+  if ui.is_pressed(:char('u')) { app.release_selected() }
 }
 
 table approach_label(approach: Approach) -> (Str, Style) {

@@ -66,3 +66,58 @@ test "the game waits while the window is too small" {
   player.session.resize((200, 60))
   expect player.screen().contains("12:00")
 }
+
+// Returns the screen's line that has this text, from that text on.
+fn line_from(screen: Str, text: Str) -> Text {
+  (_, some(rest)) = screen.cut_text(text) else panic("the screen doesn't show {text}")
+  text + rest.cut('\n').0
+}
+
+test "the stack board shows each holding plane at its level, with its spare fuel" {
+  var player = Player {}
+  while player.app.day.traffic.flights.count(flight => flight.phase is :holding(_)) < 7 {
+    player.app.day.advance()
+  }
+
+  lines = player.screen().lines().map(line => line.char_list())
+  for flight in player.app.day.traffic.flights {
+    :holding(hold) = flight.phase else continue
+    shown = lines[8 - hold.level][48 + 11 * Int(hold.stack)..][..10]
+    spare = "{flight.spare_fuel()}".pad_start(2)
+    expect shown == "{flight.plan.callsign} {flight.plan.weight.mark} {spare}".char_list()
+  }
+}
+
+test "d delays the selected flight, and u takes that back" {
+  var player = Player {}
+  second = player.app.day.departure_queue()[1]
+  plan = copy player.app.day.flight(second).plan
+  expect line_from(player.press("jjkdd"), plan.callsign)
+    .contains("+20 {time_text(plan.departs + 20)}")
+  expect line_from(player.press("u"), plan.callsign).contains("    {time_text(plan.departs)}")
+  expect player.app.day.traffic.flights.all(flight => flight.leaves == flight.plan.departs)
+}
+
+test "the departures scroll as far as the last, which can be delayed past the curfew" {
+  var player = Player {}
+  last = copy player.app.day.flight(79).plan.callsign
+  expect player.press("j".repeat(100)).contains(last)
+  expect line_from(player.press("d".repeat(20)), last).contains("past curfew")
+}
+
+test "g stops departures, and - and + set their flow" {
+  var player = Player {}
+  at_home = player.app.day.report().at_home
+  expect player.press("g---+").contains("flow 15 an hour STOPPED")
+  _ = player.wait(10s)
+  expect player.app.day.report().at_home == at_home
+  expect not player.press("g").contains("STOPPED")
+  _ = player.wait(4s)
+  expect player.app.day.report().at_home == at_home - 2
+}
+
+test "the flight keys do nothing once every flight has left" {
+  var player = Player {}
+  player.app.day.run_until(18 * 60 + 30)
+  expect player.press("jkdu").contains("No flights are left.")
+}

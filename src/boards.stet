@@ -1,0 +1,91 @@
+// Draws the boards beside the radar: who is in each stack, and who is still at home.
+import extra/tui { Frame, Style }
+import ./clock { time_text }
+import ./controller
+import ./day { Day }
+import ./forecast { Departure }
+import ./look
+import ./runway { final_minutes }
+import ./stacks { Hold, Stack, top_level }
+import ./traffic { FlightId }
+
+pub const width = 33
+
+// A title, the levels, and a line about the way down.
+pub const stacks_height = top_level + 2
+
+pub fn draw_stacks(edit frame: Frame, day: Day, selected: Stack) {
+  sky = day.sky()
+  for index, stack in Stack.all {
+    column = 1 + index * 11
+    title_style = Style { ..look.stack_style(stack), bold: true, reverse: stack == selected }
+    frame.put(column, 0, " {stack.title}".pad_end(10), title_style)
+    for level in 1..=top_level { draw_level(edit frame, column, day, Hold { stack, level }) }
+
+    minutes = day.policy.fix(stack).minutes_to(day.policy.direction.gate) + final_minutes
+    (note, style): (Text, Style) = match controller.exposure(stack, day.policy, sky) {
+      :clear => ("{minutes} min out", look.faint)
+      :cut_off => ("cut off", look.caution)
+      :in_storm => ("IN STORM", look.danger)
+    }
+
+    frame.put(column, top_level + 1, note, style)
+  }
+}
+
+// Shows a plane's callsign, its weight and the minutes of fuel that it has before it must divert.
+fn draw_level(edit frame: Frame, column: Int, day: Day, hold: Hold) {
+  row = 1 + top_level - hold.level
+  id = day.traffic.occupant(hold)
+    else return frame.put(column, row, "·  {hold.level}  ·", look.faint)
+  flight = day.flight(id)
+  spare = "{flight.spare_fuel()}".pad_start(2)
+  text = "{flight.plan.callsign} {flight.plan.weight.mark} {spare}"
+  frame.put(column, row, text, look.fuel_style(flight.spare_fuel()))
+}
+
+pub fn draw_departures(edit frame: Frame, day: Day, selected: FlightId?) {
+  frame.put(1, 0, "AT HOME ", look.strong)
+  frame.append(
+    "flow {day.policy.flow.title}".pad_end(16),
+    if day.policy.flow is :unlimited { look.faint } else { look.caution },
+  )
+  if day.policy.is_ground_stopped {
+    frame.append("STOPPED", Style { ..look.danger, reverse: true })
+  }
+
+  departures = forecast.departures(day)
+  if departures.is_empty() { return frame.put(1, 1, "No flights are left.", look.faint) }
+  frame.put(1, 1, "flight  from   late leave land", look.faint)
+
+  // The list scrolls to keep one flight in sight below the selection.
+  room = frame.rows - 2
+  position = departures.find_where(departure => departure.id == selected) else 0
+  first = max(min(position + 2, departures.size) - room, 0)
+  for index, departure in departures[first..].first_items(room) {
+    draw_departure(edit frame, 2 + index, day, departure, departure.id == selected)
+  }
+}
+
+fn draw_departure(edit frame: Frame, row: Int, day: Day, departure: Departure, is_selected: Bool) {
+  plan = day.flight(departure.id).plan
+  late = departure.leaves - plan.departs
+  late_text = (if late == 0 { "" } else { "+{late}" }).pad_start(4)
+  style = Style { reverse: is_selected }
+  frame.put(
+    1,
+    row,
+    "{plan.callsign} {plan.weight.mark} {plan.home.title.pad_end(7)}{late_text} ",
+    style,
+  )
+  if departure.misses_curfew() {
+    return frame.append("past curfew ", Style { ..look.danger, reverse: is_selected })
+  }
+
+  frame.append("{time_text(departure.leaves)} ", style)
+  if forecast.sky_at(day, departure.arrives).is_flyable() {
+    frame.append("{time_text(departure.arrives)} ", style)
+  } else {
+    frame.append("{time_text(departure.arrives)}!", Style { ..look.danger, reverse: is_selected })
+  }
+}
