@@ -29,7 +29,10 @@ pub fn Plan.fuel_to_divert(self, position: Point) -> Int {
   position.minutes_to(@alternate.position) + reserve
 }
 
-pub type DiversionReason = short_of_fuel | stacks_full
+pub table DiversionReason | text: Str {
+  short_of_fuel           | "short of fuel"
+  stacks_full             | "stacks full"
+}
 
 pub type Phase =
   | at_home

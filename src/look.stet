@@ -19,3 +19,5 @@ pub table stack_style(stack: Stack) -> Style {
 pub fn fuel_style(spare_minutes: Int) -> Style {
   if spare_minutes < 10 { danger } else if spare_minutes < 20 { caution } else { plain }
 }
+
+pub fn dollars(amount: Int) -> Text { "${amount.with_commas()}" }

@@ -6,6 +6,7 @@ import ./boards
 import ./clock { time_text }
 import ./look
 import ./map { Point }
+import ./outlook
 import ./radar
 import ./stacks { Stack }
 import ./weather { Approach }
@@ -13,6 +14,7 @@ import ./weather { Approach }
 const min_columns = 80
 const min_rows = 24
 const refusal_time = 3s
+const news_minutes = 5
 
 const key_rows: List<List<(Str, Str)>> = [
   [("a b c", "stack"), ("←↑↓→", "move it"), ("r", "runway"), ("g", "ground stop"), ("- +", "flow")],
@@ -46,7 +48,15 @@ fn tower(edit app: App) {
     ui.column(width: :fixed(boards.width), () => side_boards(app))
   })
 
-  refusal_line(edit app)
+  ui.row(height: :fixed(outlook.height), () => {
+    ui.canvas((edit frame) => outlook.draw_forecast(edit frame, app.day))
+    ui.canvas(
+      width: :fixed(boards.width),
+      (edit frame) => outlook.draw_costs(edit frame, app.day.report()),
+    )
+  })
+
+  status_line(edit app)
   for keys in key_rows { key_line(keys) }
 
   policy_keys(edit app)
@@ -118,9 +128,17 @@ fn wind_text(knots: Int) -> Text {
   "Wind {if knots > 0 { "→" } else { "←" }} {knots.abs()} kt"
 }
 
-fn refusal_line(edit app: App) {
-  ui.label(" {app.refusal}", style: look.caution)
-  if not app.refusal.is_empty() and ui.after(app.refusal, refusal_time) { app.refusal.clear() }
+// Shows the most pressing of a refused key, fresh news and advice.
+fn status_line(edit app: App) {
+  if not app.refusal.is_empty() {
+    ui.label(" {app.refusal}", style: look.caution)
+    if ui.after(app.refusal, refusal_time) { app.refusal.clear() }
+  } else if app.day.events.last() is some(event) and app.day.now - event.time < news_minutes {
+    (text, style) = outlook.headline(app.day, event)
+    ui.label(" {text}", style: style)
+  } else {
+    ui.label(" {outlook.advice(app.day) else ""}", style: look.caution)
+  }
 }
 
 fn key_line(keys: [(Str, Str)]) {

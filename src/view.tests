@@ -1,3 +1,6 @@
+import ./day { Day }
+import ./samples { sample_plan, storm_over }
+
 // A Session runs the view with no terminal.
 
 type Player { app: App = App.new(1), session: ui.Session = ui.Session.new((80, 24)) }
@@ -120,4 +123,49 @@ test "the flight keys do nothing once every flight has left" {
   var player = Player {}
   player.app.day.run_until(18 * 60 + 30)
   expect player.press("jkdu").contains("No flights are left.")
+}
+
+// Returns a player whose day has one flight, which can't land from the west.
+fn facing_a_storm() -> Player {
+  var player = Player {}
+  player.app.day = Day.new([sample_plan()], storm_over(-4, 0, 600, 800))
+  player
+}
+
+test "the forecast shows each direction, and when the flight is due" {
+  var player = facing_a_storm()
+  screen = player.screen()
+  expect line_from(screen, ">rwy 09").starts_with(">rwy 09" + "██".repeat(20))
+  expect line_from(screen, " rwy 27").starts_with(" rwy 27" + "──".repeat(20))
+
+  // It's 10:59, and the flight is due seven steps later, at 11:34.
+  expect line_from(screen, " due").starts_with(" due   " + "  ".repeat(7) + "1 ")
+}
+
+test "the screen advises turning the runway, until that's done" {
+  var player = facing_a_storm()
+  expect player.screen().contains("Press r")
+  expect not player.press("r").contains("Press r")
+}
+
+test "the screen warns of planes in a storm, and of a runway that's starved" {
+  var player = Player {}
+  player.app.day = Day.new([sample_plan()], storm_over(0, 0, 600, 700))
+  player.app.day.policy.is_ground_stopped = true
+  player.app.day.run_until(705)
+  expect player.screen().contains("standing idle")
+
+  var stormy = storm_over(0, 0, 600, 800)
+  stormy.storms.append(storm_over(-7, -3, 680, 800).storms)
+  player.app.day = Day.new([sample_plan()], stormy)
+  player.app.day.run_until(685)
+  expect player.screen().contains("burning double") and player.screen().contains("IN STORM")
+}
+
+test "a diversion is announced and charged at once" {
+  var player = facing_a_storm()
+  while player.app.day.events.is_empty() { player.app.day.advance() }
+  screen = player.screen()
+  expect screen.contains("KS100 diverts to Northby: short of fuel.")
+  expect line_from(screen, "Flights lost, 1").ends_with(" $8,000")
 }
