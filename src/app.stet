@@ -1,6 +1,7 @@
 // The state of the interface, and what the player can do to it.
 import ./day { Day }
 import ./map { Point }
+import ./report { Report }
 import ./stacks { Stack }
 import ./traffic { FlightId }
 
@@ -14,6 +15,8 @@ pub table Speed | period: Duration | mark: Str {
 pub data App {
   day_number: u32,
   day: Day,
+  // How the same day goes with nobody at the controls.
+  left_alone: Report,
   speed: Speed = :normal,
   is_paused: Bool = false,
   selected_stack: Stack = :alder,
@@ -21,9 +24,20 @@ pub data App {
   picked_flight: FlightId = 0,
   // Why the last key did nothing.
   refusal: Text = "",
+  is_listing_flights: Bool = false,
 }
 
-pub fn App.new(day_number: u32) -> App { App { day_number, day: Day.generate(day_number) } }
+pub fn App.new(day_number: u32) -> App {
+  day = Day.generate(day_number)
+  var unattended = copy day
+  unattended.run_to_end()
+  App { day_number, day, left_alone: unattended.report() }
+}
+
+pub fn App.replay_day(edit self) { self = App.new(@day_number) }
+
+// After the last day comes day 0.
+pub fn App.start_next_day(edit self) { self = App.new(@day_number +% 1) }
 
 pub fn App.next_speed(edit self) { @speed = Speed.all[(Int(@speed) + 1) % Speed.all.size] }
 

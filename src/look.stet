@@ -5,6 +5,7 @@ import ./stacks { Stack }
 
 pub const plain = Style {}
 pub const strong = Style { bold: true }
+pub const banner = Style { bold: true, reverse: true }
 pub const faint = Style { dim: true }
 pub const good = Style { color: :green }
 pub const caution = Style { color: :yellow }

@@ -6,10 +6,10 @@ import ./traffic { Traffic }
 import ./weather { Sky }
 
 // The prices, in dollars.
-pub const fuel_kg_price = 1
-pub const idle_minute_price = 1000
-pub const diversion_price = 8000
-pub const cancellation_price = 12000
+const fuel_kg_price = 1
+const idle_minute_price = 1000
+const diversion_price = 8000
+const cancellation_price = 12000
 
 // A flight is late when it's more than this many minutes behind.
 const grace_minutes = 5
@@ -100,7 +100,11 @@ pub fn Report.idle_minutes(self) -> Int { @starved_minutes + @out_of_reach_minut
 
 pub fn Report.fuel_cost(self) -> Int { @fuel_kg * fuel_kg_price }
 
-pub fn Report.idle_cost(self) -> Int { @idle_minutes() * idle_minute_price }
+pub fn Report.starved_cost(self) -> Int { @starved_minutes * idle_minute_price }
+
+pub fn Report.out_of_reach_cost(self) -> Int { @out_of_reach_minutes * idle_minute_price }
+
+pub fn Report.idle_cost(self) -> Int { @starved_cost() + @out_of_reach_cost() }
 
 pub fn Report.diversion_cost(self) -> Int { @diverted * diversion_price }
 

@@ -4,6 +4,7 @@ import extra/tui { Run, Style }
 import ./app { App }
 import ./boards
 import ./clock { time_text }
+import ./evening
 import ./look
 import ./map { Point }
 import ./outlook
@@ -33,12 +34,35 @@ pub fn show(edit app: App) {
   ui.with_size((columns, rows) => {
     if columns < min_columns or rows < min_rows {
       ui.text("The game waits until the window is {min_columns} by {min_rows}. Press q to quit.")
+    } else if app.day.is_over() {
+      evening_report(edit app)
     } else {
       tower(edit app)
     }
   })
 
   if ui.is_pressed(:char('q')) { ui.quit() }
+}
+
+// The report appears by itself, so its keys are ones that the player wasn't just using.
+fn evening_report(edit app: App) {
+  ui.label(" Evening report, day {app.day_number}", style: look.banner)
+  if app.is_listing_flights {
+    evening.flight_list(app.day.traffic.flights)
+  } else {
+    evening.summary(app.day, app.left_alone)
+  }
+
+  other_page = if app.is_listing_flights {
+    "back to the totals (↑↓ scroll)"
+  } else {
+    "list every flight"
+  }
+
+  key_line([("l", other_page), ("p", "play it again"), ("n", "next day"), ("q", "quit")])
+  if ui.is_pressed(:char('l')) { app.is_listing_flights = not app.is_listing_flights }
+  if ui.is_pressed(:char('p')) { app.replay_day() }
+  if ui.is_pressed(:char('n')) { app.start_next_day() }
 }
 
 fn tower(edit app: App) {

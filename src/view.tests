@@ -3,7 +3,11 @@ import ./samples { sample_plan, storm_over }
 
 // A Session runs the view with no terminal.
 
-type Player { app: App = App.new(1), session: ui.Session = ui.Session.new((80, 24)) }
+type Player { app: App, session: ui.Session }
+
+fn Player.new() -> Player {
+  Player { app: App.new(1), session: ui.Session.new((80, 24)) }
+}
 
 fn Player.screen(edit self) -> Text {
   edit app = @app
@@ -27,7 +31,7 @@ fn Player.wait(edit self, time: Duration) -> Text {
 }
 
 test "the clock runs until it's paused" {
-  var player = Player {}
+  var player = Player.new()
   expect player.screen().contains("12:00")
   expect player.wait(2s).contains("12:04")
   _ = player.press(" ")
@@ -35,7 +39,7 @@ test "the clock runs until it's paused" {
 }
 
 test "f changes the speed" {
-  var player = Player {}
+  var player = Player.new()
   _ = player.press("f")
   expect player.wait(3s).contains("12:20 >>> ")
   _ = player.press("f")
@@ -43,13 +47,13 @@ test "f changes the speed" {
 }
 
 test "r turns the runway around" {
-  var player = Player {}
+  var player = Player.new()
   expect player.screen().contains("Runway 09") and player.screen().contains(">>═══")
   expect player.press("r").contains("Runway 27") and player.screen().contains("═══<<")
 }
 
 test "the arrows move the chosen stack, and the screen says when they can't" {
-  var player = Player {}
+  var player = Player.new()
   expect player.press("b\x1b[A\x1b[C\x1b[C").contains("┃ B ┃")
   expect player.app.day.policy.fix(:birch) == Point { x: 9, y: 2 }
   expect player.press("\x1b[C".repeat(3)).contains("has to stay on the radar")
@@ -57,13 +61,13 @@ test "the arrows move the chosen stack, and the screen says when they can't" {
 }
 
 test "the radar shows a storm that closes the runway" {
-  var player = Player {}
+  var player = Player.new()
   while player.app.day.sky().is_flyable() { player.app.day.advance() }
   expect player.screen().contains("CLOSED") and player.screen().contains("▓▓")
 }
 
 test "the game waits while the window is too small" {
-  var player = Player {}
+  var player = Player.new()
   player.session.resize(each((79, 24), (80, 23), (1, 1), (0, 0)))
   _ = player.wait(2s)
   player.session.resize((200, 60))
@@ -77,7 +81,7 @@ fn line_from(screen: Str, text: Str) -> Text {
 }
 
 test "the stack board shows each holding plane at its level, with its spare fuel" {
-  var player = Player {}
+  var player = Player.new()
   while player.app.day.traffic.flights.count(flight => flight.phase is :holding(_)) < 7 {
     player.app.day.advance()
   }
@@ -92,7 +96,7 @@ test "the stack board shows each holding plane at its level, with its spare fuel
 }
 
 test "d delays the selected flight, and u takes that back" {
-  var player = Player {}
+  var player = Player.new()
   second = player.app.day.departure_queue()[1]
   plan = copy player.app.day.flight(second).plan
   expect line_from(player.press("jjkdd"), plan.callsign)
@@ -102,14 +106,14 @@ test "d delays the selected flight, and u takes that back" {
 }
 
 test "the departures scroll as far as the last, which can be delayed past the curfew" {
-  var player = Player {}
+  var player = Player.new()
   last = copy player.app.day.flight(79).plan.callsign
   expect player.press("j".repeat(100)).contains(last)
   expect line_from(player.press("d".repeat(20)), last).contains("past curfew")
 }
 
 test "g stops departures, and - and + set their flow" {
-  var player = Player {}
+  var player = Player.new()
   at_home = player.app.day.report().at_home
   expect player.press("g---+").contains("flow 15 an hour STOPPED")
   _ = player.wait(10s)
@@ -120,14 +124,14 @@ test "g stops departures, and - and + set their flow" {
 }
 
 test "the flight keys do nothing once every flight has left" {
-  var player = Player {}
+  var player = Player.new()
   player.app.day.run_until(18 * 60 + 30)
   expect player.press("jkdu").contains("No flights are left.")
 }
 
 // Returns a player whose day has one flight, which can't land from the west.
 fn facing_a_storm() -> Player {
-  var player = Player {}
+  var player = Player.new()
   player.app.day = Day.new([sample_plan()], storm_over(-4, 0, 600, 800))
   player
 }
@@ -149,7 +153,7 @@ test "the screen advises turning the runway, until that's done" {
 }
 
 test "the screen warns of planes in a storm, and of a runway that's starved" {
-  var player = Player {}
+  var player = Player.new()
   player.app.day = Day.new([sample_plan()], storm_over(0, 0, 600, 700))
   player.app.day.policy.is_ground_stopped = true
   player.app.day.run_until(705)
@@ -168,4 +172,49 @@ test "a diversion is announced and charged at once" {
   screen = player.screen()
   expect screen.contains("KS100 diverts to Northby: short of fuel.")
   expect line_from(screen, "Flights lost, 1").ends_with(" $8,000")
+}
+
+test "the evening report totals both mistakes" {
+  // One plane circles for 23 minutes, and the other is kept at home until long after the storm.
+  var player = Player.new()
+  player.app.day = Day.new([sample_plan(), sample_plan(departs: 670)], storm_over(0, 0, 600, 700))
+  player.app.day.run_until(665)
+  _ = player.press("g")
+  player.app.day.run_until(720)
+  _ = player.press("g")
+
+  screen = player.wait(15s)
+  expect screen.contains("2 flights were scheduled: 2 landed, 0 diverted and 0 canceled.")
+  expect line_from(screen, "Holding too many").contains("920 kg of fuel in 23 min")
+  expect line_from(screen, "Holding too many").ends_with(" $920")
+  expect line_from(screen, "Holding too few").ends_with(" $35,000")
+  expect line_from(screen, "Out of position").ends_with(" $7,000")
+  expect line_from(screen, "Total").ends_with(" $42,920")
+}
+
+test "the evening's list has every flight once" {
+  var player = Player.new()
+  player.app.day.policy.flow = :six_an_hour
+  player.app.day.run_to_end()
+  player.session.resize((80, 90))
+  screen = player.press("l")
+  for flight in player.app.day.traffic.flights { expect screen.count(flight.plan.callsign) == 1 }
+
+  report = player.app.day.report()
+  expect screen.count("landed on") == report.landed
+  expect screen.count("diverted to") == report.diverted
+  expect screen.count("canceled") == report.canceled > 0
+
+  player.session.resize((80, 24))
+  last = copy player.app.day.flight(79).plan.callsign
+  expect not player.screen().contains(last) and player.press("\x1b[F").contains(last)
+}
+
+test "in the evening, p plays the same day again and n the next" {
+  (key, title) = each(("p", "Day 1"), ("n", "Day 2"))
+  var player = Player.new()
+  player.app.day.run_to_end()
+  expect player.screen().contains("just as well without you")
+  screen = player.press(key)
+  expect screen.contains(title) and screen.contains("12:00")
 }

@@ -1,0 +1,13 @@
+expect verdict(35, 100) == "You saved 65%. Superb: the airlines hardly noticed the weather."
+expect verdict(50, 100) == "You saved 50%. A good day's work."
+expect verdict(101, 100).contains("better without you")
+expect verdict(0, 0).contains("just as well")
+
+test "the lesson is about the costliest mistake" {
+  nothing = Report.of([], [])
+  expect lesson(Report { ..nothing, diverted: 2, starved_minutes: 15 })
+    .contains("keep flights at home")
+  expect lesson(Report { ..nothing, diverted: 2, starved_minutes: 17 }).contains("let flights go")
+  expect lesson(Report { ..nothing, fuel_kg: 900, out_of_reach_minutes: 1 })
+    .contains("turn the runway")
+}
