@@ -24,6 +24,7 @@ pub data App {
   picked_flight: FlightId = 0,
   // Why the last key did nothing.
   refusal: Text = "",
+  is_briefing: Bool = false,
   is_listing_flights: Bool = false,
 }
 

@@ -31,13 +31,13 @@ test "when the storm clears, a plane that's short of fuel goes first" {
   plans = [
     sample_plan(extra_fuel: 60),
     sample_plan(extra_fuel: 60),
-    sample_plan(departs: 665, extra_fuel: 10),
+    sample_plan(departs: 665, extra_fuel: 15),
   ]
   expect landing_times(Day.new(plans, storm_over(0, 0, 600, 700))) == [709, 711, 707]
 }
 
 test "a plane isn't cleared for an approach that it can't afford" {
-  var day = Day.new([sample_plan(extra_fuel: 12)], storm_over(0, 0, 600, 700))
+  var day = Day.new([sample_plan(extra_fuel: 17)], storm_over(0, 0, 600, 700))
   while not day.is_over() {
     day.advance()
     expect day.flight(0).phase is not :cleared(_)

@@ -9,8 +9,8 @@ import ./stacks { Hold }
 // The fuel that a plane must still have when it reaches its alternate.
 pub const reserve = 30
 
-// What a timetable adds to the straight line, for the way round by a stack and a gate.
-const routing_minutes = 10
+// What the way round by a stack and a gate typically adds to the straight line.
+const routing_minutes = 5
 
 // A line of the timetable. `extra_fuel` is what the plane carries for holding.
 pub data Plan {

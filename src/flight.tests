@@ -10,7 +10,7 @@ fn holding_overhead() -> Flight {
 }
 
 test "a plane sets out with fuel for the trip, holding, its alternate and the reserve" {
-  expect Flight.new(sample_plan()).fuel == 24 + 10 + 20 + 18 + 30
+  expect Flight.new(sample_plan()).fuel == 24 + 5 + 25 + 18 + 30
   expect holding_overhead().spare_fuel() == 30
 }
 

@@ -19,7 +19,7 @@ test "a ground stop is projected to end now" {
   day.run_until(665)
   day.policy.is_ground_stopped = true
   day.run_until(675)
-  expect arrivals(day) == [660 + 34, 676 + 34]
+  expect arrivals(day) == [660 + 29, 676 + 29]
 }
 
 test "the forecast is right about now, and within ten minutes for an hour ahead" {

@@ -13,9 +13,10 @@ with Env = FakeEnv.new(),
 test "q quits, and the terminal is put back" {
   // If the q were lost, the program would rightly keep running.
   run_as_written()
+  Stdin.after(1s, " ")
   Stdin.after(2s, "q")
   expect main() == 0 and Terminal.mode is :normal
-  expect Stdout.out.contains("12:00")
+  expect Stdout.out.contains("HOLDING ABOVE THE STORM") and Stdout.out.contains("12:00")
 }
 
 test "Ctrl-C isn't a success" {
@@ -34,4 +35,17 @@ test "the terminal is put back after SIGTERM" {
 test "it says so if there's no terminal" {
   Terminal.attached = false
   expect main() == 1 and Log.lines.any(line => line.contains("can't use the terminal"))
+}
+
+test "--day picks the day" {
+  run_as_written()
+  Env.arguments = ["--day", "4294967295"]
+  Stdin.after(1s, " ")
+  Stdin.after(2s, "q")
+  expect main() == 0 and Stdout.out.contains("Day 4294967295")
+}
+
+test "a day that isn't a number in range is refused" {
+  Env.arguments = ["--day", each("monday", "-1", "4294967296")]
+  expect main() == 2
 }

@@ -12,7 +12,7 @@ const diversion_price = 8000
 const cancellation_price = 12000
 
 // A flight is late when it's more than this many minutes behind.
-const grace_minutes = 5
+const grace_minutes = 10
 
 // What the runway did for one minute. It's idle if the weather would let a late flight land at one
 // end or the other, and none does.

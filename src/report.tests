@@ -38,7 +38,7 @@ test "a delay that's timed to the end of the storm burns no fuel" {
   var day = Day.new([sample_plan()], storm_over(0, 0, 600, 697))
   for _ in 0..2 { day.delay(0) }
 
-  // It was due at 694, so it's late from 700, and it lands at 704.
+  // It was due at 689, so it's late from 700, and it lands at 704.
   report = evening(day)
   expect report.fuel_kg == 0 and report.total_cost() == 4 * 1000
 }

@@ -5,7 +5,7 @@ import ./flight { Plan }
 import ./weather { Storm, Vector, Weather }
 
 // Ashford is 24 minutes from the airport, and Northby is 18.
-pub fn sample_plan(departs: Minute = 660, weight: Weight = :medium, extra_fuel: Size = 20) -> Plan {
+pub fn sample_plan(departs: Minute = 660, weight: Weight = :medium, extra_fuel: Size = 25) -> Plan {
   Plan { callsign: "KS100", weight, home: :ashford, alternate: :northby, departs, extra_fuel }
 }
 

@@ -48,7 +48,7 @@ fn plan_for(edit rng: Rng, number: Int, due: Minute) -> Plan {
     home: homes[rng.below(homes.size)],
     alternate: Alternate.all[rng.below(Alternate.all.size)],
     departs: due,
-    extra_fuel: rng.between(25, 55),
+    extra_fuel: rng.between(30, 60),
   }
 
   plan.departs -= plan.trip_minutes()

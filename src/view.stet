@@ -1,8 +1,9 @@
 // What the screen shows, and what each key does.
 import extra/term_ui as ui
-import extra/tui { Run, Style }
+import extra/tui { Key, Run, Style }
 import ./app { App }
 import ./boards
+import ./briefing
 import ./clock { time_text }
 import ./evening
 import ./look
@@ -25,6 +26,7 @@ const key_rows: List<List<(Str, Str)>> = [
     ("u", "undo"),
     ("space", "pause"),
     ("f", "speed"),
+    ("?", "help"),
     ("q", "quit"),
   ],
 ]
@@ -34,6 +36,8 @@ pub fn show(edit app: App) {
   ui.with_size((columns, rows) => {
     if columns < min_columns or rows < min_rows {
       ui.text("The game waits until the window is {min_columns} by {min_rows}. Press q to quit.")
+    } else if app.is_briefing {
+      briefing_page(edit app)
     } else if app.day.is_over() {
       evening_report(edit app)
     } else {
@@ -42,6 +46,14 @@ pub fn show(edit app: App) {
   })
 
   if ui.is_pressed(:char('q')) { ui.quit() }
+}
+
+fn briefing_page(edit app: App) {
+  briefing.show()
+  key_line([("space", "to the tower"), ("q", "quit")])
+  for key in [Key.char(' '), :enter, :escape, :char('?')] {
+    if ui.is_pressed(key) { app.is_briefing = false }
+  }
 }
 
 // The report appears by itself, so its keys are ones that the player wasn't just using.
@@ -86,6 +98,7 @@ fn tower(edit app: App) {
   policy_keys(edit app)
   departure_keys(edit app)
   if ui.is_pressed(:char(' ')) { app.is_paused = not app.is_paused }
+  if ui.is_pressed(:char('?')) { app.is_briefing = true }
   if ui.is_pressed(:char('f')) { app.next_speed() }
   if not app.is_paused and ui.every("minute", app.speed.period) { app.day.advance() }
 }

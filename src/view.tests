@@ -1,5 +1,6 @@
 import ./day { Day }
 import ./samples { sample_plan, storm_over }
+import ./weather { Weather }
 
 // A Session runs the view with no terminal.
 
@@ -47,7 +48,9 @@ test "f changes the speed" {
 }
 
 test "r turns the runway around" {
+  // This day has no plane on the final to hide its chevrons.
   var player = Player.new()
+  player.app.day = Day.new([sample_plan()], Weather {})
   expect player.screen().contains("Runway 09") and player.screen().contains(">>═══")
   expect player.press("r").contains("Runway 27") and player.screen().contains("═══<<")
 }
@@ -142,8 +145,8 @@ test "the forecast shows each direction, and when the flight is due" {
   expect line_from(screen, ">rwy 09").starts_with(">rwy 09" + "██".repeat(20))
   expect line_from(screen, " rwy 27").starts_with(" rwy 27" + "──".repeat(20))
 
-  // It's 10:59, and the flight is due seven steps later, at 11:34.
-  expect line_from(screen, " due").starts_with(" due   " + "  ".repeat(7) + "1 ")
+  // It's 10:59, and the flight is due six steps later, at 11:29.
+  expect line_from(screen, " due").starts_with(" due   " + "  ".repeat(6) + "1 ")
 }
 
 test "the screen advises turning the runway, until that's done" {
@@ -217,4 +220,13 @@ test "in the evening, p plays the same day again and n the next" {
   expect player.screen().contains("just as well without you")
   screen = player.press(key)
   expect screen.contains(title) and screen.contains("12:00")
+}
+
+test "? shows all of the briefing, and the clock waits for it" {
+  var player = Player.new()
+  expect player.screen().contains("? help  q quit")
+  screen = player.press("?")
+  expect screen.contains("f changes the speed.") and not screen.contains("…")
+  _ = player.wait(2s)
+  expect player.press(each(" ", "\r", "?")).contains("12:00 >>")
 }

@@ -29,8 +29,12 @@ fn main() {
   :started(child) = exec.start(program, options) else panic("it didn't start")
   terminal = Exec.stream(child, :input) else panic("it has no terminal")
   var screen = tui.Pane.new(80, 24, 0)
-  wait_for(terminal, edit screen, "12:00")
-  wait_for(terminal, edit screen, "12:02")
+  wait_for(terminal, edit screen, "HOLDING ABOVE THE STORM")
+  terminal.add(" ".bytes)
+  wait_for(terminal, edit screen, "Runway 09")
+  terminal.add("rf".bytes)
+  wait_for(terminal, edit screen, "Runway 27")
+  wait_for(terminal, edit screen, "12:1")
   terminal.add("q".bytes)
 
   // Read to the end, since it can't end while the terminal's buffer is full.
