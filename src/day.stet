@@ -32,6 +32,9 @@ pub type Day {
   pub readonly events: List<Event> = [],
   pub readonly history: List<Sample> = [],
 }
+  // **Accounts.** Nothing that happens in a day adds, drops or swaps a flight, or changes one that
+  // has finished.
+  claim every method { @traffic.follows(old @traffic) }
 
 // The day begins just before its first departure.
 pub fn Day.new(plans: [Plan], take weather: Weather) -> Day {

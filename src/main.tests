@@ -2,6 +2,7 @@
 import sockets { FakeSignals }
 import system { FakeEnv, FakeLog, FakeStdin, FakeStdout }
 import unix { FakeTerminal }
+import extra/tui
 
 with Env = FakeEnv.new(),
   Log = FakeLog.new(),
@@ -9,6 +10,14 @@ with Env = FakeEnv.new(),
   Stdin = FakeStdin { input: [], stays_open: true },
   Stdout, Console = FakeStdout.new(),
   Terminal = FakeTerminal.new()
+
+// Only the cells that change are written, so this plays the output on a terminal emulator, up to
+// the point where the program leaves the full screen.
+fn last_screen() -> Text {
+  var pane = tui.Pane.new(80, 24, 0)
+  _ = pane.push(Stdout.out.cut_bytes("\x1b[?1049l").0)
+  pane.frame(0).text()
+}
 
 test "q quits, and the terminal is put back" {
   // If the q were lost, the program would rightly keep running.
@@ -48,4 +57,13 @@ test "--day picks the day" {
 test "a day that isn't a number in range is refused" {
   Env.arguments = ["--day", each("monday", "-1", "4294967296")]
   expect main() == 2
+}
+
+test "a whole day can be played through to its evening report" {
+  run_as_written()
+  set_time_limit(120s)
+  Env.arguments = ["--day", "1"]
+  Stdin.after(1s, " f")
+  Stdin.after(2m, "q")
+  expect main() == 0 and last_screen().contains("80 flights were scheduled")
 }

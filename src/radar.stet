@@ -142,6 +142,7 @@ fn draw_stack(edit frame: Frame, fix: (Int, Int), stack: Stack, is_selected: Boo
 fn draw_callsign(edit frame: Frame, scale: Scale, flight: Flight) {
   if flight.phase is :inbound | :diverting(_) {
     (column, row) = scale.cell(flight.position)
+    if column < 0 { return }  // Only the end of it would show.
     style = if flight.phase is :inbound { look.faint } else { Style { color: :red } }
     frame.put(column + 1, row, flight.plan.callsign, style)
   }

@@ -19,10 +19,12 @@ pub type Traffic { pub readonly flights: List<Flight> }
     every j in 0..@flights.size { i == j or are_spaced(@flights[i], @flights[j]) }
   }
   // **Accounts.** No flight is added, dropped or swapped, and each can end only once.
-  claim every method {
-    @flights.size == (old @flights).size
-      and every i in 0..@flights.size { can_follow((old @flights)[i], @flights[i]) }
-  }
+  claim every method { @follows(old self) }
+
+pub spec fn Traffic.follows(self, earlier: Traffic) -> Bool {
+  @flights.size == earlier.flights.size
+    and every i in 0..@flights.size { can_follow(earlier.flights[i], @flights[i]) }
+}
 
 spec fn share_a_level(a: Flight, b: Flight) -> Bool {
   a.phase is :holding(first) and b.phase is :holding(second) and first == second

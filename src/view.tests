@@ -230,3 +230,21 @@ test "? shows all of the briefing, and the clock waits for it" {
   _ = player.wait(2s)
   expect player.press(each(" ", "\r", "?")).contains("12:00 >>")
 }
+
+test "any keys leave a screen that can be drawn, at any size and hour" (
+  choices: List<u8>,
+  columns: u8,
+  rows: u8,
+  hour: u8,
+) {
+  var player = Player.new()
+  player.session.resize((80 + columns % 60, 24 + rows % 20))
+  player.app.day.run_until((12 + hour % 10) * 60)
+  _ = player.screen()
+  for choice in choices.first_items(20) {
+    events = player.session.active_events()
+    player.session.send_event(events[choice % events.size])
+    player.session.advance(500ms)
+    expect player.screen().contains("q quit")
+  }
+}
