@@ -16,3 +16,35 @@
 5. No plane lands through a storm, or with too much wind behind it.
 6. Only a flight that's still at home can be delayed, and none leaves before its time.
 7. The evening report charges for both mistakes: the fuel burned in holding, and the idle runway.
+
+## Other rules
+- A plane flies one square of the map a minute. Fuel is counted in minutes, and the reserve is 30.
+- Each plane carries 30 to 60 minutes of fuel for holding. It has less to spare in a stack that's
+  far from its alternate.
+- There are three stacks of six levels. A plane joins above the highest plane, and steps down one
+  level a minute into an empty one.
+- A plane heads for the stack with the shortest way to the runway, avoiding one that's full, in a
+  storm or cut off by one. It diverts if it gets there and the top level of every stack is taken.
+- A stack stays on the radar, three squares from the others and two from the final approaches. It
+  jumps over what's in its way, and its planes fly after it, still holding.
+- Holding inside a storm burns double. Planes that are inbound or diverting fly above the weather.
+- No plane is cleared while a storm lies between it and the final approach, or if it would reach
+  the runway without its diversion fuel.
+- Planes land in the order that they first reached a stack, unless a later one fits in without
+  delaying them. One that would land with 10 minutes or less to spare goes first, from any level.
+- The gap behind a heavy plane is 4 minutes, or 5 before a light one. It's 3 for a light plane
+  behind a medium one, and otherwise 2.
+- A tailwind of 5 to 10 knots when a plane is cleared adds a minute to the gap behind it. A stronger
+  one closes that direction.
+- When an approach closes, every plane that's cleared for it goes around, and keeps its place in
+  the queue. When the player turns the runway, cleared planes still land the old way.
+- A delay counts from the flight's time in the timetable and its earlier delays, or from now if
+  that's later. Flights that are still at home at 20:00 are canceled.
+- The forecast has the weather moving up to 15% too fast or too slowly. During a ground stop, the
+  board and the forecast show what would happen if it ended now.
+- A flight is late when it's more than 10 minutes behind. The runway isn't idle during the gap
+  behind a landing. Idle time is "out of position" if a plane has been in the air that much longer
+  than its trip should take, and otherwise "holding too few".
+- Fuel burned in a stack costs $1 a kg, at 10, 40 or 110 kg a minute for a light, medium or heavy
+  plane. An idle minute costs $1,000, a diversion $8,000 and a cancellation $12,000.
+- The clock stops during the briefing, and while the window is too small. Nothing is saved.
