@@ -57,8 +57,8 @@ storm comes, and let them go while it's still overhead.
 
 ## What's proved
 - No two planes are ever assigned the same level of one stack.
-- Wherever a plane is, it has the fuel to reach its alternate with 30 minutes left. It diverts for
-  fuel only when flying on for one more minute would break that.
+- Wherever a plane is, it has the fuel to reach its alternate with 30 minutes left. Each minute that
+  it's flown, it carries on if that stays true, and otherwise turns for the alternate.
 - As a day runs, no flight is added, dropped or swapped, and one that has landed, diverted or been
   canceled never changes again. The report's counts add up to the number of flights.
 - No flight leaves before its time in the timetable, and one that has left can't be delayed.
@@ -71,10 +71,13 @@ storm comes, and let them go while it's still overhead.
   is over.
 
 ## What's only tested
-That every day ends, that no plane lands through a storm or with too much tailwind, the controller's
-order, stepping down, the flow and the ground stop, the forecast, the report's fuel and idle totals,
-and the screen. The tests play whole days at random and check the rules each minute. They also play
-simple strategies, to check that holding too many and holding too few both lose to good timing.
+- Every day ends, and every plane in the air burns fuel each minute.
+- No plane lands through a storm, or with too much tailwind.
+- The controller's order, stepping down, the flow, the ground stop, the forecast, the report's fuel
+  and idle totals, and the screen.
+
+The tests play whole days at random and check the rules each minute. They also play simple
+strategies, to check that holding too many and holding too few both lose to good timing.
 
 ## The code
 src/day.stet runs a minute of the game, and is the place to start. The rules about one plane are in
