@@ -83,6 +83,20 @@ pub fn Report.of(flights: [Flight], history: [Sample]) -> Report {
     result.landed + result.diverted + result.canceled == flights.size
   }
 
+  // Each flight is in the count that its phase names.
+  claim result.at_home == flights.count(flight => flight.phase is :at_home)
+  claim result.arriving
+    == flights.count(flight => flight.phase is :inbound | :holding(_) | :cleared(_))
+  claim result.landed == flights.count(flight => flight.phase is :landed(_))
+  claim result.diverted == flights.count(flight => flight.phase is :diverting(_) | :diverted(_))
+  claim result.canceled == flights.count(flight => flight.phase is :canceled)
+
+  // **Mistakes.** It totals all the fuel that was burned in a stack, and every idle minute.
+  claim result.minutes_held == flights.sum(flight => flight.minutes_held)
+  claim result.fuel_kg == flights.sum(flight => kg_burned_holding(flight))
+  claim result.starved_minutes == history.count(sample => sample.runway is :starved)
+  claim result.out_of_reach_minutes == history.count(sample => sample.runway is :out_of_reach)
+
   Report {
     at_home: flights.count(flight => flight.phase is :at_home),
     arriving: flights.count(flight => flight.phase.is_arriving()),
@@ -96,20 +110,40 @@ pub fn Report.of(flights: [Flight], history: [Sample]) -> Report {
   }
 }
 
+spec fn kg_burned_holding(flight: Flight) -> Int {
+  match flight.plan.weight {
+    :light => 10 * flight.fuel_burned_holding
+    :medium => 40 * flight.fuel_burned_holding
+    :heavy => 110 * flight.fuel_burned_holding
+  }
+}
+
 pub fn Report.idle_minutes(self) -> Int { @starved_minutes + @out_of_reach_minutes }
 
-pub fn Report.fuel_cost(self) -> Int { @fuel_kg * fuel_kg_price }
+pub fn Report.fuel_cost(self) -> Int {
+  claim result == @fuel_kg
+
+  @fuel_kg * fuel_kg_price
+}
 
 pub fn Report.starved_cost(self) -> Int { @starved_minutes * idle_minute_price }
 
 pub fn Report.out_of_reach_cost(self) -> Int { @out_of_reach_minutes * idle_minute_price }
 
-pub fn Report.idle_cost(self) -> Int { @starved_cost() + @out_of_reach_cost() }
+pub fn Report.idle_cost(self) -> Int {
+  claim result == 1000 * (@starved_minutes + @out_of_reach_minutes)
+
+  @starved_cost() + @out_of_reach_cost()
+}
 
 pub fn Report.diversion_cost(self) -> Int { @diverted * diversion_price }
 
 pub fn Report.cancellation_cost(self) -> Int { @canceled * cancellation_price }
 
 pub fn Report.total_cost(self) -> Int {
+  // **Mistakes.** Both are charged for, and so is each flight that's lost.
+  spec idle_minutes = @starved_minutes + @out_of_reach_minutes
+  claim result == @fuel_kg + 1000 * idle_minutes + 8000 * @diverted + 12000 * @canceled
+
   @fuel_cost() + @idle_cost() + @diversion_cost() + @cancellation_cost()
 }

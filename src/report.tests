@@ -1,6 +1,6 @@
 import ./aircraft { Weight }
 import ./day { Day }
-import ./samples { sample_plan, storm_over }
+import ./samples { sample_plan, storm_in_alder, storm_over }
 import ./weather { Weather }
 
 fn evening(take day: Day) -> Report {
@@ -20,6 +20,13 @@ test "holding is charged by the fuel that each kind of plane burns" {
   report = evening(Day.new([sample_plan(weight: weight)], storm_over(0, 0, 600, 685)))
   expect report.minutes_held == 8 and report.fuel_kg == 8 * kg
   expect report.total_cost() == 8 * kg
+}
+
+test "a storm's extra burn is charged too" {
+  // It holds from 677 until 720, and nine of those minutes count double.
+  report = evening(Day.new([sample_plan(extra_fuel: 90)], storm_in_alder()))
+  expect report.minutes_held == 43 and report.fuel_kg == (43 + 9) * 40
+  expect report.fuel_cost() == (43 + 9) * 40
 }
 
 test "holding too few leaves the runway idle when the sky clears" {

@@ -16,3 +16,9 @@ pub fn storm_over(x: Int, y: Int, start: Minute, end: Minute) -> Weather {
     storms: [Storm { center, radius: 2.0, peak: (start + end) / 2, lifetime: end - start }],
   }
 }
+
+// Returns weather that closes the airport from 600 until 720, and has a storm over Alder in the
+// nine minutes from 681 to 689. A sample flight is holding there by then.
+pub fn storm_in_alder() -> Weather {
+  Weather { storms: storm_over(0, 0, 600, 720).storms + storm_over(-7, -3, 680, 690).storms }
+}
