@@ -31,8 +31,43 @@ pub type RunwayUse =
 pub data Sample { time: Minute, runway: RunwayUse, holding: Size }
 
 pub fn Sample.take_at(now: Minute, traffic: Traffic, sky: Sky) -> Sample {
+  spec flights = traffic.flights
+  spec is_unused = sky.is_flyable() and not flights.any(flight => has_just_landed(flight, now))
+
+  claim result.time == now
+  claim result.holding == flights.count(flight => flight.phase is :holding(_))
+
+  // **Mistakes.** The runway is idle exactly when it could be used, isn't, and a flight is late.
+  claim (result.runway is :starved | :out_of_reach)
+    == (is_unused and flights.any(flight => is_late(flight, now)))
+
+  // It's out of reach if a plane has been in the air too long, and otherwise it's starved.
+  claim (result.runway is :out_of_reach)
+    == (is_unused and flights.any(flight => is_late_overhead(flight, now)))
+
   holding = traffic.flights.count(flight => flight.phase is :holding(_))
   Sample { time: now, runway: runway_use(traffic.flights, sky, now), holding }
+}
+
+spec fn has_just_landed(flight: Flight, now: Minute) -> Bool {
+  :landed(slot) = flight.phase else return false
+  longest_gap = match slot.weight {
+    :heavy => 5
+    :medium => 3
+    :light => 2
+  }
+
+  now - slot.time < longest_gap + if slot.has_tailwind { 1 } else { 0 }
+}
+
+spec fn is_late(flight: Flight, now: Minute) -> Bool {
+  flight.phase is :at_home | :inbound | :holding(_) | :cleared(_)
+    and now - flight.plan.departs - flight.plan.trip_minutes() > 10
+}
+
+spec fn is_late_overhead(flight: Flight, now: Minute) -> Bool {
+  flight.phase is :inbound | :holding(_) | :cleared(_)
+    and now - flight.leaves - flight.plan.trip_minutes() > 10
 }
 
 fn runway_use(flights: [Flight], sky: Sky, now: Minute) -> RunwayUse {
