@@ -48,12 +48,20 @@ pub fn choose_stack(position: Point, traffic: Traffic, policy: Policy, sky: Sky)
 // Stacks are at different distances from the gate, so the whole queue is planned every minute. A
 // plane that has to wait has its slot pencilled in, which stops those behind it from taking it.
 pub fn clear_planes(edit traffic: Traffic, policy: Policy, sky: Sky, now: Minute) {
+  claim traffic.follows(old traffic)
+  claim every id, flight in traffic.flights { is_only_cleared((old traffic).flights[id], flight) }
+
   direction = policy.direction
   approach = sky.approach(direction)
   if not approach.is_usable() { return }
 
   var pencilled = List<Slot>(), waiting_stacks = Set<Stack>()
   for id in landing_queue(traffic, direction, sky) {
+    invariant traffic.follows(old traffic)
+    invariant every i, flight in traffic.flights {
+      is_only_cleared((old traffic).flights[i], flight)
+    }
+
     flight = traffic.flights[id]
     :holding(hold) = flight.phase else panic("only holding planes are in the queue")
     soonest = now + approach_minutes(flight, direction)
@@ -75,6 +83,12 @@ pub fn clear_planes(edit traffic: Traffic, policy: Policy, sky: Sky, now: Minute
       waiting_stacks.add(hold.stack)
     }
   }
+}
+
+spec fn is_only_cleared(before: Flight, after: Flight) -> Bool {
+  after.is_unflown_since(before)
+    and (after.phase == before.phase
+      or (before.phase is :holding(_) and after.phase is :cleared(_)))
 }
 
 // Returns the holding planes that could make an approach now. Those that are short of fuel come

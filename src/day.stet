@@ -3,6 +3,7 @@ import random
 import ./clock { Minute }
 import ./controller
 import ./flight { DiversionReason, Flight, Plan }
+import ./minute
 import ./policy { Policy }
 import ./report { Report, Sample }
 import ./stacks { Stack }
@@ -77,11 +78,16 @@ pub fn Day.departure_queue(self) -> List<FlightId> {
 }
 
 pub fn Day.advance(edit self) {
+  spec before = (old @traffic).flights
+
+  // **Fuel.** Each plane in the air is flown exactly once, and pays for it.
+  claim every id, after in @traffic.flights { minute.is_flown_once(before[id], after, @sky()) }
+
   @now += 1
   sky = @sky()
   @break_off_approaches(sky)
-  for id in @traffic.ids_where(flight => flight.phase.is_airborne()) { @fly(id, sky) }
-  for stack in Stack.all { @traffic.step_down(stack, @now) }
+  @fly_planes(sky)
+  @step_down_stacks()
   controller.clear_planes(edit @traffic, @policy, sky, @now)
   @send_departures()
   @history.push(Sample.take_at(@now, @traffic, sky))
@@ -89,16 +95,45 @@ pub fn Day.advance(edit self) {
 
 // This comes before anything flies, so that no plane lands in a minute when its approach is closed.
 fn Day.break_off_approaches(edit self, sky: Sky) {
+  spec before = (old @traffic).flights
+  claim every id, after in @traffic.flights { minute.is_only_sent_around(before[id], after) }
+
   closed_out = @traffic.ids_where(
     flight => flight.phase is :cleared(slot) and not sky.approach(slot.direction).is_usable()
   )
   for id in closed_out {
+    invariant @traffic.follows(old @traffic)
+    invariant every i, after in @traffic.flights { minute.is_only_sent_around(before[i], after) }
+
     @traffic.go_around(id)
     @announce(:went_around(id))
   }
 }
 
+fn Day.fly_planes(edit self, sky: Sky) {
+  spec before = (old @traffic).flights
+  claim every id, after in @traffic.flights { minute.is_flown_once(before[id], after, sky) }
+
+  airborne = @traffic.ids_where(flight => flight.phase.is_airborne())
+  for done, id in airborne {
+    invariant @traffic.follows(old @traffic)
+    invariant every i, after in @traffic.flights {
+      if airborne[..done].has(i) {
+        minute.is_flown_once(before[i], after, sky)
+      } else {
+        after == before[i]
+      }
+    }
+
+    @fly(id, sky)
+  }
+}
+
 fn Day.fly(edit self, id: FlightId, sky: Sky) {
+  spec before = (old @traffic).flights
+  claim minute.is_flown_once(before[id], @traffic.flights[id], sky)
+  claim every other, after in @traffic.flights { other == id or after == before[other] }
+
   position = @flight(id).position
   match @flight(id).phase {
     :inbound => @fly_inbound(id, sky)
@@ -126,8 +161,26 @@ fn Day.fly_inbound(edit self, id: FlightId, sky: Sky) {
   }
 }
 
+fn Day.step_down_stacks(edit self) {
+  spec before = (old @traffic).flights
+  claim every id, after in @traffic.flights { traffic.is_only_restacked(before[id], after) }
+
+  for stack in Stack.all {
+    invariant @traffic.follows(old @traffic)
+    invariant every id, after in @traffic.flights { traffic.is_only_restacked(before[id], after) }
+
+    @traffic.step_down(stack, @now)
+  }
+}
+
 fn Day.send_departures(edit self) {
+  spec before = (old @traffic).flights
+  claim every id, after in @traffic.flights { minute.is_only_sent_off(before[id], after) }
+
   for id in @departure_queue() {
+    invariant @traffic.follows(old @traffic)
+    invariant every i, after in @traffic.flights { minute.is_only_sent_off(before[i], after) }
+
     if @now >= curfew {
       @traffic.cancel(id)
       @announce(:canceled(id))

@@ -1,5 +1,5 @@
 import ./map { Point }
-import ./samples { sample_plan, storm_over }
+import ./samples { sample_plan, storm_in_alder, storm_over }
 import ./stacks { Hold }
 
 // Returns a day on which these flights can never land.
@@ -32,6 +32,18 @@ test "planes avoid a stack that's in a storm" {
   var day = Day.new([sample_plan()], storm_over(-7, -3, 0, 1440))
   while day.flight(0).queued_at is none { day.advance() }
   expect day.flight(0).position == day.policy.fix(:cedar)
+}
+
+test "a plane burns double for as long as a storm is over its stack" {
+  var day = Day.new([sample_plan(extra_fuel: 90)], storm_in_alder()), burns = List<Int>()
+  day.run_until(678)
+  while day.now < 692 {
+    fuel = day.flight(0).fuel
+    day.advance()
+    burns.push(fuel - day.flight(0).fuel)
+  }
+
+  expect burns == [1, 1, 2, 2, 2, 2, 2, 2, 2, 2, 2, 1, 1, 1]
 }
 
 test "planes follow a stack that's moved, and keep their levels" {

@@ -76,6 +76,14 @@ pub type Flight {
   // No flight leaves before its time in the timetable.
   claim @leaves >= @plan.departs
 
+// Returns whether it's where it was, and has burned nothing since.
+pub spec fn Flight.is_unflown_since(self, earlier: Flight) -> Bool {
+  @position == earlier.position
+    and @fuel == earlier.fuel
+    and @minutes_held == earlier.minutes_held
+    and @fuel_burned_holding == earlier.fuel_burned_holding
+}
+
 pub fn Flight.new(take plan: Plan) -> Flight {
   fuel = plan.trip_minutes() + plan.extra_fuel + plan.fuel_to_divert(airport)
   Flight { position: plan.home.position, fuel, leaves: plan.departs, plan }

@@ -56,8 +56,20 @@ pub fn Traffic.new(timetable: [Plan]) -> Traffic {
 
 // Returns the flights that pass a test, in the timetable's order.
 pub fn Traffic.ids_where(self, passes: fn(Flight) -> Bool) -> List<FlightId> {
+  claim every id in result { id < @flights.size }
+  claim every id, flight in @flights { result.has(id) == passes(flight) }
+  claim every i in 0..result.size {
+    every j in 0..i { result[j] < result[i] }
+  }
+
   var ids = List<FlightId>()
   for id, flight in @flights {
+    invariant every found in ids { found < id }
+    invariant every i in 0..id { ids.has(i) == passes(@flights[i]) }
+    invariant every i in 0..ids.size {
+      every j in 0..i { ids[j] < ids[i] }
+    }
+
     if passes(flight) { ids.push(id) }
   }
 
@@ -118,8 +130,13 @@ pub fn Traffic.join_stack(edit self, id: FlightId, stack: Stack, now: Minute) {
 // Lowers each plane that has an empty level below it. Working from the top means that a level is
 // only given away a minute after it was left, so a gap ripples up the stack.
 pub fn Traffic.step_down(edit self, stack: Stack, now: Minute) {
+  claim every id, flight in @flights { is_only_restacked((old @flights)[id], flight) }
+
   var level = top_level
   while level > 1 {
+    invariant @follows(old self)
+    invariant every id, flight in @flights { is_only_restacked((old @flights)[id], flight) }
+
     below = Hold { stack, level: level - 1 }
     if @occupant(Hold { stack, level }) is some(id) and @occupant(below) is none {
       @flights[id].hold_at(below, now)
@@ -128,6 +145,12 @@ pub fn Traffic.step_down(edit self, stack: Stack, now: Minute) {
 
     level -= 1
   }
+}
+
+pub spec fn is_only_restacked(before: Flight, after: Flight) -> Bool {
+  after.is_unflown_since(before)
+    and (after.phase == before.phase
+      or (before.phase is :holding(_) and after.phase is :holding(_)))
 }
 
 pub fn Traffic.is_free(self, slot: Slot) -> Bool {

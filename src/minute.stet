@@ -1,0 +1,34 @@
+// What one minute of a day does to a flight, in the terms that the claims on `Day.advance` use.
+// Only proofs use these. They spell out their own phases and numbers, so that a slip in the code
+// can't change them too.
+import ./flight { Flight }
+import ./weather { Sky }
+
+// A plane in the air moves a square at most and burns one minute's fuel, or two if it holds in a
+// storm. What it burns in a stack goes on its bill. A plane on the ground burns nothing.
+pub spec fn is_flown_once(before: Flight, after: Flight, sky: Sky) -> Bool {
+  was_airborne = before.phase is :inbound | :holding(_) | :cleared(_) | :diverting(_)
+  flown = if was_airborne and after.phase is not :diverted(_) { 1 } else { 0 }
+  has_turned_away = after.phase is :diverting(_) | :diverted(_)
+  held = if before.phase is :holding(_) and not has_turned_away { 1 } else { 0 }
+  storm_burn = if held == 1 and sky.has_storm_at(before.position) { 1 } else { 0 }
+
+  (after.position.x - before.position.x).abs() <= flown
+    and (after.position.y - before.position.y).abs() <= flown
+    and after.fuel == before.fuel - flown - storm_burn
+    and after.minutes_held == before.minutes_held + held
+    and after.fuel_burned_holding == before.fuel_burned_holding + held + storm_burn
+}
+
+// The rest say what the other stages of a minute leave alone.
+
+pub spec fn is_only_sent_around(before: Flight, after: Flight) -> Bool {
+  after.is_unflown_since(before)
+    and (after.phase == before.phase or (before.phase is :cleared(_) and after.phase is :inbound))
+}
+
+pub spec fn is_only_sent_off(before: Flight, after: Flight) -> Bool {
+  after.is_unflown_since(before)
+    and (after.phase == before.phase
+      or (before.phase is :at_home and after.phase is :inbound | :canceled))
+}
