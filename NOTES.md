@@ -4,6 +4,9 @@
 - Does "delay flights" mean one flight at a time, or a policy for all of them? The game offers both.
 - When is an empty runway a mistake? Here, only if the weather allows a landing at one end or the
   other, and a flight is late.
+- Should a cleared plane go around if a storm drifts over it before it reaches the gate? Here it
+  flies on, at the usual burn, as BR442 does from 15:10 to 15:13 on day 2 left alone. Sending it
+  around would change how days go.
 - The spec doesn't say what happens when every stack is full, or to a flight that's never let go.
   The first diverts, and the second is canceled in the evening.
 
@@ -13,7 +16,9 @@
    reserve.
 3. Every scheduled flight is accounted for exactly once: it lands, diverts or is canceled.
 4. No plane lands too soon behind another, and the gap is longer behind a heavy one.
-5. No plane lands through a storm, or with too much wind behind it.
+5. No plane lands through a storm, or with too much wind behind it. This covers the final approach,
+   which is the runway and the four squares from the gate to it. The way from a stack to the gate is
+   looked at only when a plane is cleared, so the plane can still meet a storm there.
 6. Only a flight that's still at home can be delayed, and none leaves before its time.
 7. The evening report charges for both mistakes: the fuel burned in holding, and the idle runway.
 
@@ -27,7 +32,8 @@
   storm or cut off by one. It diverts if it gets there and the top level of every stack is taken.
 - A stack stays on the radar, three squares from the others and two from the final approaches. It
   jumps over what's in its way, and its planes fly after it, still holding.
-- Holding inside a storm burns double. Planes that are inbound or diverting fly above the weather.
+- Holding inside a storm burns double. Planes that are inbound or diverting fly above the weather,
+  and one that's cleared burns no extra in it.
 - No plane is cleared while a storm lies between it and the final approach, or if it would reach
   the runway without its diversion fuel.
 - Planes land in the order that they first reached a stack, unless a later one fits in without

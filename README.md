@@ -61,6 +61,9 @@ storm comes, and let them go while it's still overhead.
   it's flown, it carries on if that stays true, and otherwise turns for the alternate.
 - As a day runs, no flight is added, dropped or swapped, and one that has landed, diverted or been
   canceled never changes again. The report's counts add up to the number of flights.
+- No plane lands, or stays cleared to land, while there's a storm on its final approach or more than
+  10 knots of wind behind it. The rule stops at the gate, four squares out: a storm can drift over a
+  cleared plane on its way there, and the plane flies through it.
 - No flight leaves before its time in the timetable, and one that has left can't be delayed.
 
 ## What's checked as it runs
@@ -71,8 +74,7 @@ storm comes, and let them go while it's still overhead.
   is over.
 
 ## What's only tested
-- Every day ends, and every plane in the air burns fuel each minute.
-- No plane lands through a storm, or with too much tailwind.
+- Every day ends.
 - The controller's order, stepping down, the flow, the ground stop, the forecast, the report's fuel
   and idle totals, and the screen.
 

@@ -49,7 +49,9 @@ pub fn choose_stack(position: Point, traffic: Traffic, policy: Policy, sky: Sky)
 // plane that has to wait has its slot pencilled in, which stops those behind it from taking it.
 pub fn clear_planes(edit traffic: Traffic, policy: Policy, sky: Sky, now: Minute) {
   claim traffic.follows(old traffic)
-  claim every id, flight in traffic.flights { is_only_cleared((old traffic).flights[id], flight) }
+  claim every id, flight in traffic.flights {
+    is_only_cleared((old traffic).flights[id], flight, sky)
+  }
 
   direction = policy.direction
   approach = sky.approach(direction)
@@ -59,7 +61,7 @@ pub fn clear_planes(edit traffic: Traffic, policy: Policy, sky: Sky, now: Minute
   for id in landing_queue(traffic, direction, sky) {
     invariant traffic.follows(old traffic)
     invariant every i, flight in traffic.flights {
-      is_only_cleared((old traffic).flights[i], flight)
+      is_only_cleared((old traffic).flights[i], flight, sky)
     }
 
     flight = traffic.flights[id]
@@ -85,10 +87,12 @@ pub fn clear_planes(edit traffic: Traffic, policy: Policy, sky: Sky, now: Minute
   }
 }
 
-spec fn is_only_cleared(before: Flight, after: Flight) -> Bool {
+spec fn is_only_cleared(before: Flight, after: Flight, sky: Sky) -> Bool {
   after.is_unflown_since(before)
     and (after.phase == before.phase
-      or (before.phase is :holding(_) and after.phase is :cleared(_)))
+      or (before.phase is :holding(_)
+        and after.phase is :cleared(slot)
+        and sky.is_safe_to_land(slot.direction)))
 }
 
 // Returns the holding planes that could make an approach now. Those that are short of fuel come

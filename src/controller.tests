@@ -1,5 +1,7 @@
 // The controller is tested by what becomes of the flights in a day.
-import ./day { Day }
+import math { tau }
+import ./clock { time_text }
+import ./day { Day, Event }
 import ./samples { sample_plan, storm_over }
 import ./weather { Weather, Wind }
 
@@ -51,6 +53,43 @@ test "a plane goes around if a storm reaches its approach, and lands once it has
   day.run_until(684)
   expect day.events.map(event => event.news) == [:went_around(0)]
   expect landing_times(day) == [702]
+}
+
+test "a storm on any square of the final sends a plane around, even in its last minute" {
+  // The storm covers one square for one minute, and the plane would land at 684.
+  (x, time) = (each(-4..=0), each(678..=684))
+  var weather = storm_over(x, 0, time - 1, time + 1)
+  weather.storms[0].radius = 0.5
+  var day = Day.new([sample_plan()], weather)
+  day.run_until(684)
+  expect day.events == [Event { time, news: :went_around(0) }]
+  expect day.flight(0).phase is not :landed(_)
+}
+
+test "a plane goes around if the wind behind it rises above 10 knots" {
+  // The wind rises by half a knot a minute, and is 9 knots when the plane is cleared at 677.
+  wind = Wind { mean: 9.0, swing: 30.0, phase: -677.0 / 360.0 * tau }
+  var day = Day.new([sample_plan()], Weather { wind })
+  day.run_until(684)
+  expect day.events == [Event { time: 680, news: :went_around(0) }]
+  expect [679, 680].map(time => day.weather.at(time).wind) == [10, 11]
+}
+
+// Rule 5 of NOTES.md stops at the gate. If it's ever extended, this test changes with it.
+test "a storm that reaches a cleared plane before the gate doesn't stop it, or cost it fuel" {
+  var day = Day.generate(2), times = List<Text>()
+  id = day.traffic.flights.find_where(flight => flight.plan.callsign == "BR442")
+    else panic("it's in the timetable")
+  while not day.flight(id).phase.is_finished() {
+    before = copy day.flight(id)
+    day.advance()
+    if before.phase is :cleared(_) and day.sky().has_storm_at(day.flight(id).position) {
+      expect day.flight(id).phase == before.phase and day.flight(id).fuel == before.fuel - 1
+      times.push(time_text(day.now))
+    }
+  }
+
+  expect times == ["15:10", "15:11", "15:12", "15:13"]
 }
 
 test "the other direction gets around a storm on one approach" {

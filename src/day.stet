@@ -83,6 +83,9 @@ pub fn Day.advance(edit self) {
   // **Fuel.** Each plane in the air is flown exactly once, and pays for it.
   claim every id, after in @traffic.flights { minute.is_flown_once(before[id], after, @sky()) }
 
+  // **Weather.** No plane lands through a storm, or with too much wind behind it.
+  claim every id, after in @traffic.flights { minute.lands_safely(before[id], after, @sky(), @now) }
+
   @now += 1
   sky = @sky()
   @break_off_approaches(sky)
@@ -96,14 +99,20 @@ pub fn Day.advance(edit self) {
 // This comes before anything flies, so that no plane lands in a minute when its approach is closed.
 fn Day.break_off_approaches(edit self, sky: Sky) {
   spec before = (old @traffic).flights
-  claim every id, after in @traffic.flights { minute.is_only_sent_around(before[id], after) }
+  claim every id, after in @traffic.flights { minute.is_only_sent_around(before[id], after, sky) }
 
   closed_out = @traffic.ids_where(
     flight => flight.phase is :cleared(slot) and not sky.approach(slot.direction).is_usable()
   )
-  for id in closed_out {
+  for done, id in closed_out {
     invariant @traffic.follows(old @traffic)
-    invariant every i, after in @traffic.flights { minute.is_only_sent_around(before[i], after) }
+    invariant every i, after in @traffic.flights {
+      if closed_out[done..].has(i) {
+        after == before[i]
+      } else {
+        minute.is_only_sent_around(before[i], after, sky)
+      }
+    }
 
     @traffic.go_around(id)
     @announce(:went_around(id))
@@ -112,14 +121,14 @@ fn Day.break_off_approaches(edit self, sky: Sky) {
 
 fn Day.fly_planes(edit self, sky: Sky) {
   spec before = (old @traffic).flights
-  claim every id, after in @traffic.flights { minute.is_flown_once(before[id], after, sky) }
+  claim every id, after in @traffic.flights { minute.is_only_flown(before[id], after, sky, @now) }
 
   airborne = @traffic.ids_where(flight => flight.phase.is_airborne())
   for done, id in airborne {
     invariant @traffic.follows(old @traffic)
     invariant every i, after in @traffic.flights {
       if airborne[..done].has(i) {
-        minute.is_flown_once(before[i], after, sky)
+        minute.is_only_flown(before[i], after, sky, @now)
       } else {
         after == before[i]
       }
@@ -131,7 +140,7 @@ fn Day.fly_planes(edit self, sky: Sky) {
 
 fn Day.fly(edit self, id: FlightId, sky: Sky) {
   spec before = (old @traffic).flights
-  claim minute.is_flown_once(before[id], @traffic.flights[id], sky)
+  claim minute.is_only_flown(before[id], @traffic.flights[id], sky, @now)
   claim every other, after in @traffic.flights { other == id or after == before[other] }
 
   position = @flight(id).position

@@ -35,8 +35,15 @@ fn axis_step(offset: Int, minutes: Int) -> Int {
 
 // Returns each square that a plane crosses on its way to `target`, including both ends.
 pub fn Point.track_to(self, target: Point) -> List<Point> {
+  claim result.size == @minutes_to(target) + 1 and result[0] == self
+  claim every i in 1..result.size { result[i] == result[i - 1].step_toward(target) }
+
   var track: List<Point> = [self], position = self
   while position != target {
+    invariant track.size >= 1 and track[0] == self and track[track.size - 1] == position
+    invariant track.size + position.minutes_to(target) == @minutes_to(target) + 1
+    invariant every i in 1..track.size { track[i] == track[i - 1].step_toward(target) }
+
     position = position.step_toward(target)
     track.push(position)
   }

@@ -1,6 +1,7 @@
 // What one minute of a day does to a flight, in the terms that the claims on `Day.advance` use.
 // Only proofs use these. They spell out their own phases and numbers, so that a slip in the code
 // can't change them too.
+import ./clock { Minute }
 import ./flight { Flight }
 import ./weather { Sky }
 
@@ -20,11 +21,35 @@ pub spec fn is_flown_once(before: Flight, after: Flight, sky: Sky) -> Bool {
     and after.fuel_burned_holding == before.fuel_burned_holding + held + storm_burn
 }
 
+// A plane lands only at the time of the slot that it was cleared for. It can't land, or even stay
+// cleared, unless its final approach is safe.
+pub spec fn lands_safely(before: Flight, after: Flight, sky: Sky, now: Minute) -> Bool {
+  match after.phase {
+    :cleared(slot) => sky.is_safe_to_land(slot.direction)
+    :landed(slot) => before.phase is :landed(_)
+      or (before.phase == :cleared(slot)
+        and slot.time == now
+        and sky.is_safe_to_land(slot.direction))
+    else => true
+  }
+}
+
 // The rest say what the other stages of a minute leave alone.
 
-pub spec fn is_only_sent_around(before: Flight, after: Flight) -> Bool {
+pub spec fn is_only_sent_around(before: Flight, after: Flight, sky: Sky) -> Bool {
+  is_closed_out = before.phase is :cleared(slot) and not sky.is_safe_to_land(slot.direction)
   after.is_unflown_since(before)
-    and (after.phase == before.phase or (before.phase is :cleared(_) and after.phase is :inbound))
+    and after.phase == if is_closed_out { :inbound } else { before.phase }
+}
+
+pub spec fn is_only_flown(before: Flight, after: Flight, sky: Sky, now: Minute) -> Bool {
+  is_flown_once(before, after, sky)
+    and (after.phase == before.phase or match after.phase {
+      :holding(_) => before.phase is :inbound
+      :landed(slot) => before.phase == :cleared(slot) and slot.time == now
+      :diverting(_) | :diverted(_) => true
+      :at_home | :inbound | :cleared(_) | :canceled => false
+    })
 }
 
 pub spec fn is_only_sent_off(before: Flight, after: Flight) -> Bool {

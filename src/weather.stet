@@ -142,13 +142,31 @@ pub type Approach = open | tailwind | too_windy | stormy
 
 pub fn Approach.is_usable(self) -> Bool { self is :open | :tailwind }
 
+// Returns whether the runway and the four squares before it are free of storms, with at most 10
+// knots of wind from behind.
+pub spec fn Sky.is_safe_to_land(self, direction: Direction) -> Bool {
+  heading = if direction is :eastward { 1 } else { -1 }
+  heading * @wind <= 10
+    and every out in 0..=4 { not @has_storm_at(Point { x: -heading * out, y: 0 }) }
+}
+
 pub fn Sky.approach(self, direction: Direction) -> Approach {
+  claim (result is :open | :tailwind) == @is_safe_to_land(direction)
+
   tailwind = match direction {
     :eastward => @wind
     :westward => -@wind
   }
 
-  if @has_storm_between(direction.gate, airport) {
+  is_stormy = @has_storm_between(direction.gate, airport)
+
+  // The track from the gate runs straight down the final approach.
+  spec track = direction.gate.track_to(airport)
+  spec heading = if direction is :eastward { 1 } else { -1 }
+  prove track.size == 5 and track[0] == Point { x: -4 * heading, y: 0 }
+  prove every out in 0..=4 { track[4 - out] == Point { x: -heading * out, y: 0 } }
+
+  if is_stormy {
     :stormy
   } else if tailwind > max_tailwind {
     :too_windy
@@ -160,5 +178,7 @@ pub fn Sky.approach(self, direction: Direction) -> Approach {
 }
 
 pub fn Sky.is_flyable(self) -> Bool {
+  claim result == (@is_safe_to_land(:eastward) or @is_safe_to_land(:westward))
+
   Direction.all.any(direction => @approach(direction).is_usable())
 }
