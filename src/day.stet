@@ -83,6 +83,9 @@ pub fn Day.advance(edit self) {
   // **Fuel.** Each plane in the air is flown exactly once, and pays for it.
   claim every id, after in @traffic.flights { minute.is_flown_once(before[id], after, @sky()) }
 
+  // **Levels.** In every stack, a plane comes down a level if the one below it was empty.
+  claim every id, after in @traffic.flights { minute.steps_down(before[id], after, old @traffic) }
+
   // **Weather.** No plane lands through a storm, or with too much wind behind it.
   claim every id, after in @traffic.flights { minute.lands_safely(before[id], after, @sky(), @now) }
 
@@ -122,6 +125,7 @@ fn Day.break_off_approaches(edit self, sky: Sky) {
 fn Day.fly_planes(edit self, sky: Sky) {
   spec before = (old @traffic).flights
   claim every id, after in @traffic.flights { minute.is_only_flown(before[id], after, sky, @now) }
+  claim minute.are_newcomers_on_top(before, @traffic.flights)
 
   airborne = @traffic.ids_where(flight => flight.phase.is_airborne())
   for done, id in airborne {
@@ -134,6 +138,8 @@ fn Day.fly_planes(edit self, sky: Sky) {
       }
     }
 
+    invariant minute.are_newcomers_on_top(before, @traffic.flights)
+
     @fly(id, sky)
   }
 }
@@ -142,6 +148,7 @@ fn Day.fly(edit self, id: FlightId, sky: Sky) {
   spec before = (old @traffic).flights
   claim minute.is_only_flown(before[id], @traffic.flights[id], sky, @now)
   claim every other, after in @traffic.flights { other == id or after == before[other] }
+  claim minute.are_newcomers_on_top(before, @traffic.flights)
 
   position = @flight(id).position
   match @flight(id).phase {
@@ -172,11 +179,19 @@ fn Day.fly_inbound(edit self, id: FlightId, sky: Sky) {
 
 fn Day.step_down_stacks(edit self) {
   spec before = (old @traffic).flights
-  claim every id, after in @traffic.flights { traffic.is_only_restacked(before[id], after) }
+  claim every id, after in @traffic.flights {
+    minute.is_only_stepped_down(before[id], after, old @traffic)
+  }
 
-  for stack in Stack.all {
+  for done, stack in Stack.all {
     invariant @traffic.follows(old @traffic)
-    invariant every id, after in @traffic.flights { traffic.is_only_restacked(before[id], after) }
+    invariant every id, after in @traffic.flights {
+      if before[id].phase is :holding(hold) and Int(hold.stack) < done {
+        minute.is_only_stepped_down(before[id], after, old @traffic)
+      } else {
+        after == before[id]
+      }
+    }
 
     @traffic.step_down(stack, @now)
   }

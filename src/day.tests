@@ -28,6 +28,23 @@ test "planes overflow into the other stacks, and are turned away when all are fu
   expect day.events.map(event => event.news) == [:diverted(18, :stacks_full)]
 }
 
+// Returns the planes in a stack, from the lowest level to the highest.
+fn occupants(day: Day, stack: Stack) -> List<FlightId?> {
+  List.filled_by(6, index => day.traffic.occupant(Hold { stack, level: index + 1 }))
+}
+
+test "the planes in every stack step down when the lowest leaves" {
+  // The stacks fill in turn, and only the first plane in each runs short of fuel.
+  plans = List.filled_by(18, id => sample_plan(extra_fuel: if id % 6 == 0 { 40 } else { 200 }))
+  var day = closed_day(plans)
+  day.run_until(700)
+  stack = each(Stack.all)
+  full = occupants(day, stack)
+  expect not full.has(none)
+  day.run_until(770)
+  expect occupants(day, stack) == full[1..] + [none]
+}
+
 test "planes avoid a stack that's in a storm" {
   var day = Day.new([sample_plan()], storm_over(-7, -3, 0, 1440))
   while day.flight(0).queued_at is none { day.advance() }

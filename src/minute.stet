@@ -3,6 +3,7 @@
 // can't change them too.
 import ./clock { Minute }
 import ./flight { Flight }
+import ./traffic { Traffic }
 import ./weather { Sky }
 
 // A plane in the air moves a square at most and burns one minute's fuel, or two if it holds in a
@@ -34,6 +35,16 @@ pub spec fn lands_safely(before: Flight, after: Flight, sky: Sky, now: Minute) -
   }
 }
 
+// A plane that goes on holding keeps to its stack, and comes down one level at most. It does come
+// down if the level below it was empty in the `earlier` traffic.
+pub spec fn steps_down(before: Flight, after: Flight, earlier: Traffic) -> Bool {
+  :holding(was) = before.phase else return true
+  :holding(hold) = after.phase else return true
+  has_room = was.level > 1 and not earlier.is_taken(was.stack, was.level - 1)
+  hold.stack == was.stack
+    and (hold.level == was.level - 1 or (hold.level == was.level and not has_room))
+}
+
 // The rest say what the other stages of a minute leave alone.
 
 pub spec fn is_only_sent_around(before: Flight, after: Flight, sky: Sky) -> Bool {
@@ -50,6 +61,31 @@ pub spec fn is_only_flown(before: Flight, after: Flight, sky: Sky, now: Minute) 
       :diverting(_) | :diverted(_) => true
       :at_home | :inbound | :cleared(_) | :canceled => false
     })
+}
+
+pub spec fn are_newcomers_on_top(before: [Flight], after: [Flight]) -> Bool {
+  before.size == after.size and every i in 0..after.size {
+    every j in 0..after.size {
+      if after[i].phase is :holding(first)
+          and after[j].phase is :holding(second)
+          and first.stack == second.stack
+          and before[i].phase is :holding(_)
+          and before[j].phase is not :holding(_) {
+        first.level < second.level
+      } else {
+        true
+      }
+    }
+  }
+}
+
+pub spec fn is_only_stepped_down(before: Flight, after: Flight, earlier: Traffic) -> Bool {
+  :holding(was) = before.phase else return after == before
+  has_room = was.level > 1 and not earlier.is_taken(was.stack, was.level - 1)
+  after.is_unflown_since(before)
+    and after.phase is :holding(hold)
+    and hold.stack == was.stack
+    and hold.level == if has_room { was.level - 1 } else { was.level }
 }
 
 pub spec fn is_only_sent_off(before: Flight, after: Flight) -> Bool {

@@ -130,12 +130,16 @@ pub fn Traffic.join_stack(edit self, id: FlightId, stack: Stack, now: Minute) {
 // Lowers each plane that has an empty level below it. Working from the top means that a level is
 // only given away a minute after it was left, so a gap ripples up the stack.
 pub fn Traffic.step_down(edit self, stack: Stack, now: Minute) {
-  claim every id, flight in @flights { is_only_restacked((old @flights)[id], flight) }
+  claim every id, flight in @flights { (old self).is_stepped_down(id, flight, stack, 1) }
 
   var level = top_level
   while level > 1 {
     invariant @follows(old self)
-    invariant every id, flight in @flights { is_only_restacked((old @flights)[id], flight) }
+    invariant level <= top_level
+    invariant every id, flight in @flights { (old self).is_stepped_down(id, flight, stack, level) }
+    invariant not (old self).is_taken(stack, level + 1)
+      or (old self).is_taken(stack, level)
+      or level < 1
 
     below = Hold { stack, level: level - 1 }
     if @occupant(Hold { stack, level }) is some(id) and @occupant(below) is none {
@@ -147,10 +151,33 @@ pub fn Traffic.step_down(edit self, stack: Stack, now: Minute) {
   }
 }
 
-pub spec fn is_only_restacked(before: Flight, after: Flight) -> Bool {
-  after.is_unflown_since(before)
-    and (after.phase == before.phase
-      or (before.phase is :holding(_) and after.phase is :holding(_)))
+pub spec fn Traffic.is_taken(self, stack: Stack, level: Int) -> Bool {
+  any flight in @flights {
+    flight.phase is :holding(hold) and hold.stack == stack and hold.level == level
+  }
+}
+
+// Returns whether `after` is what a flight becomes when the planes above `floor` in a stack have
+// had their step.
+pub spec fn Traffic.is_stepped_down(
+  self,
+  id: Int,
+  after: Flight,
+  stack: Stack,
+  floor: Int,
+) -> Bool {
+  before = @flights.get(id) else return false
+  if before.phase is :holding(was)
+      and was.stack == stack
+      and was.level > max(floor, 1)
+      and not @is_taken(stack, was.level - 1) {
+    after.is_unflown_since(before)
+      and after.phase is :holding(hold)
+      and hold.stack == stack
+      and hold.level == was.level - 1
+  } else {
+    after == before
+  }
 }
 
 pub fn Traffic.is_free(self, slot: Slot) -> Bool {
