@@ -48,21 +48,36 @@ pub fn choose_stack(position: Point, traffic: Traffic, policy: Policy, sky: Sky)
 // Stacks are at different distances from the gate, so the whole queue is planned every minute. A
 // plane that has to wait has its slot pencilled in, which stops those behind it from taking it.
 pub fn clear_planes(edit traffic: Traffic, policy: Policy, sky: Sky, now: Minute) {
+  spec before = (old traffic).flights
+
   claim traffic.follows(old traffic)
-  claim every id, flight in traffic.flights {
-    is_only_cleared((old traffic).flights[id], flight, sky)
+
+  // **Weather** and **Fuel.** A plane is only cleared for an approach that it can safely make.
+  claim every id, after in traffic.flights {
+    after == before[id] or is_safely_cleared(before[id], after, policy.direction, sky, now)
   }
+
+  // **Order.** No plane is cleared past one that's ahead of it in its own stack.
+  claim keeps_stacks_in_order(before, traffic.flights, policy.direction, sky)
 
   direction = policy.direction
   approach = sky.approach(direction)
   if not approach.is_usable() { return }
 
   var pencilled = List<Slot>(), waiting_stacks = Set<Stack>()
-  for id in landing_queue(traffic, direction, sky) {
+  queue = landing_queue(traffic, direction, sky)
+  for done, id in queue {
     invariant traffic.follows(old traffic)
-    invariant every i, flight in traffic.flights {
-      is_only_cleared((old traffic).flights[i], flight, sky)
+    invariant every i, after in traffic.flights {
+      after == before[i]
+        or (queue[..done].has(i) and is_safely_cleared(before[i], after, direction, sky, now))
     }
+
+    invariant every place in 0..done {
+      if traffic.flights[queue[place]].phase is :holding(hold) { waiting_stacks.has(hold.stack) }
+    }
+
+    invariant keeps_stacks_in_order(before, traffic.flights, direction, sky)
 
     flight = traffic.flights[id]
     :holding(hold) = flight.phase else panic("only holding planes are in the queue")
@@ -79,37 +94,58 @@ pub fn clear_planes(edit traffic: Traffic, policy: Policy, sky: Sky, now: Minute
     }
 
     if slot.time == soonest and not waiting_stacks.has(hold.stack) {
+      prove every i in 0..before.size {
+        if has_to_wait_for(before[id], before[i], direction, sky) {
+          queue[..done].has(i) and share_a_stack(before[i], before[id])
+        }
+      }
+
+      prove every i in 0..before.size {
+        if has_to_wait_for(before[id], before[i], direction, sky) {
+          traffic.flights[i].phase is :cleared(_)
+        }
+      }
+
       traffic.clear_to_land(id, slot)
     } else {
       pencilled.push(slot)
+      spec already_waiting = waiting_stacks
       waiting_stacks.add(hold.stack)
+
+      prove every stack: Stack {
+        waiting_stacks.has(stack) == (already_waiting.has(stack) or stack == hold.stack)
+      }
     }
   }
-}
-
-spec fn is_only_cleared(before: Flight, after: Flight, sky: Sky) -> Bool {
-  after.is_unflown_since(before)
-    and (after.phase == before.phase
-      or (before.phase is :holding(_)
-        and after.phase is :cleared(slot)
-        and sky.is_safe_to_land(slot.direction)))
 }
 
 // Returns the holding planes that could make an approach now. Those that are short of fuel come
 // first, and then the rest in the order that they arrived.
 fn landing_queue(traffic: Traffic, direction: Direction, sky: Sky) -> List<FlightId> {
+  claim every id in result { id < traffic.flights.size }
+  claim every id, flight in traffic.flights {
+    result.has(id) == can_approach(flight, direction, sky)
+  }
+
+  claim every i in 0..result.size {
+    every j in 0..i {
+      not is_ahead(traffic.flights[result[i]], traffic.flights[result[j]], direction)
+    }
+  }
+
   able = traffic.ids_where(
     flight => flight.phase is :holding(_)
       and spare_fuel_on_landing(flight, direction) >= 0
       and not sky.has_storm_between(flight.position, direction.gate)
   )
 
-  able.sorted_by(id => {
-    flight = traffic.flights[id]
-    :holding(hold) = flight.phase else panic("it was found holding")
-    queued_at = flight.queued_at else panic("it has joined a stack")
-    (min(spare_fuel_on_landing(flight, direction), urgent_fuel + 1), queued_at, hold.level)
-  })
+  able.sorted_by(id => queue_rank(traffic.flights[id], direction))
+}
+
+fn queue_rank(flight: Flight, direction: Direction) -> (Int, Minute, Int) {
+  :holding(hold) = flight.phase else panic("it was found holding")
+  queued_at = flight.queued_at else panic("it has joined a stack")
+  (min(spare_fuel_on_landing(flight, direction), urgent_fuel + 1), queued_at, hold.level)
 }
 
 fn approach_minutes(flight: Flight, direction: Direction) -> Int {
@@ -125,4 +161,83 @@ fn spare_fuel_on_landing(flight: Flight, direction: Direction) -> Int {
 // runway.
 pub fn waypoint(slot: Slot, now: Minute) -> Point {
   if slot.time - now >= final_minutes { slot.direction.gate } else { airport }
+}
+
+// The terms of the claims above. They spell out their own numbers, so that a slip in the code can't
+// change them too.
+
+// The time that it takes to fly to the gate, and then four squares down the final.
+spec fn minutes_to_land(flight: Flight, direction: Direction) -> Int {
+  flight.position.minutes_to(direction.gate) + 4
+}
+
+// What it would have at the runway, over the fuel to its alternate and the reserve.
+spec fn margin(flight: Flight, direction: Direction) -> Int {
+  flight.fuel
+    - minutes_to_land(flight, direction)
+    - airport.minutes_to(flight.plan.alternate.position)
+    - 30
+}
+
+spec fn can_approach(flight: Flight, direction: Direction, sky: Sky) -> Bool {
+  flight.phase is :holding(_)
+    and margin(flight, direction) >= 0
+    and not sky.has_storm_between(flight.position, direction.gate)
+}
+
+// Its slot is for the minute that it will reach the runway, and allows for a tailwind.
+spec fn is_safely_cleared(
+  before: Flight,
+  after: Flight,
+  direction: Direction,
+  sky: Sky,
+  now: Minute,
+) -> Bool {
+  :cleared(slot) = after.phase else return false
+  tailwind = if direction is :eastward { sky.wind } else { -sky.wind }
+  can_approach(before, direction, sky)
+    and sky.is_safe_to_land(direction)
+    and slot.direction == direction
+    and slot.time == now + minutes_to_land(before, direction)
+    and slot.has_tailwind == (tailwind >= 5)
+    and after.is_unflown_since(before)
+}
+
+// Planes with 10 minutes or less to spare come first, and the shortest of fuel before the others.
+// The rest go by when they first reached a stack, and then by level.
+spec fn is_ahead(a: Flight, b: Flight, direction: Direction) -> Bool {
+  (:holding(a_hold), :holding(b_hold)) = (a.phase, b.phase) else return false
+  (some(a_came), some(b_came)) = (a.queued_at, b.queued_at) else return false
+  (a_margin, b_margin) = (margin(a, direction), margin(b, direction))
+  if a_margin != b_margin and (a_margin <= 10 or b_margin <= 10) {
+    a_margin < b_margin
+  } else {
+    a_came < b_came or (a_came == b_came and a_hold.level < b_hold.level)
+  }
+}
+
+// A plane waits for each one that's ahead of it in its stack, and could make an approach.
+spec fn has_to_wait_for(flight: Flight, other: Flight, direction: Direction, sky: Sky) -> Bool {
+  opaque
+  share_a_stack(flight, other)
+    and is_ahead(other, flight, direction)
+    and can_approach(other, direction, sky)
+}
+
+spec fn keeps_stacks_in_order(
+  before: [Flight],
+  after: [Flight],
+  direction: Direction,
+  sky: Sky,
+) -> Bool {
+  before.size == after.size and every i in 0..before.size {
+    every j in 0..before.size {
+      not (after[i].phase is :cleared(_) and has_to_wait_for(before[i], before[j], direction, sky))
+        or after[j].phase is :cleared(_)
+    }
+  }
+}
+
+spec fn share_a_stack(a: Flight, b: Flight) -> Bool {
+  a.phase is :holding(first) and b.phase is :holding(second) and first.stack == second.stack
 }

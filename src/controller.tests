@@ -1,5 +1,6 @@
 // The controller is tested by what becomes of the flights in a day.
 import math { tau }
+import ./aircraft { Weight }
 import ./clock { time_text }
 import ./day { Day, Event }
 import ./samples { sample_plan, storm_over }
@@ -36,6 +37,38 @@ test "when the storm clears, a plane that's short of fuel goes first" {
     sample_plan(departs: 665, extra_fuel: 15),
   ]
   expect landing_times(Day.new(plans, storm_over(0, 0, 600, 700))) == [709, 711, 707]
+}
+
+test "a plane is short of fuel if it would land with 10 minutes to spare, but not 11" {
+  // When the sky clears, the second plane would land with 13 minutes less than its extra fuel.
+  (spare, times) = each((0, [709, 707]), (10, [709, 707]), (11, [707, 709]))
+  plans = [sample_plan(extra_fuel: 60), sample_plan(departs: 665, extra_fuel: 13 + spare)]
+  expect landing_times(Day.new(plans, storm_over(0, 0, 600, 700))) == times
+}
+
+test "of two planes that are short of fuel, the shorter goes first" {
+  plans = [sample_plan(extra_fuel: 27), sample_plan(departs: 665, extra_fuel: 17)]
+  expect landing_times(Day.new(plans, storm_over(0, 0, 600, 700))) == [709, 707]
+}
+
+test "a later plane fits into a gap that's no use to the one ahead, but only from another stack" {
+  (stack, is_cleared) = each((Stack.alder, false), (Stack.birch, true))
+  weights: List<Weight> = [:heavy, :medium, :light, :medium]
+  var traffic = Traffic.new(weights.map(weight => sample_plan(weight: weight, extra_fuel: 60)))
+
+  // Each is put seven minutes from the runway, in order, and the last goes in `stack`.
+  for id in 0..4 {
+    traffic.take_off(id, 660)
+    for _ in 0..17 { traffic.fly_toward(id, Point { x: -7, y: -3 }, false, 660) }
+    traffic.join_stack(id, if id == 3 { stack } else { :alder }, 680 + id)
+  }
+
+  // Between these two, a medium plane can land at 707, but a light one can't land at all.
+  traffic.clear_to_land(0, Slot { time: 703, weight: :heavy, direction: :eastward })
+  traffic.clear_to_land(1, Slot { time: 709, weight: :medium, direction: :eastward })
+  clear_planes(edit traffic, Policy.new(), Weather {}.at(700), 700)
+  expect traffic.flights[2].phase is :holding(_)
+  expect (traffic.flights[3].phase.slot()?.time == 707) == is_cleared
 }
 
 test "a plane isn't cleared for an approach that it can't afford" {
