@@ -36,6 +36,7 @@ pub type Day {
   // **Accounts.** Nothing that happens in a day adds, drops or swaps a flight, or changes one that
   // has finished.
   claim every method { @traffic.follows(old @traffic) }
+  claim if @last_departure is some(time) { time <= @now }
 
 // The day begins just before its first departure.
 pub fn Day.new(plans: [Plan], take weather: Weather) -> Day {
@@ -62,6 +63,13 @@ pub fn Day.report(self) -> Report { Report.of(@traffic.flights, @history) }
 
 // Keeps a flight at home for longer. One that has left is beyond reach.
 pub fn Day.delay(edit self, id: FlightId) {
+  claim is_only_rescheduled(
+    old @traffic,
+    @traffic,
+    id,
+    max((old @traffic).flights[id].leaves, @now) + 10,
+  )
+
   if @flight(id).phase is :at_home {
     @traffic.reschedule(id, max(@flight(id).leaves, @now) + delay_minutes)
   }
@@ -69,11 +77,32 @@ pub fn Day.delay(edit self, id: FlightId) {
 
 // Takes back all of a flight's delays. It's still subject to the flow and to a ground stop.
 pub fn Day.release(edit self, id: FlightId) {
+  claim is_only_rescheduled(old @traffic, @traffic, id, @flight(id).plan.departs)
+
   if @flight(id).phase is :at_home { @traffic.reschedule(id, @flight(id).plan.departs) }
+}
+
+// **Delays.** Only the chosen flight changes, only if it's at home, and only in when it leaves.
+spec fn is_only_rescheduled(before: Traffic, after: Traffic, id: FlightId, leaves: Int) -> Bool {
+  before.flights.size == after.flights.size and every i, flight in after.flights {
+    if i == id and before.flights[i].phase is :at_home {
+      flight.phase is :at_home
+        and flight.leaves == leaves
+        and flight.is_unflown_since(before.flights[i])
+    } else {
+      flight == before.flights[i]
+    }
+  }
 }
 
 // Returns the flights that are at home, in the order that they'll leave.
 pub fn Day.departure_queue(self) -> List<FlightId> {
+  claim every id in result { id < @traffic.flights.size }
+  claim every id, flight in @traffic.flights { result.has(id) == (flight.phase is :at_home) }
+  claim every i in 0..result.size {
+    every j in 0..i { result[j] != result[i] }
+  }
+
   @traffic.ids_where(flight => flight.phase is :at_home).sorted_by(id => @flight(id).leaves)
 }
 
@@ -85,6 +114,11 @@ pub fn Day.advance(edit self) {
 
   // **Levels.** In every stack, a plane comes down a level if the one below it was empty.
   claim every id, after in @traffic.flights { minute.steps_down(before[id], after, old @traffic) }
+
+  // **Delays.** No flight leaves before its time, and only the player keeps one at home.
+  claim every id, after in @traffic.flights {
+    minute.leaves_on_time(before[id], after, @policy, @now)
+  }
 
   // **Weather.** No plane lands through a storm, or with too much wind behind it.
   claim every id, after in @traffic.flights { minute.lands_safely(before[id], after, @sky(), @now) }
@@ -199,11 +233,24 @@ fn Day.step_down_stacks(edit self) {
 
 fn Day.send_departures(edit self) {
   spec before = (old @traffic).flights
-  claim every id, after in @traffic.flights { minute.is_only_sent_off(before[id], after) }
+  claim every id, after in @traffic.flights {
+    minute.is_only_sent_off(before[id], after, @policy, @now)
+  }
 
-  for id in @departure_queue() {
+  queue = @departure_queue()
+  for done, id in queue {
     invariant @traffic.follows(old @traffic)
-    invariant every i, after in @traffic.flights { minute.is_only_sent_off(before[i], after) }
+    invariant every i, after in @traffic.flights {
+      before[i].phase is :at_home or after == before[i]
+    }
+
+    invariant every place in done..queue.size {
+      @traffic.flights[queue[place]] == before[queue[place]]
+    }
+
+    invariant every place in 0..done {
+      minute.is_only_sent_off(before[queue[place]], @traffic.flights[queue[place]], @policy, @now)
+    }
 
     if @now >= curfew {
       @traffic.cancel(id)

@@ -82,6 +82,15 @@ test "a delay keeps one flight at home, until it's taken back" {
   expect departure_times(day) == [720, 700, 700]
 }
 
+test "a delay counts from now if the flight is already overdue" {
+  var day = closed_day([sample_plan()])
+  day.policy.is_ground_stopped = true
+  day.run_until(700)
+  day.delay(0)
+  day.policy.is_ground_stopped = false
+  expect departure_times(day) == [710]
+}
+
 test "a flight that has left can't be delayed or released" {
   var day = closed_day([sample_plan()])
   day.delay(0)
@@ -105,6 +114,12 @@ test "a flight that's never let go is canceled at the curfew" {
   day.policy.is_ground_stopped = true
   day.run_to_end()
   expect day.now == 20 * 60 and day.flight(0).phase == :canceled
+}
+
+test "the last minute to leave is 19:59" {
+  var day = closed_day([sample_plan(departs: 20 * 60 - 1), sample_plan(departs: 20 * 60)])
+  day.run_until(20 * 60)
+  expect day.traffic.flights.map(flight => flight.phase) == [:inbound, :canceled]
 }
 
 expect closed_day([]).is_over()

@@ -3,6 +3,7 @@
 // can't change them too.
 import ./clock { Minute }
 import ./flight { Flight }
+import ./policy { Policy }
 import ./traffic { Traffic }
 import ./weather { Sky }
 
@@ -45,22 +46,39 @@ pub spec fn steps_down(before: Flight, after: Flight, earlier: Traffic) -> Bool 
     and (hold.level == was.level - 1 or (hold.level == was.level and not has_room))
 }
 
+// A flight leaves only once its delay is over, and never in a ground stop. It's kept any longer
+// only by the player's policy, and it's canceled exactly if it's still at home at 20:00.
+pub spec fn leaves_on_time(before: Flight, after: Flight, policy: Policy, now: Minute) -> Bool {
+  if before.phase is not :at_home { return after.leaves == before.leaves }
+  if now >= 20 * 60 { return after.phase is :canceled }
+  may_leave = now >= before.leaves and not policy.is_ground_stopped
+  if after.phase is :inbound {
+    may_leave and after.leaves == now
+  } else {
+    after == before and not (may_leave and policy.flow is :unlimited)
+  }
+}
+
 // The rest say what the other stages of a minute leave alone.
 
 pub spec fn is_only_sent_around(before: Flight, after: Flight, sky: Sky) -> Bool {
-  is_closed_out = before.phase is :cleared(slot) and not sky.is_safe_to_land(slot.direction)
-  after.is_unflown_since(before)
-    and after.phase == if is_closed_out { :inbound } else { before.phase }
+  if before.phase is :cleared(slot) and not sky.is_safe_to_land(slot.direction) {
+    after.phase is :inbound and after.is_unflown_since(before)
+  } else {
+    after == before
+  }
 }
 
 pub spec fn is_only_flown(before: Flight, after: Flight, sky: Sky, now: Minute) -> Bool {
-  is_flown_once(before, after, sky)
-    and (after.phase == before.phase or match after.phase {
-      :holding(_) => before.phase is :inbound
-      :landed(slot) => before.phase == :cleared(slot) and slot.time == now
-      :diverting(_) | :diverted(_) => true
-      :at_home | :inbound | :cleared(_) | :canceled => false
-    })
+  if before.phase is :at_home | :landed(_) | :diverted(_) | :canceled { return after == before }
+  is_next_phase = match after.phase {
+    :holding(_) => before.phase is :inbound
+    :landed(slot) => before.phase == :cleared(slot) and slot.time == now
+    :diverting(_) | :diverted(_) => true
+    :at_home | :inbound | :cleared(_) | :canceled => false
+  }
+
+  is_flown_once(before, after, sky) and (after.phase == before.phase or is_next_phase)
 }
 
 pub spec fn are_newcomers_on_top(before: [Flight], after: [Flight]) -> Bool {
@@ -88,8 +106,7 @@ pub spec fn is_only_stepped_down(before: Flight, after: Flight, earlier: Traffic
     and hold.level == if has_room { was.level - 1 } else { was.level }
 }
 
-pub spec fn is_only_sent_off(before: Flight, after: Flight) -> Bool {
-  after.is_unflown_since(before)
-    and (after.phase == before.phase
-      or (before.phase is :at_home and after.phase is :inbound | :canceled))
+pub spec fn is_only_sent_off(before: Flight, after: Flight, policy: Policy, now: Minute) -> Bool {
+  if before.phase is not :at_home { return after == before }
+  after.is_unflown_since(before) and leaves_on_time(before, after, policy, now)
 }
