@@ -34,6 +34,10 @@ pub fn exposure(stack: Stack, policy: Policy, sky: Sky) -> Exposure {
 // Returns the stack with the best route from `position` to the gate. It's a full one only if they
 // all are.
 pub fn choose_stack(position: Point, traffic: Traffic, policy: Policy, sky: Sky) -> Stack {
+  claim if traffic.is_taken(result, 6) {
+    every stack: Stack { traffic.is_taken(stack, 6) }
+  }
+
   best = Stack.all.min_by(stack => {
     fix = policy.fix(stack)
     minutes = position.minutes_to(fix) + fix.minutes_to(policy.direction.gate)

@@ -112,6 +112,9 @@ pub fn Day.advance(edit self) {
   // **Fuel.** Each plane in the air is flown exactly once, and pays for it.
   claim every id, after in @traffic.flights { minute.is_flown_once(before[id], after, @sky()) }
 
+  // No plane diverts needlessly, and none turns back.
+  claim every id, after in @traffic.flights { minute.diverts_when_it_must(before[id], after) }
+
   // **Levels.** In every stack, a plane comes down a level if the one below it was empty.
   claim every id, after in @traffic.flights { minute.steps_down(before[id], after, old @traffic) }
 
@@ -199,6 +202,11 @@ fn Day.fly(edit self, id: FlightId, sky: Sky) {
 
 // The stack is chosen afresh each minute, and the plane gets a level only when it's there.
 fn Day.fly_inbound(edit self, id: FlightId, sky: Sky) {
+  // A plane is turned away only if the top level of every stack is taken.
+  claim if @traffic.flights[id].phase is :diverting(:stacks_full) {
+    every stack: Stack { (old @traffic).is_taken(stack, 6) }
+  }
+
   stack = controller.choose_stack(@flight(id).position, @traffic, @policy, sky)
   fix = @policy.fix(stack)
   @traffic.fly_toward(id, fix, false, @now)

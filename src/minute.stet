@@ -23,6 +23,25 @@ pub spec fn is_flown_once(before: Flight, after: Flight, sky: Sky) -> Bool {
     and after.fuel_burned_holding == before.fuel_burned_holding + held + storm_burn
 }
 
+// A plane diverts for fuel only when it has 2 minutes or less to spare, which is the most that one
+// more minute can cost it. One that has turned away flies straight to its alternate, and lands
+// there.
+pub spec fn diverts_when_it_must(before: Flight, after: Flight) -> Bool {
+  minutes_left = before.position.minutes_to(before.plan.alternate.position)
+  if before.phase is :diverting(reason) {
+    if minutes_left == 0 { return after.phase == :diverted(reason) }
+    after.phase == before.phase
+      and after.position.minutes_to(before.plan.alternate.position) == minutes_left - 1
+  } else if after.phase != before.phase and after.phase is :diverting(reason) | :diverted(reason) {
+    match reason {
+      :short_of_fuel => before.fuel - minutes_left - 30 <= 2
+      :stacks_full => before.phase is :inbound | :cleared(_)
+    }
+  } else {
+    true
+  }
+}
+
 // A plane lands only at the time of the slot that it was cleared for. It can't land, or even stay
 // cleared, unless its final approach is safe.
 pub spec fn lands_safely(before: Flight, after: Flight, sky: Sky, now: Minute) -> Bool {
@@ -78,7 +97,9 @@ pub spec fn is_only_flown(before: Flight, after: Flight, sky: Sky, now: Minute) 
     :at_home | :inbound | :cleared(_) | :canceled => false
   }
 
-  is_flown_once(before, after, sky) and (after.phase == before.phase or is_next_phase)
+  is_flown_once(before, after, sky)
+    and diverts_when_it_must(before, after)
+    and (after.phase == before.phase or is_next_phase)
 }
 
 pub spec fn are_newcomers_on_top(before: [Flight], after: [Flight]) -> Bool {

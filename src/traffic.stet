@@ -104,6 +104,7 @@ pub fn Traffic.occupant(self, hold: Hold) -> FlightId? {
 // Returns the level above the highest plane in a stack, so that a newcomer never cuts in below
 // another. It's none if the top level is taken.
 pub fn Traffic.entry_level(self, stack: Stack) -> Level? {
+  claim (result is none) == @is_taken(stack, 6)
   claim if result is some(level) {
     every flight in @flights { is_below(flight, stack, level) }
   }
@@ -111,6 +112,7 @@ pub fn Traffic.entry_level(self, stack: Stack) -> Level? {
   var highest = 0
   for id, flight in @flights {
     invariant every i in 0..id { is_below(@flights[i], stack, highest + 1) }
+    invariant highest == 0 or @is_taken(stack, highest)
 
     if flight.phase is :holding(hold) and hold.stack == stack { highest = max(highest, hold.level) }
   }
