@@ -53,6 +53,10 @@ pub fn Phase.is_finished(self) -> Bool { self is :landed(_) | :diverted(_) | :ca
 
 // Returns the slot that the plane has been given, or has used.
 pub fn Phase.slot(self) -> Slot? {
+  // **Gaps** rests on this, and would say nothing of a slot that it left out.
+  claim if self is :cleared(slot) { result == slot }
+  claim if self is :landed(slot) { result == slot }
+
   if self is :cleared(slot) | :landed(slot) { slot } else { none }
 }
 
@@ -73,6 +77,8 @@ pub type Flight {
   // A flight ends at the airport that its outcome names.
   claim if @phase is :diverted(_) { @position == @plan.alternate.position }
   claim if @phase is :landed(_) { @position == airport }
+  // **Gaps.** A slot has the weight of the plane that uses it, so a heavy one gets its longer gap.
+  claim if @phase is :cleared(slot) | :landed(slot) { slot.weight == @plan.weight }
   // No flight leaves before its time in the timetable.
   claim @leaves >= @plan.departs
 

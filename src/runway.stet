@@ -54,6 +54,21 @@ pub fn Slot.is_clear_of(self, other: Slot) -> Bool {
   claim if result and @weight == :heavy and @time <= other.time { other.time - @time >= 4 }
   claim if result and @direction != other.direction { (@time - other.time).abs() >= 6 }
   claim if (@time - other.time).abs() >= 6 { result }
+  claim result
+    == (other.time - @time >= least_gap(self, other)
+      or @time - other.time >= least_gap(other, self))
 
   @leaves_room_for(other) or other.leaves_room_for(self)
+}
+
+// The gaps as NOTES.md gives them, apart from the code that it checks.
+spec fn least_gap(leader: Slot, follower: Slot) -> Int {
+  if leader.direction != follower.direction { return 6 }
+  wake = match leader.weight {
+    :heavy => if follower.weight is :light { 5 } else { 4 }
+    :medium => if follower.weight is :light { 3 } else { 2 }
+    :light => 2
+  }
+
+  if leader.has_tailwind { wake + 1 } else { wake }
 }

@@ -192,6 +192,7 @@ pub fn Traffic.is_free(self, slot: Slot) -> Bool {
 
 pub fn Traffic.clear_to_land(edit self, id: FlightId, slot: Slot) {
   require @is_free(slot)
+  proved require @is_free(slot)
 
   @flights[id].clear_to_land(slot)
 }
