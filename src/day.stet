@@ -40,6 +40,15 @@ pub type Day {
 
 // The day begins just before its first departure.
 pub fn Day.new(plans: [Plan], take weather: Weather) -> Day {
+  // **Accounts.** It has one flight for each line of the timetable, and nothing on the bill.
+  claim result.traffic.flights.size == plans.size and result.history.is_empty()
+  claim every id, flight in result.traffic.flights {
+    flight.plan == plans[id]
+      and flight.phase is :at_home
+      and flight.minutes_held == 0
+      and flight.fuel_burned_holding == 0
+  }
+
   first_departure = plans.map(plan => plan.departs).min() else noon
   Day { weather, traffic: Traffic.new(plans), now: first_departure - 1 }
 }
@@ -57,7 +66,13 @@ pub fn Day.sky(self) -> Sky { @weather.at(@now) }
 
 pub fn Day.flight(self, id: FlightId) -> read Flight { @traffic.flights[id] }
 
-pub fn Day.is_over(self) -> Bool { @traffic.flights.all(flight => flight.phase.is_finished()) }
+pub fn Day.is_over(self) -> Bool {
+  // **Accounts.** The evening comes exactly when every flight has an outcome.
+  claim result
+    == every flight in @traffic.flights { flight.phase is :landed(_) | :diverted(_) | :canceled }
+
+  @traffic.flights.all(flight => flight.phase.is_finished())
+}
 
 pub fn Day.report(self) -> Report { Report.of(@traffic.flights, @history) }
 
@@ -125,6 +140,10 @@ pub fn Day.advance(edit self) {
 
   // **Weather.** No plane lands through a storm, or with too much wind behind it.
   claim every id, after in @traffic.flights { minute.lands_safely(before[id], after, @sky(), @now) }
+
+  // **Mistakes.** Each minute is recorded once for the report, as it stood at its end.
+  claim @now == old @now + 1
+  claim @history == old @history + [Sample.take_at(@now, @traffic, @sky())]
 
   @now += 1
   sky = @sky()

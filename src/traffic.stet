@@ -18,7 +18,8 @@ pub type Traffic { pub readonly flights: List<Flight> }
   claim every i in 0..@flights.size {
     every j in 0..@flights.size { i == j or are_spaced(@flights[i], @flights[j]) }
   }
-  // **Accounts.** No flight is added, dropped or swapped, and each can end only once.
+  // **Accounts.** No flight is added, dropped or swapped, and each can end only once. Only one
+  // that's at home can be canceled.
   claim every method { @follows(old self) }
 
 pub spec fn Traffic.follows(self, earlier: Traffic) -> Bool {
@@ -40,15 +41,19 @@ spec fn are_spaced(a: Flight, b: Flight) -> Bool {
 
 spec fn can_follow(before: Flight, after: Flight) -> Bool {
   after.plan == before.plan
-    and (not before.phase.is_finished() or after == before)
+    and (before.phase is not :landed(_) | :diverted(_) | :canceled or after == before)
     and (before.phase is :at_home
       or (after.phase is not :at_home and after.leaves == before.leaves))
+    and (after.phase is not :canceled or before.phase is :at_home | :canceled)
 }
 
 pub fn Traffic.new(timetable: [Plan]) -> Traffic {
   claim result.flights.size == timetable.size
   claim every i in 0..timetable.size {
-    result.flights[i].plan == timetable[i] and result.flights[i].phase is :at_home
+    result.flights[i].plan == timetable[i]
+      and result.flights[i].phase is :at_home
+      and result.flights[i].minutes_held == 0
+      and result.flights[i].fuel_burned_holding == 0
   }
 
   Traffic { flights: timetable.map(plan => Flight.new(plan)) }
