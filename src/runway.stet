@@ -54,11 +54,13 @@ pub fn Slot.is_clear_of(self, other: Slot) -> Bool {
   claim if result and @weight == :heavy and @time <= other.time { other.time - @time >= 4 }
   claim if result and @direction != other.direction { (@time - other.time).abs() >= 6 }
   claim if (@time - other.time).abs() >= 6 { result }
-  claim result
-    == (other.time - @time >= least_gap(self, other)
-      or @time - other.time >= least_gap(other, self))
+  claim result == @is_spaced_from(other)
 
   @leaves_room_for(other) or other.leaves_room_for(self)
+}
+
+pub spec fn Slot.is_spaced_from(self, other: Slot) -> Bool {
+  other.time - @time >= least_gap(self, other) or @time - other.time >= least_gap(other, self)
 }
 
 // The gaps as NOTES.md gives them, apart from the code that it checks.

@@ -33,7 +33,7 @@ spec fn share_a_level(a: Flight, b: Flight) -> Bool {
 
 spec fn are_spaced(a: Flight, b: Flight) -> Bool {
   if a.phase.slot() is some(first) and b.phase.slot() is some(second) {
-    first.is_clear_of(second)
+    first.is_spaced_from(second)
   } else {
     true
   }
