@@ -141,6 +141,11 @@ pub fn Day.advance(edit self) {
   // **Weather.** No plane lands through a storm, or with too much wind behind it.
   claim every id, after in @traffic.flights { minute.lands_safely(before[id], after, @sky(), @now) }
 
+  // A cleared plane starts on course and stays so, which means that it lands by way of that final.
+  claim every id, after in @traffic.flights {
+    if minute.is_on_course(before[id], old @now) { minute.is_on_course(after, @now) }
+  }
+
   // **Mistakes.** Each minute is recorded once for the report, as it stood at its end.
   claim @now == old @now + 1
   claim @history == old @history + [Sample.take_at(@now, @traffic, @sky())]

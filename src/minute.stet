@@ -55,6 +55,19 @@ pub spec fn lands_safely(before: Flight, after: Flight, sky: Sky, now: Minute) -
   }
 }
 
+// A cleared plane is as far from the runway as its slot is from `now`, by way of the gate, and it
+// spends its last four minutes on the final approach.
+pub spec fn is_on_course(flight: Flight, now: Int) -> Bool {
+  :cleared(slot) = flight.phase else return true
+  minutes_left = slot.time - now
+  if minutes_left >= 4 {
+    return flight.position.minutes_to(slot.direction.gate) == minutes_left - 4
+  }
+
+  heading = if slot.direction is :eastward { 1 } else { -1 }
+  minutes_left >= 1 and flight.position.x == -heading * minutes_left and flight.position.y == 0
+}
+
 // A plane that goes on holding keeps to its stack, and comes down one level at most. It does come
 // down if the level below it was empty in the `earlier` traffic.
 pub spec fn steps_down(before: Flight, after: Flight, earlier: Traffic) -> Bool {
@@ -100,6 +113,7 @@ pub spec fn is_only_flown(before: Flight, after: Flight, sky: Sky, now: Minute) 
   is_flown_once(before, after, sky)
     and diverts_when_it_must(before, after)
     and (after.phase == before.phase or is_next_phase)
+    and (is_on_course(after, now) or not is_on_course(before, now - 1))
 }
 
 pub spec fn are_newcomers_on_top(before: [Flight], after: [Flight]) -> Bool {
