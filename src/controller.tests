@@ -164,3 +164,86 @@ test "a plane in a far stack doesn't take the slot of one that came before it" {
   plans = [sample_plan(extra_fuel: 90), sample_plan(extra_fuel: 90), from_south]
   expect landing_times(Day.new(plans, storm_over(0, 0, 600, 700))) == [707, 709, 711]
 }
+
+test "planes avoid a stack that's cut off from the gate" {
+  // The storm lies between Alder and the gate, and covers neither.
+  var weather = storm_over(-5, -1, 0, 1440)
+  weather.storms[0].radius = 0.5
+  var day = Day.new([sample_plan()], weather)
+  expect exposure(:alder, day.policy, day.sky()) == :cut_off
+  while day.flight(0).queued_at is none { day.advance() }
+  expect day.flight(0).position == day.policy.fix(:cedar)
+}
+
+// A holding plane, as the plain controller sees it. It could land at `soonest`, with `spare` fuel.
+data Candidate { id: FlightId, stack: Stack, soonest: Minute, spare: Int, arrival: (Minute, Int) }
+
+// Returns the planes that could make an approach, in the order that NOTES.md gives.
+fn plain_queue(day: Day, sky: Sky, now: Minute) -> List<Candidate> {
+  gate = day.policy.direction.gate
+  var able = List<Candidate>()
+  for id, flight in day.traffic.flights {
+    (:holding(hold), some(queued_at)) = (flight.phase, flight.queued_at) else continue
+    minutes = flight.position.minutes_to(gate) + 4
+    spare = flight.fuel - minutes - airport.minutes_to(flight.plan.alternate.position) - 30
+    if spare < 0 or sky.has_storm_between(flight.position, gate) { continue }
+    able.push(Candidate {
+      id,
+      stack: hold.stack,
+      soonest: now + minutes,
+      spare,
+      arrival: (queued_at, hold.level),
+    })
+  }
+
+  by_arrival = able.sorted_by(plane => plane.arrival)
+  by_arrival.filter(plane => plane.spare <= 10).sorted_by(plane => plane.spare)
+    + by_arrival.filter(plane => plane.spare > 10)
+}
+
+// Returns each flight's slot once a slow, plain controller has had its turn. Every plane in the
+// queue books the first slot that delays none ahead of it, and is cleared if it has to leave now.
+fn plain_slots(day: Day, sky: Sky, now: Minute) -> List<Slot?> {
+  direction = day.policy.direction
+  var slots = day.traffic.flights.map(flight => flight.phase.slot())
+  if not sky.approach(direction).is_usable() { return slots }
+
+  has_tailwind = sky.approach(direction) is :tailwind
+  var booked = slots.filter_map(slot => slot)
+  queue = plain_queue(day, sky, now)
+  for place, plane in queue {
+    weight = day.flight(plane.id).plan.weight
+    choices = List.filled_by(200, wait => Slot {
+      time: plane.soonest + wait,
+      weight,
+      direction,
+      has_tailwind,
+    })
+
+    slot = choices.first_where(choice => booked.all(other => choice.is_clear_of(other)))
+      else panic("18 planes can land in 200 minutes")
+    booked.push(slot)
+
+    is_next = queue[..place].all(ahead => ahead.stack != plane.stack or slots[ahead.id] is not none)
+    if is_next and slot.time == plane.soonest { slots[plane.id] = slot }
+  }
+
+  slots
+}
+
+test "the controller clears the same planes as a plain one, all through busy days" {
+  set_time_limit(120s)
+  var day = Day.generate(u32(each(1..=8))), clearances = 0
+  while not day.is_over() {
+    // Turning the runway now and then makes for long queues, at all sorts of distances.
+    if day.now % 45 == 0 { day.policy.direction = day.policy.direction.opposite() }
+    (now, sky) = (day.now + 1, day.weather.at(day.now + 1))
+    var traffic = copy day.traffic
+    clear_planes(edit traffic, day.policy, sky, now)
+    expect traffic.flights.map(flight => flight.phase.slot()) == plain_slots(day, sky, now)
+    if traffic != day.traffic { clearances += 1 }
+    day.advance()
+  }
+
+  expect clearances >= 10
+}
