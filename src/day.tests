@@ -1,4 +1,5 @@
 import ./map { Point }
+import ./policy { Flow }
 import ./samples { sample_plan, storm_in_alder, storm_over }
 import ./stacks { Hold }
 
@@ -107,6 +108,14 @@ test "a ground stop holds every flight, and the flow then lets them go one by on
   day.policy.is_ground_stopped = false
   day.policy.flow = :ten_an_hour
   expect departure_times(day) == [701, 707, 713]
+}
+
+test "each flow lets as many flights go in an hour as it says" {
+  var day = closed_day(List.filled(30, sample_plan()))
+  day.policy.flow = each(Flow.all.filter(flow => flow is not :unlimited))
+  gone = departure_times(day).count(time => time < 660 + 60)
+  expect day.policy.flow.title == "{gone} an hour"
+  expect departure_times(day)[gone] == 660 + 60
 }
 
 test "a flight that's never let go is canceled at the curfew" {

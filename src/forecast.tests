@@ -14,6 +14,13 @@ test "each flight leaves when it was projected to, if the player changes nothing
   }
 }
 
+test "a flight that would leave at 20:00 is projected to miss the curfew" {
+  plans = [sample_plan(departs: 20 * 60 - 1), sample_plan(departs: 20 * 60)]
+  day = Day.new(plans, storm_over(0, 0, 0, 1440))
+  expect departures(day).map(departure => departure.misses_curfew()) == [false, true]
+  expect arrivals(day) == [20 * 60 - 1 + 29]
+}
+
 test "a ground stop is projected to end now" {
   var day = Day.new([sample_plan(), sample_plan(departs: 670)], storm_over(0, 0, 0, 1440))
   day.run_until(665)

@@ -24,6 +24,13 @@ pub type Policy {
   // Where each stack is, in the order of `Stack.all`.
   fixes: [Point; 3] = [Point { x: -7, y: -3 }, Point { x: 7, y: 3 }, Point { x: -2, y: 5 }],
 }
+  // Each stack is on the radar, two squares from the final approaches and three from the others.
+  claim every fix in @fixes {
+    fix.x.abs() <= 11 and fix.y.abs() <= 7 and (fix.x.abs() >= 6 or fix.y.abs() >= 2)
+  }
+  claim every i in 0..3 {
+    every j in 0..i { @fixes[i].minutes_to(@fixes[j]) >= 3 }
+  }
 
 pub fn Policy.new() -> Policy { Policy {} }
 

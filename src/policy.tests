@@ -22,6 +22,14 @@ test "a stack stays put if another takes up the rest of its row" {
   expect policy.fix(:alder) == Point { x: 7, y: 5 }
 }
 
+test "a stack can come within three squares of another, and then jumps over it" {
+  var policy = Policy { fixes: [Point { x: 0, y: 5 }, Point { x: 4, y: 5 }, Point { x: 0, y: -5 }] }
+  policy.nudge_stack(:alder, east)
+  expect policy.fix(:alder) == Point { x: 1, y: 5 }
+  policy.nudge_stack(:alder, east)
+  expect policy.fix(:alder) == Point { x: 7, y: 5 }
+}
+
 test "however they're moved, stacks stay on the radar and apart" (moves: List<(Stack, u8, u8)>) {
   var policy = Policy.new()
   for (stack, way, count) in moves {
