@@ -1,5 +1,6 @@
 expect verdict(35, 100) == "You saved 65%. Superb: the airlines hardly noticed the weather."
 expect verdict(50, 100) == "You saved 50%. A good day's work."
+expect verdict(80, 100).contains("A fair day") and verdict(81, 100).contains("the better of you")
 expect verdict(101, 100).contains("better without you")
 expect verdict(0, 0).contains("just as well")
 

@@ -195,6 +195,72 @@ test "the evening report totals both mistakes" {
   expect line_from(screen, "Total").ends_with(" $42,920")
 }
 
+// Returns a player at the curfew of a day that has run up every kind of cost, with a plane still
+// up.
+fn after_every_mistake() -> Player {
+  var player = Player.new()
+  player.app.day.run_until(16 * 60)
+  player.app.day.policy.is_ground_stopped = true
+  player.app.day.run_until(20 * 60 - 2)
+  player.app.day.policy.is_ground_stopped = false
+  player.app.day.policy.flow = :six_an_hour
+  player.app.day.run_until(20 * 60)
+
+  report = player.app.day.report()
+  counts = [
+    report.fuel_kg,
+    report.starved_minutes,
+    report.out_of_reach_minutes,
+    report.diverted,
+    report.canceled,
+  ]
+  expect counts.all(count => count > 0) and Set.of(counts).size == 5
+  player
+}
+
+fn shows_cost(screen: Str, title: Str, dollars: Int) -> Bool {
+  line_from(screen, title).ends_with(" ${dollars.with_commas()}")
+}
+
+test "the running costs show every kind of cost, and a cancellation is announced" {
+  var player = after_every_mistake()
+  (screen, report) = (player.screen(), player.app.day.report())
+  idle = report.starved_minutes + report.out_of_reach_minutes
+  lost = 8000 * report.diverted + 12000 * report.canceled
+  expect shows_cost(screen, "Holding fuel", report.fuel_kg)
+  expect shows_cost(screen, "Idle runway, {idle} min", 1000 * idle)
+  expect shows_cost(screen, "Flights lost, {report.diverted + report.canceled} ", lost)
+  expect shows_cost(screen, "Total, {report.landed} landed", report.fuel_kg + 1000 * idle + lost)
+  expect screen.contains(
+    "20:00 {player.app.day.flight(79).plan.callsign} is canceled at the curfew."
+  )
+}
+
+test "each line of the evening report shows its own count and cost" {
+  var player = after_every_mistake()
+  player.app.day.run_to_end()
+  (screen, report) = (player.screen(), player.app.day.report())
+  lines: List<(Text, Text, Int)> = [
+    (
+      "Holding too many",
+      "{report.fuel_kg.with_commas()} kg of fuel in {report.minutes_held.with_commas()} min",
+      report.fuel_kg,
+    ),
+    ("Holding too few", "{report.starved_minutes} min", 1000 * report.starved_minutes),
+    ("Out of position", "{report.out_of_reach_minutes} min", 1000 * report.out_of_reach_minutes),
+    ("Diversions", "{report.diverted} flight", 8000 * report.diverted),
+    ("Cancellations", "{report.canceled} flight", 12000 * report.canceled),
+  ]
+  for (title, detail, cost) in lines {
+    expect line_from(screen, title).contains(" {detail}") and shows_cost(screen, title, cost)
+  }
+
+  expect shows_cost(screen, "Total", lines.sum(line => line.2))
+  expect screen.contains(
+    "80 flights were scheduled: {report.landed} landed, {report.diverted} diverted and {report.canceled} canceled."
+  )
+}
+
 test "the evening's list has every flight once" {
   var player = Player.new()
   player.app.day.policy.flow = :six_an_hour
