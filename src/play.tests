@@ -66,11 +66,9 @@ fn check_evening(day: Day) {
   }
 }
 
-test "the rules hold all day whatever the player does, and the day ends before midnight" {
-  set_time_limit(120s)
-  number = u32(each(1..=20))
-  var day = Day.generate(number), rng = random.new(number)
-  busyness = each(0.05, 0.9)
+// Plays a day with a player who keeps meddling with this chance, and checks each minute.
+fn check_day(number: u32, player_seed: u32, busyness: F64) {
+  var day = Day.generate(number), rng = random.new(player_seed)
   while not day.is_over() {
     while rng.chance(busyness) { meddle(edit day, edit rng) }
     before = copy day.traffic.flights
@@ -88,6 +86,18 @@ test "the rules hold all day whatever the player does, and the day ends before m
   }
 
   check_evening(day)
+}
+
+test "the rules hold all day whatever the player does, and the day ends before midnight" {
+  set_time_limit(120s)
+  number = u32(each(1..=20))
+  check_day(number, number, each(0.05, 0.9))
+}
+
+// Unlike the test above, this one plays new days under `stet test --for`.
+test "the rules hold on any day" (number: u32, player_seed: u32, is_busy: Bool) {
+  set_time_limit(120s)
+  check_day(number, player_seed, if is_busy { 0.9 } else { 0.05 })
 }
 
 // All but `hands_off` look after the runway and the stacks. They differ in what they keep at home.
