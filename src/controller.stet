@@ -78,7 +78,7 @@ pub fn clear_planes(edit traffic: Traffic, policy: Policy, sky: Sky, now: Minute
     }
 
     invariant every place in 0..done {
-      if traffic.flights[queue[place]].phase is :holding(hold) { waiting_stacks.has(hold.stack) }
+      is_gone_or_waiting(traffic.flights[queue[place]], waiting_stacks)
     }
 
     invariant keeps_stacks_in_order(before, traffic.flights, direction, sky)
@@ -240,6 +240,10 @@ spec fn keeps_stacks_in_order(
         or after[j].phase is :cleared(_)
     }
   }
+}
+
+spec fn is_gone_or_waiting(flight: Flight, waiting_stacks: Set<Stack>) -> Bool {
+  if flight.phase is :holding(hold) { waiting_stacks.has(hold.stack) } else { true }
 }
 
 spec fn share_a_stack(a: Flight, b: Flight) -> Bool {

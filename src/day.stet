@@ -165,21 +165,16 @@ fn Day.break_off_approaches(edit self, sky: Sky) {
   spec before = (old @traffic).flights
   claim every id, after in @traffic.flights { minute.is_only_sent_around(before[id], after, sky) }
 
-  closed_out = @traffic.ids_where(
-    flight => flight.phase is :cleared(slot) and not sky.approach(slot.direction).is_usable()
-  )
-  for done, id in closed_out {
+  for id in 0..@traffic.flights.size {
     invariant @traffic.follows(old @traffic)
     invariant every i, after in @traffic.flights {
-      if closed_out[done..].has(i) {
-        after == before[i]
-      } else {
-        minute.is_only_sent_around(before[i], after, sky)
-      }
+      if i < id { minute.is_only_sent_around(before[i], after, sky) } else { after == before[i] }
     }
 
-    @traffic.go_around(id)
-    @announce(:went_around(id))
+    if @flight(id).phase is :cleared(slot) and not sky.approach(slot.direction).is_usable() {
+      @traffic.go_around(id)
+      @announce(:went_around(id))
+    }
   }
 }
 
@@ -188,20 +183,15 @@ fn Day.fly_planes(edit self, sky: Sky) {
   claim every id, after in @traffic.flights { minute.is_only_flown(before[id], after, sky, @now) }
   claim minute.are_newcomers_on_top(before, @traffic.flights)
 
-  airborne = @traffic.ids_where(flight => flight.phase.is_airborne())
-  for done, id in airborne {
+  for id in 0..@traffic.flights.size {
     invariant @traffic.follows(old @traffic)
     invariant every i, after in @traffic.flights {
-      if airborne[..done].has(i) {
-        minute.is_only_flown(before[i], after, sky, @now)
-      } else {
-        after == before[i]
-      }
+      if i < id { minute.is_only_flown(before[i], after, sky, @now) } else { after == before[i] }
     }
 
     invariant minute.are_newcomers_on_top(before, @traffic.flights)
 
-    @fly(id, sky)
+    if @flight(id).phase.is_airborne() { @fly(id, sky) }
   }
 }
 

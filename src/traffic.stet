@@ -198,6 +198,8 @@ pub fn Traffic.is_free(self, slot: Slot) -> Bool {
 pub fn Traffic.clear_to_land(edit self, id: FlightId, slot: Slot) {
   require @is_free(slot)
   proved require @is_free(slot)
+  claim @flights[id].phase == :cleared(slot) and @flights[id].is_unflown_since((old @flights)[id])
+  claim every other, flight in @flights { other == id or flight == (old @flights)[other] }
 
   @flights[id].clear_to_land(slot)
 }
