@@ -166,7 +166,6 @@ fn Day.break_off_approaches(edit self, sky: Sky) {
   claim every id, after in @traffic.flights { minute.is_only_sent_around(before[id], after, sky) }
 
   for id in 0..@traffic.flights.size {
-    invariant @traffic.follows(old @traffic)
     invariant every i, after in @traffic.flights {
       if i < id { minute.is_only_sent_around(before[i], after, sky) } else { after == before[i] }
     }
@@ -184,12 +183,9 @@ fn Day.fly_planes(edit self, sky: Sky) {
   claim minute.are_newcomers_on_top(before, @traffic.flights)
 
   for id in 0..@traffic.flights.size {
-    invariant @traffic.follows(old @traffic)
     invariant every i, after in @traffic.flights {
       if i < id { minute.is_only_flown(before[i], after, sky, @now) } else { after == before[i] }
     }
-
-    invariant minute.are_newcomers_on_top(before, @traffic.flights)
 
     if @flight(id).phase.is_airborne() { @fly(id, sky) }
   }
@@ -240,7 +236,6 @@ fn Day.step_down_stacks(edit self) {
   }
 
   for done, stack in Stack.all {
-    invariant @traffic.follows(old @traffic)
     invariant every id, after in @traffic.flights {
       if before[id].phase is :holding(hold) and Int(hold.stack) < done {
         minute.is_only_stepped_down(before[id], after, old @traffic)

@@ -42,7 +42,6 @@ pub fn Point.track_to(self, target: Point) -> List<Point> {
   while position != target {
     invariant track.size >= 1 and track[0] == self and track[track.size - 1] == position
     invariant track.size + position.minutes_to(target) == @minutes_to(target) + 1
-    invariant every i in 1..track.size { track[i] == track[i - 1].step_toward(target) }
 
     position = position.step_toward(target)
     track.push(position)

@@ -117,7 +117,6 @@ pub fn Traffic.entry_level(self, stack: Stack) -> Level? {
   var highest = 0
   for id, flight in @flights {
     invariant every i in 0..id { is_below(@flights[i], stack, highest + 1) }
-    invariant highest == 0 or @is_taken(stack, highest)
 
     if flight.phase is :holding(hold) and hold.stack == stack { highest = max(highest, hold.level) }
   }
@@ -141,8 +140,6 @@ pub fn Traffic.step_down(edit self, stack: Stack, now: Minute) {
 
   var level = top_level
   while level > 1 {
-    invariant @follows(old self)
-    invariant level <= top_level
     invariant every id, flight in @flights { (old self).is_stepped_down(id, flight, stack, level) }
     invariant not (old self).is_taken(stack, level + 1)
       or (old self).is_taken(stack, level)
