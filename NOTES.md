@@ -37,7 +37,9 @@
 - No plane is cleared while a storm lies between it and the final approach, or if it would reach
   the runway without its diversion fuel.
 - Planes land in the order that they first reached a stack, unless a later one fits in without
-  delaying them. One that would land with 10 minutes or less to spare goes first, from any level.
+  delaying them. One that would land with 10 minutes or less to spare goes first, from any level,
+  and the shortest of fuel before the rest. No plane is cleared past one that's ahead of it in its
+  own stack, unless a storm or its fuel keeps that one from making an approach.
 - The gap behind a heavy plane is 4 minutes, or 5 before a light one. It's 3 for a light plane
   behind a medium one, and otherwise 2.
 - A tailwind of 5 to 10 knots when a plane is cleared adds a minute to the gap behind it. A stronger

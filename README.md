@@ -56,32 +56,59 @@ A trip takes half an hour or more, so go by the forecast and not the radar: stop
 storm comes, and let them go while it's still overhead.
 
 ## What's proved
-- No two planes are ever assigned the same level of one stack.
-- Wherever a plane is, it has the fuel to reach its alternate with 30 minutes left. Each minute that
-  it's flown, it carries on if that stays true, and otherwise turns for the alternate.
-- As a day runs, no flight is added, dropped or swapped, and one that has landed, diverted or been
-  canceled never changes again. The report's counts add up to the number of flights.
-- No plane lands, or stays cleared to land, while there's a storm on its final approach or more than
-  10 knots of wind behind it. The rule stops at the gate, four squares out: a storm can drift over a
-  cleared plane on its way there, and the plane flies through it.
-- No flight leaves before its time in the timetable, and one that has left can't be delayed.
+The numbers are those of the rules in NOTES.md. The proofs hold for any timetable, weather and play,
+but they don't rule out a crash.
+
+1. **Levels.** No two planes are ever assigned the same level of one stack. In every stack, a plane
+   comes down when the level below it is empty, one level a minute.
+2. **Fuel.** Wherever a plane is, it has the fuel to reach its alternate with 30 minutes left. Each
+   minute, every plane in the air moves one square at most and burns one minute's fuel, or two if it
+   holds in a storm. (The minute in which it touches down at its alternate is free.) It diverts for
+   fuel only with 2 minutes or less to spare, and then flies straight there. A plane that reaches a
+   stack is turned away only if the top level of every stack is taken.
+3. **Accounts.** A day starts with one flight for each line of its timetable, and is over exactly
+   when each has landed, diverted or been canceled. No flight is added, dropped or swapped, and one
+   that has finished never changes again. The report has each flight in exactly one count, and it's
+   the right one.
+4. **Gaps.** Any two landings are as far apart as NOTES.md says for their weights, the tailwind at
+   clearance and a turn of the runway. A plane lands only in the minute of its slot.
+5. **Weather.** No plane lands, or stays cleared to land, while there's a storm on its final
+   approach or more than 10 knots of wind behind it, and a cleared plane does fly down that
+   approach. **This stops at the gate,** four squares from the runway. The way from a stack to the
+   gate is free of storms when a plane is cleared, but one can drift over it afterward, and the
+   plane flies through.
+6. **Delays.** A delay changes only the chosen flight, and only if it's at home. No flight leaves
+   before its time in the timetable, before its delay is over or in a ground stop. With no limit on
+   the flow, nothing else keeps it. It's canceled exactly if it's still at home at 20:00.
+7. **Mistakes.** The report totals all the fuel burned in a stack, including a storm's extra burn,
+   by each plane's weight. Each minute is recorded once, and is idle exactly when the weather allows
+   a landing, the longest gap that the last one could need has passed and a flight is late. The
+   total cost is those two, the diversions and the cancellations, at the prices in NOTES.md.
+
+It's also proved that the controller clears a plane only if it would reach the runway with its
+diversion fuel, and never past one that's ahead of it in its own stack and could make an approach.
+And stacks stay on the radar, apart and off the final approaches.
 
 ## What's checked as it runs
-- Landing slots are at least 2 minutes apart, 4 behind a heavy plane and 6 when the runway is turned
-  around. Each clearance is checked against all the others, and it's proved that there's no way
-  round that check.
-- A plane lands only on the runway and at the time of its slot, and takes off only once its delay
-  is over.
+The game panics if a plane isn't on the runway when its slot comes, or if a flight is told to do
+what its phase doesn't allow, such as to take off twice.
 
 ## What's only tested
-- Every day ends.
-- The controller's order, stepping down, the flow, the ground stop, the forecast, the report's fuel
-  and idle totals, and the screen.
+- The game doesn't crash, and every day ends.
+- Which squares a storm covers, and how hard the wind blows. The proofs take the weather as given.
+- How long a trip should take, which decides when a flight is late, and the fuel that it sets out
+  with.
+- Which stack a plane heads for, that it follows a stack that's moved, and that it keeps its place
+  in the queue after a go-around.
+- The controller's order between stacks, and that it clears each plane as soon as it can.
+- That the report is given the whole day, and that the screen shows its numbers.
+- The limits on the flow, the timetable, the forecast, the news, the keys and the rest of the screen.
 
-The tests play whole days at random and check the rules each minute. They also play simple
-strategies, to check that holding too many and holding too few both lose to good timing.
+The tests play whole days at random and check the rules each minute, and they compare the controller
+with a slow, plain one. They also play simple strategies, to check that holding too many and holding
+too few both lose to good timing.
 
 ## The code
-src/day.stet runs a minute of the game, and is the place to start. The rules about one plane are in
-src/flight.stet, and those between planes in src/traffic.stet. src/view.stet lays out the screen and
-has the keys.
+src/day.stet runs a minute of the game, and is the place to start. src/minute.stet spells out what
+its claims say of that minute. The rules about one plane are in src/flight.stet, and those between
+planes in src/traffic.stet. src/view.stet lays out the screen and has the keys.

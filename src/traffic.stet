@@ -141,6 +141,8 @@ pub fn Traffic.step_down(edit self, stack: Stack, now: Minute) {
   var level = top_level
   while level > 1 {
     invariant every id, flight in @flights { (old self).is_stepped_down(id, flight, stack, level) }
+
+    // No plane has just come down into this level.
     invariant not (old self).is_taken(stack, level + 1)
       or (old self).is_taken(stack, level)
       or level < 1
