@@ -3,6 +3,7 @@ import math { tau }
 import ./aircraft { Weight }
 import ./clock { time_text }
 import ./day { Day, Event }
+import ./places { Home }
 import ./samples { sample_plan, storm_over }
 import ./weather { Weather, Wind }
 
@@ -163,6 +164,23 @@ test "a plane in a far stack doesn't take the slot of one that came before it" {
   from_south = flight.Plan { ..sample_plan(departs: 657, extra_fuel: 90), home: :calder }
   plans = [sample_plan(extra_fuel: 90), sample_plan(extra_fuel: 90), from_south]
   expect landing_times(Day.new(plans, storm_over(0, 0, 600, 700))) == [707, 709, 711]
+}
+
+test "a plane that waits behind another in its stack isn't passed by one that came later" {
+  // The second and third are in Alder, where the third could land first but has to let the second
+  // go.
+  arrivals: List<(Weight, Home)> = [
+    (:medium, :calder),
+    (:heavy, :ashford),
+    (:medium, :ashford),
+    (:heavy, :brindle),
+  ]
+  plans = List.filled_by(4, id => flight.Plan {
+    ..sample_plan(departs: 600 + id * 12, weight: arrivals[id].0, extra_fuel: 200),
+    home: arrivals[id].1,
+  })
+
+  expect landing_times(Day.new(plans, storm_over(0, 0, 500, 700))) == [709, 711, 715, 717]
 }
 
 test "planes avoid a stack that's cut off from the gate" {
