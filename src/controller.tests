@@ -1,5 +1,6 @@
 // The controller is tested by what becomes of the flights in a day.
 import math { tau }
+import random
 import ./aircraft { Weight }
 import ./clock { time_text }
 import ./day { Day, Event }
@@ -181,6 +182,45 @@ test "a plane that waits behind another in its stack isn't passed by one that ca
   })
 
   expect landing_times(Day.new(plans, storm_over(0, 0, 500, 700))) == [709, 711, 715, 717]
+}
+
+// Returns when each plane lands, if they came in this order and all have fuel to wait.
+fn times_for_queue(planes: [(Weight, Stack)], policy: Policy) -> List<Minute> {
+  var traffic =
+    Traffic.new(planes.map(((weight, _)) => sample_plan(weight: weight, extra_fuel: 200)))
+  for id, (_, stack) in planes {
+    traffic.take_off(id, 660)
+    for _ in 0..40 { traffic.fly_toward(id, policy.fix(stack), false, 660) }
+    traffic.join_stack(id, stack, 680 + id)
+  }
+
+  var now = 700
+  while traffic.flights.any(flight => flight.phase is :holding(_)) {
+    clear_planes(edit traffic, policy, Weather {}.at(now), now)
+    now += 1
+  }
+
+  traffic.flights.map(flight => flight.phase.slot()?.time else panic("they're all cleared"))
+}
+
+test "a plane lands just when it would have if none had come after it" (seed: u32) {
+  var rng = random.new(seed), policy = Policy.new()
+  policy.direction = Direction.all[rng.below(2)]
+  steps = [(1, 0), (-1, 0), (0, 1), (0, -1)].map(((x, y)) => Point { x, y })
+  for _ in 0..60 {
+    policy.nudge_stack(Stack.all[rng.below(3)], steps[rng.below(4)]) catch _ {}
+  }
+
+  // The gaps that a later plane could use are mostly near the front, so most queues are short.
+  for size in List.filled(20, 6) + [18] {
+    var stacks = List.filled_by(18, id => Stack.all[id % 3])
+    rng.shuffle(edit stacks)
+    planes = stacks[..size].map(stack => (Weight.all[rng.below(3)], stack))
+    times = times_for_queue(planes, policy)
+    for count in 1..size {
+      expect times_for_queue(planes[..count], policy) == times[..count]
+    }
+  }
 }
 
 test "planes avoid a stack that's cut off from the gate" {
