@@ -68,7 +68,9 @@ pub fn clear_planes(edit traffic: Traffic, policy: Policy, sky: Sky, now: Minute
   approach = sky.approach(direction)
   if not approach.is_usable() { return }
 
-  var pencilled = List<Slot>(), waiting_stacks = Set<Stack>()
+  // A plane can't leave before one that's ahead of it in its stack. So `waits` has, for each stack,
+  // how many more minutes the last plane that was planned there will hold.
+  var pencilled = List<Slot>(), waits: [Size; 3] = [0; 3]
   queue = landing_queue(traffic, direction, sky)
   for done, id in queue {
     invariant traffic.follows(old traffic)
@@ -77,9 +79,7 @@ pub fn clear_planes(edit traffic: Traffic, policy: Policy, sky: Sky, now: Minute
         or (queue[..done].has(i) and is_safely_cleared(before[i], after, direction, sky, now))
     }
 
-    invariant every place in 0..done {
-      is_gone_or_waiting(traffic.flights[queue[place]], waiting_stacks)
-    }
+    invariant every place in 0..done { is_gone_or_waiting(traffic.flights[queue[place]], waits) }
 
     invariant keeps_stacks_in_order(before, traffic.flights, direction, sky)
 
@@ -87,7 +87,7 @@ pub fn clear_planes(edit traffic: Traffic, policy: Policy, sky: Sky, now: Minute
     :holding(hold) = flight.phase else panic("only holding planes are in the queue")
     soonest = now + approach_minutes(flight, direction)
     var slot = Slot {
-      time: soonest,
+      time: soonest + waits[Int(hold.stack)],
       weight: flight.plan.weight,
       direction,
       has_tailwind: approach is :tailwind,
@@ -97,7 +97,7 @@ pub fn clear_planes(edit traffic: Traffic, policy: Policy, sky: Sky, now: Minute
       slot.time += 1
     }
 
-    if slot.time == soonest and not waiting_stacks.has(hold.stack) {
+    if slot.time == soonest {
       prove every i in 0..before.size {
         if has_to_wait_for(before[id], before[i], direction, sky) {
           queue[..done].has(i) and share_a_stack(before[i], before[id])
@@ -113,12 +113,7 @@ pub fn clear_planes(edit traffic: Traffic, policy: Policy, sky: Sky, now: Minute
       traffic.clear_to_land(id, slot)
     } else {
       pencilled.push(slot)
-      spec already_waiting = waiting_stacks
-      waiting_stacks.add(hold.stack)
-
-      prove every stack: Stack {
-        waiting_stacks.has(stack) == (already_waiting.has(stack) or stack == hold.stack)
-      }
+      waits[Int(hold.stack)] = slot.time - soonest
     }
   }
 }
@@ -242,8 +237,8 @@ spec fn keeps_stacks_in_order(
   }
 }
 
-spec fn is_gone_or_waiting(flight: Flight, waiting_stacks: Set<Stack>) -> Bool {
-  if flight.phase is :holding(hold) { waiting_stacks.has(hold.stack) } else { true }
+spec fn is_gone_or_waiting(flight: Flight, waits: [Size; 3]) -> Bool {
+  if flight.phase is :holding(hold) { waits[Int(hold.stack)] > 0 } else { true }
 }
 
 spec fn share_a_stack(a: Flight, b: Flight) -> Bool {

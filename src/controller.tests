@@ -260,16 +260,16 @@ fn plain_queue(day: Day, sky: Sky, now: Minute) -> List<Candidate> {
 }
 
 // Returns each flight's slot once a slow, plain controller has had its turn. Every plane in the
-// queue books the first slot that delays none ahead of it, and is cleared if it has to leave now.
+// queue books the first slot that delays none ahead of it, and that doesn't have it leave before
+// one of those in its own stack. It's cleared if it has to leave now.
 fn plain_slots(day: Day, sky: Sky, now: Minute) -> List<Slot?> {
   direction = day.policy.direction
   var slots = day.traffic.flights.map(flight => flight.phase.slot())
   if not sky.approach(direction).is_usable() { return slots }
 
   has_tailwind = sky.approach(direction) is :tailwind
-  var booked = slots.filter_map(slot => slot)
-  queue = plain_queue(day, sky, now)
-  for place, plane in queue {
+  var booked = slots.filter_map(slot => slot), leaving = List<(Stack, Minute)>()
+  for plane in plain_queue(day, sky, now) {
     weight = day.flight(plane.id).plan.weight
     choices = List.filled_by(200, wait => Slot {
       time: plane.soonest + wait,
@@ -278,12 +278,16 @@ fn plain_slots(day: Day, sky: Sky, now: Minute) -> List<Slot?> {
       has_tailwind,
     })
 
-    slot = choices.first_where(choice => booked.all(other => choice.is_clear_of(other)))
-      else panic("18 planes can land in 200 minutes")
+    flying_time = plane.soonest - now
+    slot = choices.first_where(
+      choice => booked.all(other => choice.is_clear_of(other))
+        and leaving.all(
+          ((stack, time)) => stack != plane.stack or time <= choice.time - flying_time
+        )
+    ) else panic("18 planes can land in 200 minutes")
     booked.push(slot)
-
-    is_next = queue[..place].all(ahead => ahead.stack != plane.stack or slots[ahead.id] is not none)
-    if is_next and slot.time == plane.soonest { slots[plane.id] = slot }
+    leaving.push((plane.stack, slot.time - flying_time))
+    if slot.time == plane.soonest { slots[plane.id] = slot }
   }
 
   slots
