@@ -26,6 +26,19 @@ test "a plane holds until its spare fuel is gone, and reaches its alternate with
   expect flight.position == Alternate.northby.position and flight.fuel == 30
 }
 
+test "a plane that diverts at the last moment has its reserve left after every minute of the way" {
+  var flight = holding_overhead()
+  while flight.spare_fuel() > 0 { flight.fly_toward(airport, false) }
+  var fuel = flight.fuel - 1
+  flight.fly_toward(airport, false)
+  while flight.phase is :diverting(_) {
+    flight.fly_to_alternate()
+    fuel -= 1
+  }
+
+  expect fuel == 30 and flight.fuel == fuel
+}
+
 test "a plane that's led anywhere keeps its reserve" (plan_fuel: u8, x: i8, y: i8) {
   var flight = Flight.new(sample_plan(extra_fuel: plan_fuel))
   flight.take_off(660)
