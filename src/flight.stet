@@ -74,6 +74,8 @@ pub type Flight {
 }
   // **Fuel.** Wherever a plane is, it can reach its alternate and still have half an hour's fuel.
   claim @fuel - @position.minutes_to(@plan.alternate.position) >= 30
+  // Until it's down there, it has the fuel for another minute too.
+  claim @phase is :diverted(_) or @fuel > 30
   // A flight ends at the airport that its outcome names.
   claim if @phase is :diverted(_) { @position == @plan.alternate.position }
   claim if @phase is :landed(_) { @position == airport }

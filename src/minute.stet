@@ -11,7 +11,7 @@ import ./weather { Sky }
 // storm. What it burns in a stack goes on its bill. A plane on the ground burns nothing.
 pub spec fn is_flown_once(before: Flight, after: Flight, sky: Sky) -> Bool {
   was_airborne = before.phase is :inbound | :holding(_) | :cleared(_) | :diverting(_)
-  flown = if was_airborne and after.phase is not :diverted(_) { 1 } else { 0 }
+  flown = if was_airborne { 1 } else { 0 }
   has_turned_away = after.phase is :diverting(_) | :diverted(_)
   held = if before.phase is :holding(_) and not has_turned_away { 1 } else { 0 }
   storm_burn = if held == 1 and sky.has_storm_at(before.position) { 1 } else { 0 }

@@ -29,10 +29,7 @@ fn meddle(edit day: Day, edit rng: Rng) {
 // Checks what one minute has done to one flight.
 fn check_minute(before: Flight, after: Flight, day: Day) {
   expect before.position.minutes_to(after.position) <= 1
-  if before.phase.is_airborne() and not after.phase.is_finished() {
-    expect after.fuel < before.fuel
-  }
-
+  if before.phase.is_airborne() { expect after.fuel < before.fuel }
   expect after.fuel >= after.position.minutes_to(after.plan.alternate.position) + 30
 
   match (before.phase, after.phase) {
