@@ -207,7 +207,9 @@ fn Day.fly(edit self, id: FlightId, sky: Sky) {
     :at_home | :landed(_) | :diverted(_) | :canceled => panic("it isn't flying")
   }
 
-  if @flight(id).phase is :diverting(reason) { @announce(:diverted(id, reason)) }
+  if @flight(id).phase is :diverting(reason) | :diverted(reason) {
+    @announce(:diverted(id, reason))
+  }
 }
 
 // The stack is chosen afresh each minute, and the plane gets a level only when it's there.

@@ -25,8 +25,9 @@ pub data Plan {
 pub fn Plan.trip_minutes(self) -> Int { @home.position.minutes_to(airport) + routing_minutes }
 
 // Returns the fuel that it takes to reach the alternate from `position`, with the reserve left.
+// Even from overhead, it takes a minute to land.
 pub fn Plan.fuel_to_divert(self, position: Point) -> Int {
-  position.minutes_to(@alternate.position) + reserve
+  max(position.minutes_to(@alternate.position), 1) + reserve
 }
 
 pub table DiversionReason | text: Str {
@@ -164,7 +165,7 @@ pub fn Flight.fly_toward(edit self, target: Point, is_in_storm: Bool) {
   spec next_position = (old @position).step_toward(target)
 
   // It goes on for exactly as long as it safely can, and pays for every minute.
-  claim if fuel_left - next_position.minutes_to(@plan.alternate.position) >= 30 {
+  claim if fuel_left - next_position.minutes_to(@plan.alternate.position) >= 30 and fuel_left > 30 {
     @phase == old @phase and @position == next_position and @fuel == fuel_left
   } else {
     @phase is :diverting(:short_of_fuel) | :diverted(:short_of_fuel)
@@ -186,21 +187,16 @@ pub fn Flight.fly_toward(edit self, target: Point, is_in_storm: Bool) {
   }
 }
 
-// Flies for a minute toward the alternate, above the weather, or lands if it's there.
+// Flies for a minute toward the alternate, above the weather, and lands if that brings it there.
 pub fn Flight.fly_to_alternate(edit self) {
-  require @phase is :diverting(_)
-
   // Each minute takes it a minute closer, for a minute's fuel.
   spec minutes_left = (old @position).minutes_to((old @plan).alternate.position)
-  claim (@phase is :diverted(_)) == (minutes_left == 0)
-  claim if minutes_left > 0 {
-    @position.minutes_to(@plan.alternate.position) == minutes_left - 1 and @fuel == old @fuel - 1
-  }
+  claim (@phase is :diverted(_)) == (minutes_left <= 1)
+  claim @position.minutes_to(@plan.alternate.position) == max(minutes_left - 1, 0)
+  claim @fuel == old @fuel - 1
 
-  if @position != @plan.alternate.position {
-    @position = @position.step_toward(@plan.alternate.position)
-    @fuel -= 1
-  } else if @phase is :diverting(reason) {
-    @phase = :diverted(reason)
-  }
+  :diverting(reason) = @phase else panic("it isn't diverting")
+  @position = @position.step_toward(@plan.alternate.position)
+  @fuel -= 1
+  if @position == @plan.alternate.position { @phase = :diverted(reason) }
 }

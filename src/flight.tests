@@ -47,6 +47,13 @@ test "a plane that's led anywhere keeps its reserve" (plan_fuel: u8, x: i8, y: i
   expect flight.phase is :diverted(_) and 30 <= flight.fuel <= 31
 }
 
+test "a plane that runs short over its alternate lands there with the reserve" {
+  var flight = Flight.new(sample_plan())
+  flight.take_off(660)
+  while flight.phase is :inbound { flight.fly_toward(Alternate.northby.position, false) }
+  expect flight.phase == :diverted(:short_of_fuel) and flight.fuel == 30
+}
+
 test "a go-around keeps a plane's place in the queue" {
   var flight = holding_overhead()
   flight.clear_to_land(Slot { time: 692, weight: :medium, direction: :eastward })

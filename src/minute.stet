@@ -29,7 +29,7 @@ pub spec fn is_flown_once(before: Flight, after: Flight, sky: Sky) -> Bool {
 pub spec fn diverts_when_it_must(before: Flight, after: Flight) -> Bool {
   minutes_left = before.position.minutes_to(before.plan.alternate.position)
   if before.phase is :diverting(reason) {
-    if minutes_left == 0 { return after.phase == :diverted(reason) }
+    if minutes_left <= 1 { return after.phase == :diverted(reason) }
     after.phase == before.phase
       and after.position.minutes_to(before.plan.alternate.position) == minutes_left - 1
   } else if after.phase != before.phase and after.phase is :diverting(reason) | :diverted(reason) {
