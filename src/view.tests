@@ -149,6 +149,13 @@ test "the forecast shows each direction, and when the flight is due" {
   expect line_from(screen, " due").starts_with(" due   " + "  ".repeat(6) + "1 ")
 }
 
+test "ten flights that are due together don't run into the next count" {
+  var player = Player.new()
+  plans = List.filled(10, sample_plan()) + List.filled(3, sample_plan(departs: 665))
+  player.app.day = Day.new(plans, Weather {})
+  expect line_from(player.screen(), " due").starts_with(" due   " + "  ".repeat(6) + "+ 3 ")
+}
+
 test "the screen advises turning the runway, until that's done" {
   var player = facing_a_storm()
   expect player.screen().contains("Press r")
