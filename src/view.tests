@@ -1,4 +1,5 @@
 import ./day { Day }
+import ./forecast
 import ./samples { sample_plan, storm_over }
 import ./weather { Weather }
 
@@ -154,6 +155,21 @@ test "ten flights that are due together don't run into the next count" {
   plans = List.filled(10, sample_plan()) + List.filled(3, sample_plan(departs: 665))
   player.app.day = Day.new(plans, Weather {})
   expect line_from(player.screen(), " due").starts_with(" due   " + "  ".repeat(6) + "+ 3 ")
+}
+
+test "each count of flights due can be read by itself, however long the ground stop" (
+  number: u32,
+  minutes: u8,
+) {
+  var player = Player.new()
+  player.app.day = Day.generate(number)
+  player.app.day.policy.is_ground_stopped = true
+  player.app.day.run_until(12 * 60 + minutes)
+  (now, arrivals) = (player.app.day.now, forecast.arrivals(player.app.day))
+  counts = List.filled_by(20, step => arrivals.count(time => (time - now) / 5 == step))
+  shown = line_from(player.screen(), " due")[7..47].words().map(word => "{word}")
+  expect shown
+    == counts.filter(count => count > 0).map(count => if count > 9 { "+" } else { "{count}" })
 }
 
 test "the screen advises turning the runway, until that's done" {
