@@ -26,7 +26,7 @@ const topics: List<(Text, Text)> = [
   (
     "Forecast",
     "── open   ~~ slowed by tailwind   ×× too windy   ██ storm\n"
-      + "It's less sure further ahead. Below it are the flights due.",
+      + "It's less sure further ahead. Below are the flights due: + is over 9.",
   ),
   ("Radar", "░ rain, which is harmless   ▒▓ storm   → plane   ● holding plane"),
   ("Clock", "Space pauses, and every key still works. f changes the speed."),

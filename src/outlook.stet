@@ -54,7 +54,9 @@ fn draw_step(edit frame: Frame, column: Int, day: Day, time: Minute, arrivals: [
 
   due = arrivals.count(arrival => time <= arrival < time + step_minutes)
   if due > 0 {
-    frame.put(column, 3, "{due}", if sky.is_flyable() { look.plain } else { look.danger })
+    // A second digit would run into the next count.
+    mark = if due < 10 { "{due}" } else { "+" }
+    frame.put(column, 3, mark, if sky.is_flyable() { look.plain } else { look.danger })
   }
 }
 
