@@ -192,6 +192,16 @@ test "the screen warns of planes in a storm, and of a runway that's starved" {
   expect player.screen().contains("burning double") and player.screen().contains("IN STORM")
 }
 
+test "planes aren't said to burn double until they've followed their stack into the storm" {
+  var player = Player.new(), stormy = storm_over(0, 0, 600, 800)
+  stormy.storms.append(storm_over(-7, -7, 600, 800).storms)
+  player.app.day = Day.new([sample_plan()], stormy)
+  player.app.day.run_until(685)
+  screen = player.press("\x1b[A".repeat(4))
+  expect screen.contains("IN STORM") and not screen.contains("burning double")
+  expect player.wait(2s).contains("burning double")
+}
+
 test "a diversion is announced and charged at once" {
   var player = facing_a_storm()
   while player.app.day.events.is_empty() { player.app.day.advance() }
