@@ -4,6 +4,7 @@ import ./controller
 import ./day { Day }
 import ./flight { Flight }
 import ./map { Point }
+import ./outlook
 import ./policy { Flow, Policy }
 import ./report { Report }
 import ./stacks { Stack }
@@ -49,6 +50,20 @@ fn check_minute(before: Flight, after: Flight, day: Day) {
   }
 }
 
+// Checks that whatever the player is advised is true just now.
+fn check_advice(day: Day) {
+  advice = outlook.advice(day) else return
+  (sky, flights) = (day.sky(), day.traffic.flights)
+  if advice.contains("Press r") {
+    expect sky.is_flyable() and not sky.approach(day.policy.direction).is_usable()
+  } else if advice.contains("burning double") {
+    expect flights.any(flight => flight.phase is :holding(_) and sky.has_storm_at(flight.position))
+  } else {
+    expect advice.contains("late flights were kept at home") and sky.is_flyable()
+    expect flights.any(flight => flight.phase is :at_home or flight.leaves > flight.plan.departs)
+  }
+}
+
 fn check_evening(day: Day) {
   report = day.report()
   expect report.landed + report.diverted + report.canceled == 80
@@ -68,6 +83,7 @@ fn check_day(number: u32, player_seed: u32, busyness: F64) {
   var day = Day.generate(number), rng = random.new(player_seed)
   while not day.is_over() {
     while rng.chance(busyness) { meddle(edit day, edit rng) }
+    check_advice(day)
     before = copy day.traffic.flights
     day.advance()
     for id, after in day.traffic.flights { check_minute(before[id], after, day) }
