@@ -2,12 +2,13 @@
 import extra/tui { Frame, Style }
 import ./clock { Minute, time_text }
 import ./day { Day, Event }
+import ./flight { Flight }
 import ./forecast
 import ./look
+import ./policy { Policy }
 import ./report { Report }
 import ./runway { Direction }
-import ./stacks { Stack }
-import ./weather { Approach }
+import ./weather { Approach, Sky }
 
 // The times, each direction of the runway, and the arrivals.
 pub const height = 4
@@ -105,7 +106,7 @@ pub fn advice(day: Day) -> Str? {
   is_other_usable = sky.approach(direction.opposite()).is_usable()
   if not sky.approach(direction).is_usable() and is_other_usable {
     "This approach is closed, but the other is open. Press r to turn the runway."
-  } else if Stack.all.any(stack => holds_planes_in_storm(day, stack)) {
+  } else if day.traffic.flights.any(flight => is_held_in_storm(flight, day.policy, sky)) {
     "Planes are holding in a storm, and burning double. Move their stack."
   } else if day.history.last()?.runway == :starved {
     "The runway is standing idle, because late flights were kept at home."
@@ -114,7 +115,9 @@ pub fn advice(day: Day) -> Str? {
   }
 }
 
-fn holds_planes_in_storm(day: Day, stack: Stack) -> Bool {
-  is_occupied = day.traffic.entry_level(stack) != 1
-  is_occupied and day.sky().has_storm_at(day.policy.fix(stack))
+// Planes take time to follow a stack that's moved, so either can be in a storm without the other.
+fn is_held_in_storm(flight: Flight, policy: Policy, sky: Sky) -> Bool {
+  flight.phase is :holding(hold)
+    and sky.has_storm_at(flight.position)
+    and sky.has_storm_at(policy.fix(hold.stack))
 }
