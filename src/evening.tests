@@ -12,3 +12,14 @@ test "the lesson is about the costliest mistake" {
   expect lesson(Report { ..nothing, fuel_kg: 900, out_of_reach_minutes: 1 })
     .contains("turn the runway")
 }
+
+// Returns the runway's mark on a chart that has one column for all of these minutes.
+fn mark_for(uses: [RunwayUse]) -> Text {
+  var frame = Frame.new((label_width + 2, 5))
+  draw_chart(edit frame, uses.map(runway => Sample { time: noon + 1, runway, holding: 0 }))
+  frame.text().lines()[1].trim_prefix("  runway ")
+}
+
+test "a stretch that's mostly idle is marked so, even if it was idle for two reasons" {
+  expect mark_for([:starved, :starved, :out_of_reach, :out_of_reach, :busy, :busy, :busy]) == "!"
+}
