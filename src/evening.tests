@@ -23,3 +23,14 @@ fn mark_for(uses: [RunwayUse]) -> Text {
 test "a stretch that's mostly idle is marked so, even if it was idle for two reasons" {
   expect mark_for([:starved, :starved, :out_of_reach, :out_of_reach, :busy, :busy, :busy]) == "!"
 }
+
+test "a column shows the mark that most of its minutes would have by themselves" {
+  uses = List.filled_by(5, _ => each(RunwayUse.all))
+  marks = uses.map(use => mark_for([use]))
+  shown = mark_for(uses)
+  expect marks.all(
+    other => marks.count(mark => mark == other) <= marks.count(mark => mark == shown)
+  )
+}
+
+expect RunwayUse.all.map(use => mark_for([use])) == ["▒", "━", "·", "!", "!"]
