@@ -122,8 +122,9 @@ fn draw_chart(edit frame: Frame, history: [Sample]) {
       })
     }
 
-    commonest = RunwayUse.all.max_by(use => samples.count(sample => sample.runway == use))
-    (mark, style) = runway_mark(commonest else panic("the runway has its uses"))
+    marks = samples.map(sample => runway_mark(sample.runway))
+    commonest = marks.max_by(mark => marks.count(other => other == mark))
+    (mark, style) = commonest else panic("a column has a minute or more")
     frame.put(column, height, mark, style)
     if samples.first_where(sample => sample.time % 120 == 0) is some(sample) {
       frame.put(column, height + 1, "╵{time_text(sample.time)}", look.faint)
