@@ -36,6 +36,8 @@ pub type Day {
   // **Accounts.** Nothing that happens in a day adds, drops or swaps a flight, or changes one that
   // has finished.
   claim every method { @traffic.follows(old @traffic) }
+  // The claims about storms and wind are judged by this weather, so nothing may change it.
+  claim every method { identical(@weather, old @weather) }
   claim if @last_departure is some(time) { time <= @now }
 
 // The day begins just before its first departure.
@@ -78,6 +80,7 @@ pub fn Day.report(self) -> Report { Report.of(@traffic.flights, @history) }
 
 // Keeps a flight at home for longer. One that has left is beyond reach.
 pub fn Day.delay(edit self, id: FlightId) {
+  claim identical(self, Day { ..old self, traffic: @traffic })
   claim is_only_rescheduled(
     old @traffic,
     @traffic,
@@ -92,6 +95,7 @@ pub fn Day.delay(edit self, id: FlightId) {
 
 // Takes back all of a flight's delays. It's still subject to the flow and to a ground stop.
 pub fn Day.release(edit self, id: FlightId) {
+  claim identical(self, Day { ..old self, traffic: @traffic })
   claim is_only_rescheduled(old @traffic, @traffic, id, @flight(id).plan.departs)
 
   if @flight(id).phase is :at_home { @traffic.reschedule(id, @flight(id).plan.departs) }
@@ -123,6 +127,9 @@ pub fn Day.departure_queue(self) -> List<FlightId> {
 
 pub fn Day.advance(edit self) {
   spec before = (old @traffic).flights
+
+  // Only the player changes the policy, so the one that's used below is theirs.
+  claim @policy == old @policy
 
   // **Fuel.** Each plane in the air is flown exactly once, and pays for it.
   claim every id, after in @traffic.flights { minute.is_flown_once(before[id], after, @sky()) }
