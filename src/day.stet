@@ -148,6 +148,11 @@ pub fn Day.advance(edit self) {
   // **Weather.** No plane lands through a storm, or with too much wind behind it.
   claim every id, after in @traffic.flights { minute.lands_safely(before[id], after, @sky(), @now) }
 
+  // A new clearance is for the player's runway and this minute's wind, by a way that has no storm.
+  claim every id, after in @traffic.flights {
+    minute.is_cleared_for_now(before[id], after, @policy, @sky())
+  }
+
   // A cleared plane starts on course and stays so, which means that it lands by way of that final.
   claim every id, after in @traffic.flights {
     if minute.is_on_course(before[id], old @now) { minute.is_on_course(after, @now) }

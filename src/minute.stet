@@ -55,6 +55,17 @@ pub spec fn lands_safely(before: Flight, after: Flight, sky: Sky, now: Minute) -
   }
 }
 
+// A plane that has just been cleared is to land the way that the runway faces, with the longer gap
+// for a tailwind of 5 knots or more, and has no storm between it and the gate.
+pub spec fn is_cleared_for_now(before: Flight, after: Flight, policy: Policy, sky: Sky) -> Bool {
+  :cleared(slot) = after.phase else return true
+  tailwind = if slot.direction is :eastward { sky.wind } else { -sky.wind }
+  after.phase == before.phase
+    or (slot.direction == policy.direction
+      and slot.has_tailwind == (tailwind >= 5)
+      and not sky.has_storm_between(after.position, slot.direction.gate))
+}
+
 // A cleared plane is as far from the runway as its slot is from `now`, by way of the gate, and it
 // spends its last four minutes on the final approach.
 pub spec fn is_on_course(flight: Flight, now: Int) -> Bool {

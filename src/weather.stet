@@ -134,6 +134,10 @@ pub fn Sky.has_storm_at(self, square: Point) -> Bool {
 }
 
 pub fn Sky.has_storm_between(self, start: Point, end: Point) -> Bool {
+  // **Weather.** The controller's claims rest on this, so it may skip no square of the way.
+  spec track = start.track_to(end)
+  claim result == any minute in 0..=start.minutes_to(end) { @has_storm_at(track[minute]) }
+
   start.track_to(end).any(square => @has_storm_at(square))
 }
 
