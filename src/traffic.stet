@@ -89,7 +89,12 @@ pub fn Traffic.take_off(edit self, id: FlightId, now: Minute) { @flights[id].tak
 
 pub fn Traffic.cancel(edit self, id: FlightId) { @flights[id].cancel() }
 
-pub fn Traffic.turn_away(edit self, id: FlightId) { @flights[id].divert(:stacks_full) }
+pub fn Traffic.turn_away(edit self, id: FlightId) {
+  // A plane is turned away only if the top level of every stack is taken.
+  proved require every stack: Stack { @is_taken(stack, 6) }
+
+  @flights[id].divert(:stacks_full)
+}
 
 pub fn Traffic.go_around(edit self, id: FlightId) { @flights[id].go_around() }
 

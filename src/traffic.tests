@@ -33,14 +33,14 @@ test "a gap ripples up the stack, one level a minute" {
 
 test "a plane comes down one level a minute, however many are empty" {
   var traffic = stacked(4)
-  for id in 0..3 { traffic.turn_away(id) }
+  for id in 0..3 { traffic.clear_to_land(id, slot_at(700 + 2 * id)) }
   traffic.step_down(:alder, 681)
   expect levels(traffic) == [0, 0, 0, 3, 0, 0, 0]
 }
 
 test "a newcomer joins above the others, and not in a gap below them" {
   var traffic = stacked(3)
-  traffic.turn_away(1)
+  traffic.clear_to_land(1, slot_at(700))
   traffic.join_stack(3, :alder, 681)
   expect levels(traffic) == [1, 0, 3, 4, 0, 0, 0]
 }
