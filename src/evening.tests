@@ -34,3 +34,14 @@ test "a column shows the mark that most of its minutes would have by themselves"
 }
 
 expect RunwayUse.all.map(use => mark_for([use])) == ["▒", "━", "·", "!", "!"]
+
+test "a bar's height is the share of the 18 levels that's taken" {
+  (holding, bar) = each((0, ""), (1, "▂"), (9, "██"), (18, "████"))
+  var frame = Frame.new((label_width + 2, 8))
+  draw_chart(edit frame, [Sample { time: noon + 1, runway: :quiet, holding }])
+  expect frame.text()
+      .lines()[..4]
+      .map(line => "{line.slice(label_width, line.size) else ""}")
+      .join("")
+    == bar
+}

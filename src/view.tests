@@ -172,6 +172,14 @@ test "each count of flights due can be read by itself, however long the ground s
     == counts.filter(count => count > 0).map(count => if count > 9 { "+" } else { "{count}" })
 }
 
+test "a ! marks the flight that would arrive in a storm, and not the one that would leave in it" {
+  var player = Player.new()
+  player.app.day = Day.new([sample_plan(), sample_plan(departs: 690)], storm_over(0, 0, 675, 705))
+  screen = player.screen()
+  expect screen.contains("11:00 11:29!")
+  expect screen.contains("11:30 11:59") and not screen.contains("11:59!")
+}
+
 test "the screen advises turning the runway, until that's done" {
   var player = facing_a_storm()
   expect player.screen().contains("Press r")
@@ -289,6 +297,10 @@ test "each line of the evening report shows its own count and cost" {
   }
 
   expect shows_cost(screen, "Total", lines.sum(line => line.2))
+
+  var left_alone = Day.generate(1)
+  left_alone.run_to_end()
+  expect screen.contains("against ${left_alone.report().total_cost().with_commas()} if left alone")
   expect screen.contains(
     "80 flights were scheduled: {report.landed} landed, {report.diverted} diverted and {report.canceled} canceled."
   )
@@ -310,6 +322,14 @@ test "the evening's list has every flight once" {
   player.session.resize((80, 24))
   last = copy player.app.day.flight(79).plan.callsign
   expect not player.screen().contains(last) and player.press("\x1b[F").contains(last)
+}
+
+test "the evening's list says when each flight left, how long it held and where it ended" {
+  var player = facing_a_storm()
+  player.app.day.delay(0)
+  player.app.day.run_to_end()
+  expect line_from(player.press("l"), "KS100").trim()
+    == "KS100 M  Ashford  11:10     10    {player.app.day.report().minutes_held}  diverted to Northby: short of fuel"
 }
 
 test "in the evening, p plays the same day again and n the next" {
