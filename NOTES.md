@@ -4,11 +4,24 @@
 - Does "delay flights" mean one flight at a time, or a policy for all of them? The game offers both.
 - When is an empty runway a mistake? Here, only if the weather allows a landing at one end or the
   other, and a flight is late.
+- Which mistake is an idle minute? Here it goes by how long planes have been in the air, and not by
+  how many are holding. So it can be "holding too few" with 17 in the stacks, just after a ground
+  stop, or "out of position" when the only plane overhead hasn't the fuel to land. The total is the
+  same either way, but the evening's lesson may not be. It could go by whether a holding plane could
+  have used the runway.
+- Should a plane divert as soon as it hasn't the fuel to land here? Here it circles until it must
+  go, and the board shows up to 13 minutes for a plane that can't be cleared. Its fuel is charged,
+  and so is the runway that it can't use. Diverting at once would make days cheaper.
+- Should waiting outside a stack be charged? Here only fuel that's burned in a stack is. A go-around
+  is free, and a player who keeps moving the stacks away from inbound planes can cut the fuel bill
+  by over a third. The report could charge for every minute in the air beyond the trip.
 - Should a cleared plane go around if a storm drifts over it before it reaches the gate? Here it
-  flies on, at the usual burn, as BR442 does from 15:10 to 15:13 on day 2 left alone. Sending it
-  around would change how days go.
+  flies on, at the usual burn, as BR442 does from 15:10 to 15:13 on day 2 left alone. That happens
+  to about 0.7 planes a day. Sending it around would change how days go.
 - The spec doesn't say what happens when every stack is full, or to a flight that's never let go.
-  The first diverts, and the second is canceled in the evening.
+  The first diverts, and the second is canceled in the evening. A stack is full when its top level
+  is taken, so a plane can be turned away with as few as 12 of the 18 levels in use. It could wait
+  for the others to step down instead.
 
 ## Rules that must always hold
 1. No two planes are assigned the same level of one stack.
@@ -23,15 +36,18 @@
 7. The evening report charges for both mistakes: the fuel burned in holding, and the idle runway.
 
 ## Other rules
+- Play starts at noon with the first flights under way, so the bill may not start at zero.
 - A plane flies one square of the map a minute. Fuel is counted in minutes, and the reserve is 30.
 - Each plane carries 30 to 60 minutes of fuel for holding. It has less to spare in a stack that's
   far from its alternate.
 - There are three stacks of six levels. A plane joins above the highest plane, and steps down one
   level a minute into an empty one.
-- A plane heads for the stack with the shortest way to the runway, avoiding one that's full, in a
-  storm or cut off by one. It diverts if it gets there and the top level of every stack is taken.
+- A plane heads for the stack with the shortest way to the runway, avoiding one that's full. It goes
+  up to 30 minutes further to avoid one that's in a storm, and 10 for one that's cut off. It diverts
+  if it gets there and the top level of every stack is taken.
 - A stack stays on the radar, three squares from the others and two from the final approaches. It
-  jumps over what's in its way, and its planes fly after it, still holding.
+  jumps over what's in its way, and its planes fly after it, still holding. At the radar's edge,
+  part of its circuit may be out of sight.
 - Holding inside a storm burns double. Planes that are inbound or diverting fly above the weather,
   and one that's cleared burns no extra in it.
 - No plane is cleared while a storm lies between it and the final approach, or if it would reach
@@ -41,7 +57,7 @@
   and the shortest of fuel before the rest. No plane is cleared past one that's ahead of it in its
   own stack, unless a storm or its fuel keeps that one from making an approach.
 - The gap behind a heavy plane is 4 minutes, or 5 before a light one. It's 3 for a light plane
-  behind a medium one, and otherwise 2.
+  behind a medium one, and otherwise 2. Landings in opposite directions are 6 minutes apart.
 - A tailwind of 5 to 10 knots when a plane is cleared adds a minute to the gap behind it. A stronger
   one closes that direction.
 - When an approach closes, every plane that's cleared for it goes around, and keeps its place in
@@ -51,8 +67,10 @@
 - The forecast has the weather moving up to 15% too fast or too slowly. During a ground stop, the
   board and the forecast show what would happen if it ended now.
 - A flight is late when it's more than 10 minutes behind. The runway isn't idle during the gap
-  behind a landing. Idle time is "out of position" if a plane has been in the air that much longer
-  than its trip should take, and otherwise "holding too few".
+  behind a landing, but the rest of the six minutes that it takes to turn it can be. Idle time is
+  "out of position" if a plane has been in the air that much longer than its trip should take, and
+  otherwise "holding too few".
 - Fuel burned in a stack costs $1 a kg, at 10, 40 or 110 kg a minute for a light, medium or heavy
   plane. An idle minute costs $1,000, a diversion $8,000 and a cancellation $12,000.
+- The news shows only the latest event, for five minutes. The evening's list has every diversion.
 - The clock stops during the briefing, and while the window is too small. Nothing is saved.

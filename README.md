@@ -82,12 +82,13 @@ but they don't rule out a crash.
    the flow, nothing else keeps it. It's canceled exactly if it's still at home at 20:00.
 7. **Mistakes.** The report totals all the fuel burned in a stack, including a storm's extra burn,
    by each plane's weight. Each minute is recorded once, and is idle exactly when the weather allows
-   a landing, the longest gap that the last one could need has passed and a flight is late. The
-   total cost is those two, the diversions and the cancellations, at the prices in NOTES.md.
+   a landing, a light plane could follow the last one in the same direction and a flight is late.
+   The total cost is those two, the diversions and the cancellations, at the prices in NOTES.md.
 
 It's also proved that the controller clears a plane only if it would reach the runway with its
 diversion fuel, and never past one that's ahead of it in its own stack and could make an approach.
-And stacks stay on the radar, apart and off the final approaches.
+A new clearance is for the way that the runway faces, and the passing of time never changes the
+player's policy. The stacks' centers stay on the radar, apart and off the final approaches.
 
 ## What's checked as it runs
 The game panics if a plane isn't on the runway when its slot comes, or if a flight is told to do
@@ -100,9 +101,11 @@ what its phase doesn't allow, such as to take off twice.
   with.
 - Which stack a plane heads for, that it follows a stack that's moved, and that it keeps its place
   in the queue after a go-around.
-- The controller's order between stacks, and that it clears each plane as soon as it can.
+- The controller's order between stacks, that a later plane delays no earlier one, and that it
+  clears each plane as soon as it can. One that cleared nobody would pass the proofs.
 - That the report is given the whole day, and that the screen shows its numbers.
-- The limits on the flow, the timetable, the forecast, the news, the keys and the rest of the screen.
+- The limits on the flow, the timetable, the forecast, the news, the advice, the keys and the rest
+  of the screen.
 
 The tests play whole days at random and check the rules each minute, and they compare the controller
 with a slow, plain one. They also play simple strategies, to check that holding too many and holding
