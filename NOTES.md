@@ -10,7 +10,7 @@
   same either way, but the evening's lesson may not be. It could go by whether a holding plane could
   have used the runway.
 - Should a plane divert as soon as it hasn't the fuel to land here? Here it circles until it must
-  go, and the board shows up to 13 minutes for a plane that can't be cleared. Its fuel is charged,
+  go, and the board can show 13 minutes for a plane that can't be cleared. Its fuel is charged,
   and so is the runway that it can't use. Diverting at once would make days cheaper.
 - Should waiting outside a stack be charged? Here only fuel that's burned in a stack is. A go-around
   is free, and a player who keeps moving the stacks away from inbound planes can cut the fuel bill
@@ -20,7 +20,7 @@
   to about 0.7 planes a day. Sending it around would change how days go.
 - The spec doesn't say what happens when every stack is full, or to a flight that's never let go.
   The first diverts, and the second is canceled in the evening. A stack is full when its top level
-  is taken, so a plane can be turned away with as few as 12 of the 18 levels in use. It could wait
+  is taken, so a plane can be turned away with only 12 of the 18 levels in use. It could wait
   for the others to step down instead.
 
 ## Rules that must always hold

@@ -101,8 +101,8 @@ what its phase doesn't allow, such as to take off twice.
   with.
 - Which stack a plane heads for, that it follows a stack that's moved, and that it keeps its place
   in the queue after a go-around.
-- The controller's order between stacks, that a later plane delays no earlier one, and that it
-  clears each plane as soon as it can. One that cleared nobody would pass the proofs.
+- The controller's order between stacks, that no plane delays one that's ahead of it in the queue,
+  and that it clears each plane as soon as it can. One that cleared nobody would pass the proofs.
 - That the report is given the whole day, and that the screen shows its numbers.
 - The limits on the flow, the timetable, the forecast, the news, the advice, the keys and the rest
   of the screen.
