@@ -1,7 +1,8 @@
 // Values that the tests of several modules start from.
 import ./aircraft { Weight }
 import ./clock { Minute }
-import ./flight { Plan }
+import ./day { Day }
+import ./flight { Flight, Plan }
 import ./weather { Storm, Vector, Weather }
 
 // Ashford is 24 minutes from the airport, and Northby is 18.
@@ -21,4 +22,9 @@ pub fn storm_over(x: Int, y: Int, start: Minute, end: Minute) -> Weather {
 // nine minutes from 681 to 689. A sample flight is holding there by then.
 pub fn storm_in_alder() -> Weather {
   Weather { storms: storm_over(0, 0, 600, 720).storms + storm_over(-7, -3, 680, 690).storms }
+}
+
+pub fn flight_named(day: Day, callsign: Str) -> Flight {
+  day.traffic.flights.first_where(flight => flight.plan.callsign == callsign)
+    else panic("{callsign} isn't in the timetable")
 }

@@ -1,14 +1,20 @@
+import ./clock { Minute }
 import ./day { Day }
 import ./forecast
-import ./samples { sample_plan, storm_over }
+import ./samples { flight_named, sample_plan, storm_over }
 import ./weather { Weather }
 
 // A Session runs the view with no terminal.
 
 type Player { app: App, session: ui.Session }
 
-fn Player.new() -> Player {
-  Player { app: App.new(1), session: ui.Session.new((80, 24)) }
+fn Player.new() -> Player { Player.watching(1, 12 * 60) }
+
+// Returns a player who has left this day alone until `time`.
+fn Player.watching(number: u32, time: Minute) -> Player {
+  var player = Player { app: App.new(number), session: ui.Session.new((80, 24)) }
+  player.app.day.run_until(time)
+  player
 }
 
 fn Player.screen(edit self) -> Text {
@@ -208,6 +214,18 @@ test "planes aren't said to burn double until they've followed their stack into 
   screen = player.press("\x1b[A".repeat(4))
   expect screen.contains("IN STORM") and not screen.contains("burning double")
   expect player.wait(2s).contains("burning double")
+}
+
+test "on day 2, BR442 goes around when a storm drifts into its way to the gate" {
+  var player = Player.watching(2, 15 * 60 + 6)
+  for _ in 7..=9 {
+    player.app.day.advance()
+    expect flight_named(player.app.day, "BR442").phase is :cleared(_)
+  }
+
+  player.app.day.advance()
+  expect flight_named(player.app.day, "BR442").phase == :inbound
+  expect player.screen().contains("15:10 BR442 goes around, as a storm is in its way.")
 }
 
 test "a diversion is announced and charged at once" {
