@@ -148,6 +148,11 @@ pub fn Day.advance(edit self) {
   // **Weather.** No plane lands through a storm, or with too much wind behind it.
   claim every id, after in @traffic.flights { minute.lands_safely(before[id], after, @sky(), @now) }
 
+  // No plane is inside a storm while it's cleared to land.
+  claim every after in @traffic.flights {
+    if after.phase is :cleared(_) { not @sky().has_storm_at(after.position) }
+  }
+
   // A new clearance is for the player's runway and this minute's wind, by a way that has no storm.
   claim every id, after in @traffic.flights {
     minute.is_cleared_for_now(before[id], after, @policy, @sky())
