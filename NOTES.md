@@ -15,9 +15,6 @@
 - Should waiting outside a stack be charged? Here only fuel that's burned in a stack is. A go-around
   is free, and a player who keeps moving the stacks away from inbound planes can cut the fuel bill
   by over a third. The report could charge for every minute in the air beyond the trip.
-- Should a cleared plane go around if a storm drifts over it before it reaches the gate? Here it
-  flies on, at the usual burn, as BR442 does from 15:10 to 15:13 on day 2 left alone. That happens
-  to about 0.7 planes a day. Sending it around would change how days go.
 - The spec doesn't say what happens when every stack is full, or to a flight that's never let go.
   The first diverts, and the second is canceled in the evening. A stack is full when its top level
   is taken, so a plane can be turned away with only 12 of the 18 levels in use. It could wait
@@ -29,9 +26,8 @@
    reserve.
 3. Every scheduled flight is accounted for exactly once: it lands, diverts or is canceled.
 4. No plane lands too soon behind another, and the gap is longer behind a heavy one.
-5. No plane lands through a storm, or with too much wind behind it. This covers the final approach,
-   which is the runway and the four squares from the gate to it. The way from a stack to the gate is
-   looked at only when a plane is cleared, so the plane can still meet a storm there.
+5. No plane is ever inside a storm while it's cleared to land. None lands with too much wind behind
+   it, or with a storm on its final approach, which is the runway and the four squares from the gate.
 6. Only a flight that's still at home can be delayed, and none leaves before its time.
 7. The evening report charges for both mistakes: the fuel burned in holding, and the idle runway.
 
@@ -48,8 +44,7 @@
 - A stack stays on the radar, three squares from the others and two from the final approaches. It
   jumps over what's in its way, and its planes fly after it, still holding. At the radar's edge,
   part of its circuit may be out of sight.
-- Holding inside a storm burns double. Planes that are inbound or diverting fly above the weather,
-  and one that's cleared burns no extra in it.
+- Holding inside a storm burns double. Planes that are inbound or diverting fly above the weather.
 - No plane is cleared while a storm lies between it and the final approach, or if it would reach
   the runway without its diversion fuel.
 - Planes land in the order that they first reached a stack, unless a later one fits in without
@@ -60,8 +55,11 @@
   behind a medium one, and otherwise 2. Landings in opposite directions are 6 minutes apart.
 - A tailwind of 5 to 10 knots when a plane is cleared adds a minute to the gap behind it. A stronger
   one closes that direction.
-- When an approach closes, every plane that's cleared for it goes around, and keeps its place in
-  the queue. When the player turns the runway, cleared planes still land the old way.
+- A cleared plane goes around when its approach closes, or when the square that it would fly into
+  this minute has a storm. A storm further ahead, short of the gate, doesn't count yet. The plane
+  gives up its slot, flies that minute inbound and keeps its place in the queue. If both reasons
+  apply, the news gives the approach.
+- When the player turns the runway, cleared planes still land the old way.
 - A delay counts from the flight's time in the timetable and its earlier delays, or from now if
   that's later. Flights that are still at home at 20:00 are canceled.
 - The forecast has the weather moving up to 15% too fast or too slowly. During a ground stop, the

@@ -74,9 +74,8 @@ but they don't rule out a crash.
    clearance and a turn of the runway. A plane lands only in the minute of its slot.
 5. **Weather.** No plane lands, or stays cleared to land, while there's a storm on its final
    approach or more than 10 knots of wind behind it, and a cleared plane does fly down that
-   approach. **This stops at the gate,** four squares from the runway. The way from a stack to the
-   gate is free of storms when a plane is cleared, but one can drift over it afterward, and the
-   plane flies through.
+   approach. No minute ends with a cleared plane inside a storm. A plane goes around only if its
+   approach has closed, or there's a storm in the square that it would fly into.
 6. **Delays.** A delay changes only the chosen flight, and only if it's at home. No flight leaves
    before its time in the timetable, before its delay is over or in a ground stop. With no limit on
    the flow, nothing else keeps it. It's canceled exactly if it's still at home at 20:00.

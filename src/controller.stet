@@ -122,6 +122,7 @@ pub fn clear_planes(edit traffic: Traffic, policy: Policy, sky: Sky, now: Minute
 // first, and then the rest in the order that they arrived.
 fn landing_queue(traffic: Traffic, direction: Direction, sky: Sky) -> List<FlightId> {
   claim every id in result { id < traffic.flights.size }
+  claim every id in result { not sky.has_storm_at(traffic.flights[id].position) }
   claim every id, flight in traffic.flights {
     result.has(id) == can_approach(flight, direction, sky)
   }
@@ -162,6 +163,23 @@ pub fn waypoint(slot: Slot, now: Minute) -> Point {
   if slot.time - now >= final_minutes { slot.direction.gate } else { airport }
 }
 
+pub table GoAroundReason | text: Str {
+  approach_closed        | "its approach has closed"
+  storm_in_the_way       | "a storm is in its way"
+}
+
+// Returns why a cleared plane can't carry on in the minute that ends at `now`.
+pub fn reason_to_go_around(flight: Flight, sky: Sky, now: Minute) -> GoAroundReason? {
+  :cleared(slot) = flight.phase else return none
+  if not sky.approach(slot.direction).is_usable() {
+    :approach_closed
+  } else if sky.has_storm_at(flight.position.step_toward(waypoint(slot, now))) {
+    :storm_in_the_way
+  } else {
+    none
+  }
+}
+
 // The terms of the claims above. They spell out their own numbers, so that a slip in the code can't
 // change them too.
 
@@ -195,6 +213,7 @@ spec fn is_safely_cleared(
   :cleared(slot) = after.phase else return false
   tailwind = if direction is :eastward { sky.wind } else { -sky.wind }
   can_approach(before, direction, sky)
+    and not sky.has_storm_at(after.position)
     and sky.is_safe_to_land(direction)
     and slot.direction == direction
     and slot.time == now + minutes_to_land(before, direction)

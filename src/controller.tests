@@ -2,7 +2,6 @@
 import math { tau }
 import random
 import ./aircraft { Weight }
-import ./clock { time_text }
 import ./day { Day, Event }
 import ./places { Home }
 import ./samples { sample_plan, storm_over }
@@ -86,7 +85,7 @@ test "a plane isn't cleared for an approach that it can't afford" {
 test "a plane goes around if a storm reaches its approach, and lands once it has passed" {
   var day = Day.new([sample_plan()], storm_over(0, 0, 683, 695))
   day.run_until(684)
-  expect day.events.map(event => event.news) == [:went_around(0)]
+  expect day.events.map(event => event.news) == [:went_around(0, :approach_closed)]
   expect landing_times(day) == [702]
 }
 
@@ -97,7 +96,7 @@ test "a storm on any square of the final sends a plane around, even in its last 
   weather.storms[0].radius = 0.5
   var day = Day.new([sample_plan()], weather)
   day.run_until(684)
-  expect day.events == [Event { time, news: :went_around(0) }]
+  expect day.events == [Event { time, news: :went_around(0, :approach_closed) }]
   expect day.flight(0).phase is not :landed(_)
 }
 
@@ -106,25 +105,24 @@ test "a plane goes around if the wind behind it rises above 10 knots" {
   wind = Wind { mean: 9.0, swing: 30.0, phase: -677.0 / 360.0 * tau }
   var day = Day.new([sample_plan()], Weather { wind })
   day.run_until(684)
-  expect day.events == [Event { time: 680, news: :went_around(0) }]
+  expect day.events == [Event { time: 680, news: :went_around(0, :approach_closed) }]
   expect [679, 680].map(time => day.weather.at(time).wind) == [10, 11]
 }
 
-// Rule 5 of NOTES.md stops at the gate. If it's ever extended, this test changes with it.
-test "a storm that reaches a cleared plane before the gate doesn't stop it, or cost it fuel" {
-  var day = Day.generate(2), times = List<Text>()
-  id = day.traffic.flights.find_where(flight => flight.plan.callsign == "BR442")
-    else panic("it's in the timetable")
-  while not day.flight(id).phase.is_finished() {
-    before = copy day.flight(id)
-    day.advance()
-    if before.phase is :cleared(_) and day.sky().has_storm_at(day.flight(id).position) {
-      expect day.flight(id).phase == before.phase and day.flight(id).fuel == before.fuel - 1
-      times.push(time_text(day.now))
-    }
+test "a storm short of the gate sends a plane around only as it would fly into it" {
+  // The storm covers one square for one minute. The plane is cleared from Alder at 677, and would
+  // enter that square at `entry`.
+  ((x, y, entry), time) = (each((-6, -2, 678), (-5, -1, 679)), each(678..=680))
+  var weather = storm_over(x, y, time - 1, time + 1)
+  weather.storms[0].radius = 0.5
+  var day = Day.new([sample_plan()], weather)
+  day.run_to_end()
+  if time == entry {
+    expect day.events == [Event { time, news: :went_around(0, :storm_in_the_way) }]
+    expect day.flight(0).queued_at == 677 and day.flight(0).phase is :landed(_)
+  } else {
+    expect day.events.is_empty() and landing_times(day) == [684]
   }
-
-  expect times == ["15:10", "15:11", "15:12", "15:13"]
 }
 
 test "the other direction gets around a storm on one approach" {

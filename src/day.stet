@@ -1,7 +1,7 @@
 // One day at the airport, which moves on a minute at a time.
 import random
 import ./clock { Minute }
-import ./controller
+import ./controller { GoAroundReason }
 import ./flight { DiversionReason, Flight, Plan }
 import ./minute
 import ./policy { Policy }
@@ -20,7 +20,10 @@ pub const delay_minutes = 10
 const storm_crossings = [13 * 60 + 30, 15 * 60 + 45, 18 * 60]
 
 // What the player should hear about.
-pub type News = went_around(FlightId) | diverted(FlightId, DiversionReason) | canceled(FlightId)
+pub type News =
+  | went_around(FlightId, GoAroundReason)
+  | diverted(FlightId, DiversionReason)
+  | canceled(FlightId)
 
 pub data Event { time: Minute, news: News }
 
@@ -153,6 +156,11 @@ pub fn Day.advance(edit self) {
     if after.phase is :cleared(_) { not @sky().has_storm_at(after.position) }
   }
 
+  // Only a closed approach, or a storm in the very next square, sends a plane around.
+  claim every id, after in @traffic.flights {
+    minute.goes_around_only_if_it_must(before[id], after, @sky(), @now)
+  }
+
   // A new clearance is for the player's runway and this minute's wind, by a way that has no storm.
   claim every id, after in @traffic.flights {
     minute.is_cleared_for_now(before[id], after, @policy, @sky())
@@ -177,19 +185,26 @@ pub fn Day.advance(edit self) {
   @history.push(Sample.take_at(@now, @traffic, sky))
 }
 
-// This comes before anything flies, so that no plane lands in a minute when its approach is closed.
+// This comes before anything flies, so that no cleared plane enters a storm, or lands in a minute
+// when its approach is closed.
 fn Day.break_off_approaches(edit self, sky: Sky) {
   spec before = (old @traffic).flights
-  claim every id, after in @traffic.flights { minute.is_only_sent_around(before[id], after, sky) }
+  claim every id, after in @traffic.flights {
+    minute.is_only_sent_around(before[id], after, sky, @now)
+  }
 
   for id in 0..@traffic.flights.size {
     invariant every i, after in @traffic.flights {
-      if i < id { minute.is_only_sent_around(before[i], after, sky) } else { after == before[i] }
+      if i < id {
+        minute.is_only_sent_around(before[i], after, sky, @now)
+      } else {
+        after == before[i]
+      }
     }
 
-    if @flight(id).phase is :cleared(slot) and not sky.approach(slot.direction).is_usable() {
+    if controller.reason_to_go_around(@flight(id), sky, @now) is some(reason) {
       @traffic.go_around(id)
-      @announce(:went_around(id))
+      @announce(:went_around(id, reason))
     }
   }
 }

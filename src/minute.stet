@@ -3,7 +3,9 @@
 // can't change them too.
 import ./clock { Minute }
 import ./flight { Flight }
+import ./map { Point, airport }
 import ./policy { Policy }
+import ./runway { Slot }
 import ./traffic { Traffic }
 import ./weather { Sky }
 
@@ -55,6 +57,29 @@ pub spec fn lands_safely(before: Flight, after: Flight, sky: Sky, now: Minute) -
   }
 }
 
+// A cleared plane flies to the gate, and in its last four minutes to the runway.
+spec fn next_square(flight: Flight, slot: Slot, now: Minute) -> Point {
+  flight.position.step_toward(if slot.time - now >= 4 { slot.direction.gate } else { airport })
+}
+
+spec fn must_go_around(flight: Flight, sky: Sky, now: Minute) -> Bool {
+  :cleared(slot) = flight.phase else return false
+  not sky.is_safe_to_land(slot.direction) or sky.has_storm_at(next_square(flight, slot, now))
+}
+
+// Any other cleared plane keeps its slot, for as long as its fuel allows.
+pub spec fn goes_around_only_if_it_must(
+  before: Flight,
+  after: Flight,
+  sky: Sky,
+  now: Minute,
+) -> Bool {
+  before.phase is not :cleared(_)
+    or must_go_around(before, sky, now)
+    or after.phase == before.phase
+    or after.phase is :landed(_) | :diverting(:short_of_fuel) | :diverted(:short_of_fuel)
+}
+
 // A plane that has just been cleared is to land the way that the runway faces, with the longer gap
 // for a tailwind of 5 knots or more, and has no storm between it and the gate.
 pub spec fn is_cleared_for_now(before: Flight, after: Flight, policy: Policy, sky: Sky) -> Bool {
@@ -104,8 +129,8 @@ pub spec fn leaves_on_time(before: Flight, after: Flight, policy: Policy, now: M
 
 // The rest say what the other stages of a minute leave alone.
 
-pub spec fn is_only_sent_around(before: Flight, after: Flight, sky: Sky) -> Bool {
-  if before.phase is :cleared(slot) and not sky.is_safe_to_land(slot.direction) {
+pub spec fn is_only_sent_around(before: Flight, after: Flight, sky: Sky, now: Minute) -> Bool {
+  if must_go_around(before, sky, now) {
     after.phase is :inbound and after.is_unflown_since(before)
   } else {
     after == before
@@ -117,11 +142,14 @@ pub spec fn is_only_flown(before: Flight, after: Flight, sky: Sky, now: Minute) 
   is_next_phase = match after.phase {
     :holding(_) => before.phase is :inbound
     :landed(slot) => before.phase == :cleared(slot) and slot.time == now
+    :diverting(:stacks_full) | :diverted(:stacks_full) => before.phase is not :cleared(_)
     :diverting(_) | :diverted(_) => true
     :at_home | :inbound | :cleared(_) | :canceled => false
   }
 
+  has_strayed = after.phase is :cleared(slot) and after.position != next_square(before, slot, now)
   is_flown_once(before, after, sky)
+    and not has_strayed
     and diverts_when_it_must(before, after)
     and (after.phase == before.phase or is_next_phase)
     and (is_on_course(after, now) or not is_on_course(before, now - 1))

@@ -87,8 +87,8 @@ fn draw_cost(edit frame: Frame, row: Int, title: Str, cost: Int, style: Style) {
 
 pub fn headline(day: Day, event: Event) -> (Text, Style) {
   (text, style): (Text, Style) = match event.news {
-    :went_around(id) =>
-      ("{day.flight(id).plan.callsign} goes around, as its approach has closed.", look.caution)
+    :went_around(id, reason) =>
+      ("{day.flight(id).plan.callsign} goes around, as {reason.text}.", look.caution)
     :canceled(id) => ("{day.flight(id).plan.callsign} is canceled at the curfew.", look.danger)
     :diverted(id, reason) => {
       plan = day.flight(id).plan

@@ -228,6 +228,14 @@ test "on day 2, BR442 goes around when a storm drifts into its way to the gate" 
   expect player.screen().contains("15:10 BR442 goes around, as a storm is in its way.")
 }
 
+test "the news blames the approach if it has closed, even with the storm in the plane's way" {
+  // The plane would fly into this storm at 683, a square before the runway.
+  var player = Player.new()
+  player.app.day = Day.new([sample_plan()], storm_over(-1, 0, 682, 684))
+  player.app.day.run_until(683)
+  expect player.screen().contains("11:23 KS100 goes around, as its approach has closed.")
+}
+
 test "a diversion is announced and charged at once" {
   var player = facing_a_storm()
   while player.app.day.events.is_empty() { player.app.day.advance() }

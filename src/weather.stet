@@ -137,6 +137,7 @@ pub fn Sky.has_storm_between(self, start: Point, end: Point) -> Bool {
   // **Weather.** The controller's claims rest on this, so it may skip no square of the way.
   spec track = start.track_to(end)
   claim result == any minute in 0..=start.minutes_to(end) { @has_storm_at(track[minute]) }
+  claim if @has_storm_at(start) { result }
 
   start.track_to(end).any(square => @has_storm_at(square))
 }
