@@ -105,6 +105,20 @@ test "the stack board shows each holding plane at its level, with its spare fuel
   }
 }
 
+test "on day 1, the board counts BR195 down to the last minute that it could land" {
+  var player = Player.watching(1, 13 * 60 + 13)
+  expect player.screen().contains("BR195 M 10")
+  player.app.day.run_until(13 * 60 + 23)
+  expect player.screen().contains("BR195 M  0")
+  player.app.day.advance()
+  expect flight_named(player.app.day, "BR195").phase == :diverting(:short_of_fuel)
+
+  while flight_named(player.app.day, "BR195").phase.is_airborne() { player.app.day.advance() }
+  flight = flight_named(player.app.day, "BR195")
+  expect time_text(player.app.day.now) == "13:43"
+  expect flight.plan.alternate == :westmoor and flight.fuel == 41
+}
+
 test "d delays the selected flight, and u takes that back" {
   var player = Player.new()
   second = player.app.day.departure_queue()[1]
