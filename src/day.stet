@@ -137,6 +137,9 @@ pub fn Day.advance(edit self) {
   // **Fuel.** Each plane in the air is flown exactly once, and pays for it.
   claim every id, after in @traffic.flights { minute.is_flown_once(before[id], after, @sky()) }
 
+  // No plane stays inbound or holding once it hasn't the fuel to land here.
+  claim every after in @traffic.flights { not minute.waits_in_vain(after) }
+
   // No plane diverts needlessly, and none turns back.
   claim every id, after in @traffic.flights { minute.diverts_when_it_must(before[id], after) }
 

@@ -30,6 +30,14 @@ pub fn Plan.fuel_to_divert(self, position: Point) -> Int {
   max(position.minutes_to(@alternate.position), 1) + reserve
 }
 
+// Returns whether this much fuel would take the plane from `square` to either gate and four squares
+// down the final, and leave it enough to go on to its alternate with 30 minutes in reserve.
+pub spec fn Plan.can_land_from(self, square: Point, fuel: Int) -> Bool {
+  range = fuel - 4 - airport.minutes_to(@alternate.position) - 30
+  square.minutes_to(Point { x: -4, y: 0 }) <= range
+    or square.minutes_to(Point { x: 4, y: 0 }) <= range
+}
+
 pub table DiversionReason | text: Str {
   short_of_fuel           | "short of fuel"
   stacks_full             | "stacks full"
@@ -77,6 +85,8 @@ pub type Flight {
   claim @fuel - @position.minutes_to(@plan.alternate.position) >= 30
   // Until it's down there, it has the fuel for another minute too.
   claim @phase is :diverted(_) or @fuel > 30
+  // It sets out with the fuel to land here.
+  claim if @phase is :at_home { @plan.can_land_from(@position, @fuel) }
   // A flight ends at the airport that its outcome names.
   claim if @phase is :diverted(_) { @position == @plan.alternate.position }
   claim if @phase is :landed(_) { @position == airport }

@@ -25,6 +25,11 @@ pub spec fn is_flown_once(before: Flight, after: Flight, sky: Sky) -> Bool {
     and after.fuel_burned_holding == before.fuel_burned_holding + held + storm_burn
 }
 
+pub spec fn waits_in_vain(flight: Flight) -> Bool {
+  flight.phase is :inbound | :holding(_)
+    and not flight.plan.can_land_from(flight.position, flight.fuel)
+}
+
 // A plane diverts for fuel only when it has 2 minutes or less to spare, which is the most that one
 // more minute can cost it. One that has turned away flies straight to its alternate, and lands
 // there.
