@@ -9,9 +9,6 @@
   stop, or "out of position" when the only plane overhead hasn't the fuel to land. The total is the
   same either way, but the evening's lesson may not be. It could go by whether a holding plane could
   have used the runway.
-- Should a plane divert as soon as it hasn't the fuel to land here? Here it circles until it must
-  go, and the board can show 13 minutes for a plane that can't be cleared. Its fuel is charged,
-  and so is the runway that it can't use. Diverting at once would make days cheaper.
 - Should waiting outside a stack be charged? Here only fuel that's burned in a stack is. A go-around
   is free, and a player who keeps moving the stacks away from inbound planes can cut the fuel bill
   by over a third. The report could charge for every minute in the air beyond the trip.
@@ -23,7 +20,8 @@
 ## Rules that must always hold
 1. No two planes are assigned the same level of one stack.
 2. A plane diverts before its fuel falls below what it needs to reach its alternate airport with a
-   reserve.
+   reserve. None stays inbound or holding once it hasn't the fuel to land here, and none diverts for
+   fuel sooner.
 3. Every scheduled flight is accounted for exactly once: it lands, diverts or is canceled.
 4. No plane lands too soon behind another, and the gap is longer behind a heavy one.
 5. No plane is ever inside a storm while it's cleared to land. None lands with too much wind behind
@@ -34,8 +32,12 @@
 ## Other rules
 - Play starts at noon with the first flights under way, so the bill may not start at zero.
 - A plane flies one square of the map a minute. Fuel is counted in minutes, and the reserve is 30.
-- Each plane carries 30 to 60 minutes of fuel for holding. It has less to spare in a stack that's
-  far from its alternate.
+- Each plane carries 30 to 60 minutes of fuel for holding. The fuel to land here is what takes it to
+  the runway by the nearer gate, and from there to its alternate with the reserve. That goes by
+  distance alone, whatever the weather and the runway's direction. The stack board's number and the
+  fuel colors go by what it has over that.
+- An inbound or holding plane diverts as soon as this minute's flying would leave it without the
+  fuel to land here, and flies that minute toward its alternate.
 - There are three stacks of six levels. A plane joins above the highest plane, and steps down one
   level a minute into an empty one.
 - A plane heads for the stack with the shortest way to the runway, avoiding one that's full. It goes

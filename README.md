@@ -63,9 +63,11 @@ but they don't rule out a crash.
    comes down when the level below it is empty, one level a minute.
 2. **Fuel.** Wherever a plane is, it has the fuel to reach its alternate with 30 minutes left. Each
    minute, every plane in the air moves one square at most and burns one minute's fuel, or two if it
-   holds in a storm. It diverts for fuel only with 2 minutes or less to spare, and then flies
-   straight there. A plane that reaches a stack is turned away only if the top level of every
-   stack is taken.
+   holds in a storm. No plane stays inbound or holding without the fuel to reach the runway by the
+   nearer gate and still divert. One diverts for fuel only if a minute's flying toward its stack
+   would leave it with less, and then flies straight to its alternate. For an inbound plane, that's
+   proved of one of the three stacks, since its choice is only tested. A plane that reaches a stack
+   is turned away only if the top level of every stack is taken.
 3. **Accounts.** A day starts with one flight for each line of its timetable, and is over exactly
    when each has landed, diverted or been canceled. No flight is added, dropped or swapped, and one
    that has finished never changes again. The report has each flight in exactly one count, and it's

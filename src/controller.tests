@@ -73,7 +73,10 @@ test "a later plane fits into a gap that's no use to the one ahead, but only fro
 }
 
 test "a plane isn't cleared for an approach that it can't afford" {
-  var day = Day.new([sample_plan(extra_fuel: 17)], storm_over(0, 0, 600, 700))
+  // When the sky clears, it could land by the near gate, but is a minute short for the far one.
+  var day = Day.new([sample_plan(extra_fuel: 25)], storm_over(0, 0, 600, 700))
+  day.run_until(680)
+  day.policy.direction = :westward
   while not day.is_over() {
     day.advance()
     expect day.flight(0).phase is not :cleared(_)
@@ -87,6 +90,17 @@ test "a plane goes around if a storm reaches its approach, and lands once it has
   day.run_until(684)
   expect day.events.map(event => event.news) == [:went_around(0, :approach_closed)]
   expect landing_times(day) == [702]
+}
+
+test "a plane that's cleared with nothing to spare lands, or diverts as soon as it goes around" {
+  var weather = storm_over(0, 0, 600, 700)
+  plans = [sample_plan(extra_fuel: 18)]
+  expect landing_times(Day.new(plans, weather)) == [707]
+
+  weather.storms.append(storm_over(0, 0, 705, 707).storms)
+  var day = Day.new(plans, weather)
+  day.run_until(706)
+  expect day.flight(0).phase == :diverting(:short_of_fuel)
 }
 
 test "a storm on any square of the final sends a plane around, even in its last minute" {

@@ -141,7 +141,9 @@ pub fn Day.advance(edit self) {
   claim every after in @traffic.flights { not minute.waits_in_vain(after) }
 
   // No plane diverts needlessly, and none turns back.
-  claim every id, after in @traffic.flights { minute.diverts_when_it_must(before[id], after) }
+  claim every id, after in @traffic.flights {
+    minute.diverts_when_it_must(before[id], after, @policy, @sky(), @now)
+  }
 
   // **Levels.** In every stack, a plane comes down a level if the one below it was empty.
   claim every id, after in @traffic.flights { minute.steps_down(before[id], after, old @traffic) }
@@ -214,12 +216,19 @@ fn Day.break_off_approaches(edit self, sky: Sky) {
 
 fn Day.fly_planes(edit self, sky: Sky) {
   spec before = (old @traffic).flights
-  claim every id, after in @traffic.flights { minute.is_only_flown(before[id], after, sky, @now) }
+  claim every id, after in @traffic.flights {
+    minute.is_only_flown(before[id], after, @policy, sky, @now)
+  }
+
   claim minute.are_newcomers_on_top(before, @traffic.flights)
 
   for id in 0..@traffic.flights.size {
     invariant every i, after in @traffic.flights {
-      if i < id { minute.is_only_flown(before[i], after, sky, @now) } else { after == before[i] }
+      if i < id {
+        minute.is_only_flown(before[i], after, @policy, sky, @now)
+      } else {
+        after == before[i]
+      }
     }
 
     if @flight(id).phase.is_airborne() { @fly(id, sky) }
@@ -228,7 +237,7 @@ fn Day.fly_planes(edit self, sky: Sky) {
 
 fn Day.fly(edit self, id: FlightId, sky: Sky) {
   spec before = (old @traffic).flights
-  claim minute.is_only_flown(before[id], @traffic.flights[id], sky, @now)
+  claim minute.is_only_flown(before[id], @traffic.flights[id], @policy, sky, @now)
   claim every other, after in @traffic.flights { other == id or after == before[other] }
   claim minute.are_newcomers_on_top(before, @traffic.flights)
 

@@ -18,8 +18,10 @@ test "a flight leaves on time, joins the stack on its way and diverts when its f
   day.advance()
   expect day.flight(0).phase == :holding(Hold { stack: :alder, level: 1 })
   day.run_to_end()
-  expect day.flight(0).phase == :diverted(:short_of_fuel) and day.flight(0).fuel == 30
-  expect day.events == [Event { time: 718, news: :diverted(0, :short_of_fuel) }]
+
+  // It leaves with the fuel for 7 minutes to the runway and 18 from there, and flies for only 15.
+  expect day.flight(0).phase == :diverted(:short_of_fuel) and day.flight(0).fuel == 40
+  expect day.events == [Event { time: 708, news: :diverted(0, :short_of_fuel) }]
 }
 
 test "planes overflow into the other stacks, and are turned away when all are full" {

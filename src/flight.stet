@@ -3,7 +3,7 @@ import ./aircraft { Weight }
 import ./clock { Minute }
 import ./map { Point, airport }
 import ./places { Alternate, Home }
-import ./runway { Slot }
+import ./runway { Direction, Slot, final_minutes }
 import ./stacks { Hold }
 
 // The fuel that a plane must still have when it reaches its alternate.
@@ -30,9 +30,18 @@ pub fn Plan.fuel_to_divert(self, position: Point) -> Int {
   max(position.minutes_to(@alternate.position), 1) + reserve
 }
 
+// Returns the fuel that it takes to reach the runway from `position` by the nearer gate, and still
+// be able to divert from there. It goes by distance alone, whatever the weather and the policy.
+fn Plan.fuel_to_land(self, position: Point) -> Int {
+  to_gate =
+    min(position.minutes_to(Direction.eastward.gate), position.minutes_to(Direction.westward.gate))
+  to_gate + final_minutes + @fuel_to_divert(airport)
+}
+
 // Returns whether this much fuel would take the plane from `square` to either gate and four squares
 // down the final, and leave it enough to go on to its alternate with 30 minutes in reserve.
 pub spec fn Plan.can_land_from(self, square: Point, fuel: Int) -> Bool {
+  opaque
   range = fuel - 4 - airport.minutes_to(@alternate.position) - 30
   square.minutes_to(Point { x: -4, y: 0 }) <= range
     or square.minutes_to(Point { x: 4, y: 0 }) <= range
@@ -108,8 +117,13 @@ pub fn Flight.new(take plan: Plan) -> Flight {
   Flight { position: plan.home.position, fuel, leaves: plan.departs, plan }
 }
 
-// Returns the fuel that it can burn where it is, before it has to divert.
-pub fn Flight.spare_fuel(self) -> Int { @fuel - @plan.fuel_to_divert(@position) }
+// Returns the fuel that it can burn holding where it is, before it has to divert.
+pub fn Flight.spare_fuel(self) -> Int {
+  claim @plan.can_land_from(@position, @fuel - result)
+  claim not @plan.can_land_from(@position, @fuel - result - 1)
+
+  @fuel - @plan.fuel_to_land(@position)
+}
 
 // Returns when it lands if it leaves at `leaves`, and doesn't have to hold.
 pub fn Flight.expected(self) -> Minute { @leaves + @plan.trip_minutes() }
@@ -173,9 +187,14 @@ pub fn Flight.fly_toward(edit self, target: Point, is_in_storm: Bool) {
   spec burn = if is_in_storm and (old @phase) is :holding(_) { 2 } else { 1 }
   spec fuel_left = (old @fuel) - burn
   spec next_position = (old @position).step_toward(target)
+  spec has_enough = if (old @phase) is :cleared(_) {
+    fuel_left - next_position.minutes_to((old @plan).alternate.position) >= 30 and fuel_left > 30
+  } else {
+    (old @plan).can_land_from(next_position, fuel_left)
+  }
 
-  // It goes on for exactly as long as it safely can, and pays for every minute.
-  claim if fuel_left - next_position.minutes_to(@plan.alternate.position) >= 30 and fuel_left > 30 {
+  // It goes on for exactly as long as it has enough fuel, and pays for every minute.
+  claim if has_enough {
     @phase == old @phase and @position == next_position and @fuel == fuel_left
   } else {
     @phase is :diverting(:short_of_fuel) | :diverted(:short_of_fuel)
@@ -184,7 +203,10 @@ pub fn Flight.fly_toward(edit self, target: Point, is_in_storm: Bool) {
   is_holding = @phase is :holding(_)
   burned = if is_holding and is_in_storm { 2 } else { 1 }
   next = @position.step_toward(target)
-  if @fuel - burned < @plan.fuel_to_divert(next) {
+
+  // A cleared plane may be past its gate, and the controller has seen to its fuel for the runway.
+  needed = if @phase is :cleared(_) { @plan.fuel_to_divert(next) } else { @plan.fuel_to_land(next) }
+  if @fuel - burned < needed {
     @divert(:short_of_fuel)
     return @fly_to_alternate()
   }

@@ -6,6 +6,7 @@ import ./flight { Flight }
 import ./map { Point, airport }
 import ./policy { Policy }
 import ./runway { Slot }
+import ./stacks { Stack }
 import ./traffic { Traffic }
 import ./weather { Sky }
 
@@ -30,10 +31,32 @@ pub spec fn waits_in_vain(flight: Flight) -> Bool {
     and not flight.plan.can_land_from(flight.position, flight.fuel)
 }
 
-// A plane diverts for fuel only when it has 2 minutes or less to spare, which is the most that one
-// more minute can cost it. One that has turned away flies straight to its alternate, and lands
-// there.
-pub spec fn diverts_when_it_must(before: Flight, after: Flight) -> Bool {
+// Returns whether this minute's flying would leave a plane unable to land here. That never happens
+// to one that keeps its clearance, since it's always on course.
+spec fn would_run_short(flight: Flight, policy: Policy, sky: Sky, now: Minute) -> Bool {
+  if flight.phase is :holding(hold) {
+    burn = if sky.has_storm_at(flight.position) { 2 } else { 1 }
+    not can_afford_step(flight, policy.fix(hold.stack), burn)
+  } else if flight.phase is :inbound or must_go_around(flight, sky, now) {
+    any stack: Stack { not can_afford_step(flight, policy.fix(stack), 1) }
+  } else {
+    not is_on_course(flight, now - 1)
+  }
+}
+
+spec fn can_afford_step(flight: Flight, target: Point, burn: Int) -> Bool {
+  flight.plan.can_land_from(flight.position.step_toward(target), flight.fuel - burn)
+}
+
+// A plane diverts for fuel only if it would otherwise run short. One that has turned away flies
+// straight to its alternate, and lands there.
+pub spec fn diverts_when_it_must(
+  before: Flight,
+  after: Flight,
+  policy: Policy,
+  sky: Sky,
+  now: Minute,
+) -> Bool {
   minutes_left = before.position.minutes_to(before.plan.alternate.position)
   if before.phase is :diverting(reason) {
     if minutes_left <= 1 { return after.phase == :diverted(reason) }
@@ -41,7 +64,7 @@ pub spec fn diverts_when_it_must(before: Flight, after: Flight) -> Bool {
       and after.position.minutes_to(before.plan.alternate.position) == minutes_left - 1
   } else if after.phase != before.phase and after.phase is :diverting(reason) | :diverted(reason) {
     match reason {
-      :short_of_fuel => before.fuel - minutes_left - 30 <= 2
+      :short_of_fuel => would_run_short(before, policy, sky, now)
       :stacks_full => before.phase is :inbound | :cleared(_)
     }
   } else {
@@ -97,10 +120,14 @@ pub spec fn is_cleared_for_now(before: Flight, after: Flight, policy: Policy, sk
 }
 
 // A cleared plane is as far from the runway as its slot is from `now`, by way of the gate, and it
-// spends its last four minutes on the final approach.
+// spends its last four minutes on the final approach. It will get there with its diversion fuel.
 pub spec fn is_on_course(flight: Flight, now: Int) -> Bool {
   :cleared(slot) = flight.phase else return true
   minutes_left = slot.time - now
+  if flight.fuel - minutes_left - airport.minutes_to(flight.plan.alternate.position) < 30 {
+    return false
+  }
+
   if minutes_left >= 4 {
     return flight.position.minutes_to(slot.direction.gate) == minutes_left - 4
   }
@@ -142,7 +169,13 @@ pub spec fn is_only_sent_around(before: Flight, after: Flight, sky: Sky, now: Mi
   }
 }
 
-pub spec fn is_only_flown(before: Flight, after: Flight, sky: Sky, now: Minute) -> Bool {
+pub spec fn is_only_flown(
+  before: Flight,
+  after: Flight,
+  policy: Policy,
+  sky: Sky,
+  now: Minute,
+) -> Bool {
   if before.phase is :at_home | :landed(_) | :diverted(_) | :canceled { return after == before }
   is_next_phase = match after.phase {
     :holding(_) => before.phase is :inbound
@@ -155,7 +188,8 @@ pub spec fn is_only_flown(before: Flight, after: Flight, sky: Sky, now: Minute) 
   has_strayed = after.phase is :cleared(slot) and after.position != next_square(before, slot, now)
   is_flown_once(before, after, sky)
     and not has_strayed
-    and diverts_when_it_must(before, after)
+    and not waits_in_vain(after)
+    and diverts_when_it_must(before, after, policy, sky, now)
     and (after.phase == before.phase or is_next_phase)
     and (is_on_course(after, now) or not is_on_course(before, now - 1))
 }

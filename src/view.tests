@@ -17,10 +17,12 @@ fn Player.watching(number: u32, time: Minute) -> Player {
   player
 }
 
-fn Player.screen(edit self) -> Text {
+fn Player.frame(edit self) -> tui.Frame {
   edit app = @app
-  @session.render((edit provider) => with ui.View = edit provider { show(edit app) }).text()
+  @session.render((edit provider) => with ui.View = edit provider { show(edit app) })
 }
+
+fn Player.screen(edit self) -> Text { @frame().text() }
 
 // Returns the text on the screen after these keys are typed.
 fn Player.press(edit self, keys: Str) -> Text {
@@ -117,6 +119,18 @@ test "on day 1, the board counts BR195 down to the last minute that it could lan
   flight = flight_named(player.app.day, "BR195")
   expect time_text(player.app.day.now) == "13:43"
   expect flight.plan.alternate == :westmoor and flight.fuel == 41
+}
+
+test "a plane's color on the board and the radar goes by the minutes until it can't land" {
+  // Its last minute in the stack is 707.
+  (spare, style) = each((20, look.plain), (19, look.caution), (10, look.caution), (9, look.danger))
+  var player = Player.new()
+  player.app.day = Day.new([sample_plan()], storm_over(0, 0, 0, 1440))
+  player.app.day.run_until(707 - spare)
+  runs = player.frame().runs().flat_map(row => row)
+  for mark in ["KS100 M", "●"] {
+    expect runs.filter(run => run.text.contains(mark)).map(run => run.style) == [style]
+  }
 }
 
 test "d delays the selected flight, and u takes that back" {
