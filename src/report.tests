@@ -1,6 +1,7 @@
 import ./aircraft { Weight }
+import ./clock { time_text }
 import ./day { Day }
-import ./samples { sample_plan, storm_in_alder, storm_over }
+import ./samples { flight_named, sample_plan, storm_in_alder, storm_over }
 import ./weather { Weather }
 
 fn evening(take day: Day) -> Report {
@@ -27,6 +28,38 @@ test "a storm's extra burn is charged too" {
   report = evening(Day.new([sample_plan(extra_fuel: 90)], storm_in_alder()))
   expect report.minutes_held == 43 and report.fuel_kg == (43 + 9) * 40
   expect report.fuel_cost() == (43 + 9) * 40
+}
+
+// Returns the kg that a flight adds to the bill in each of the next `minutes`.
+fn charges(edit day: Day, callsign: Str, minutes: Size) -> List<Int> {
+  List.filled_by(minutes, _ => {
+    before = Report.of([flight_named(day, callsign)], []).fuel_kg
+    day.advance()
+    Report.of([flight_named(day, callsign)], []).fuel_kg - before
+  })
+}
+
+test "on day 2, BR442's way back from a go-around is charged once its trip should have ended" {
+  var day = Day.generate(2)
+  day.run_until(15 * 60 + 9)
+  expect time_text(flight_named(day, "BR442").expected()) == "15:17"
+  expect charges(edit day, "BR442", 12) == List.filled(8, 0) + List.filled(4, 40)
+  day.run_to_end()
+  expect Report.of([flight_named(day, "BR442")], []).fuel_kg == 160
+}
+
+test "on day 1, TQ651 is charged from the minute after its trip should have ended until it diverts" {
+  var day = Day.generate(1)
+  day.run_until(17 * 60 + 10)
+  expect flight_named(day, "TQ651").phase is :cleared(_)
+  expect time_text(flight_named(day, "TQ651").expected()) == "17:11"
+  expect charges(edit day, "TQ651", 1) == [0] and flight_named(day, "TQ651").phase is :inbound
+  expect charges(edit day, "TQ651", 4) == List.filled(4, 40)
+  expect flight_named(day, "TQ651").phase is :holding(_)
+  expect charges(edit day, "TQ651", 31) == List.filled(30, 40) + [0]
+  expect time_text(day.now) == "17:46" and flight_named(day, "TQ651").phase is :diverting(_)
+  day.run_to_end()
+  expect Report.of([flight_named(day, "TQ651")], []).fuel_kg == 1360
 }
 
 test "holding too few leaves the runway idle when the sky clears" {

@@ -386,6 +386,17 @@ test "the evening's list says when each flight left, how long it held and where 
     == "KS100 M  Ashford  11:10     10    {player.app.day.report().minutes_held}  diverted to Northby: short of fuel"
 }
 
+test "the list's Held column counts the minutes that a plane was late and inbound" {
+  (number, callsign, line) = each(
+    (u32(2), "BR442", " 4  landed"),
+    (u32(1), "BR195", " 36  diverted to Westmoor"),
+    (u32(1), "TQ651", " 34  diverted"),
+  )
+  var player = Player.watching(number, 24 * 60)
+  player.session.resize((80, 90))
+  expect line_from(player.press("l"), callsign).contains(line)
+}
+
 test "in the evening, p plays the same day again and n the next" {
   (key, title) = each(("p", "Day 1"), ("n", "Day 2"))
   var player = Player.new()
