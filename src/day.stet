@@ -176,7 +176,12 @@ pub fn Day.advance(edit self) {
     if minute.is_on_course(before[id], old @now) { minute.is_on_course(after, @now) }
   }
 
-  // **Mistakes.** Each minute is recorded once for the report, as it stood at its end.
+  // **Mistakes.** Every minute of waiting is charged exactly once, in a stack or out of one.
+  claim every id, after in @traffic.flights {
+    minute.is_charged_once(before[id], after, @sky(), @now)
+  }
+
+  // Each minute is recorded once for the report, as it stood at its end.
   claim @now == old @now + 1
   claim @history == old @history + [Sample.take_at(@now, @traffic, @sky())]
 

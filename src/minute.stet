@@ -11,19 +11,30 @@ import ./traffic { Traffic }
 import ./weather { Sky }
 
 // A plane in the air moves a square at most and burns one minute's fuel, or two if it holds in a
-// storm. What it burns in a stack goes on its bill. A plane on the ground burns nothing.
+// storm. A plane on the ground burns nothing.
 pub spec fn is_flown_once(before: Flight, after: Flight, sky: Sky) -> Bool {
   was_airborne = before.phase is :inbound | :holding(_) | :cleared(_) | :diverting(_)
   flown = if was_airborne { 1 } else { 0 }
-  has_turned_away = after.phase is :diverting(_) | :diverted(_)
-  held = if before.phase is :holding(_) and not has_turned_away { 1 } else { 0 }
-  storm_burn = if held == 1 and sky.has_storm_at(before.position) { 1 } else { 0 }
+  has_held = before.phase is :holding(_) and after.phase is not :diverting(_) | :diverted(_)
+  storm_burn = if has_held and sky.has_storm_at(before.position) { 1 } else { 0 }
 
   (after.position.x - before.position.x).abs() <= flown
     and (after.position.y - before.position.y).abs() <= flown
     and after.fuel == before.fuel - flown - storm_burn
-    and after.minutes_held == before.minutes_held + held
-    and after.fuel_burned_holding == before.fuel_burned_holding + held + storm_burn
+}
+
+// A plane waits if it spends the minute in a stack, or inbound after its trip should have ended.
+// That minute goes on its bill, with all the fuel that it burned, and no other minute does. One
+// that goes around flies the minute inbound, and so has one that finds the stacks full.
+pub spec fn is_charged_once(before: Flight, after: Flight, sky: Sky, now: Minute) -> Bool {
+  is_inbound = before.phase is :inbound or must_go_around(before, sky, now)
+  is_overdue = now - before.leaves > before.plan.trip_minutes()
+  has_waited = (before.phase is :holding(_) or (is_inbound and is_overdue))
+    and after.phase is not :diverting(:short_of_fuel) | :diverted(:short_of_fuel)
+  (minutes, fuel) = if has_waited { (1, before.fuel - after.fuel) } else { (0, 0) }
+
+  after.minutes_held == before.minutes_held + minutes
+    and after.fuel_burned_holding == before.fuel_burned_holding + fuel
 }
 
 pub spec fn waits_in_vain(flight: Flight) -> Bool {
@@ -187,6 +198,7 @@ pub spec fn is_only_flown(
 
   has_strayed = after.phase is :cleared(slot) and after.position != next_square(before, slot, now)
   is_flown_once(before, after, sky)
+    and (must_go_around(before, sky, now) or is_charged_once(before, after, sky, now))
     and not has_strayed
     and not waits_in_vain(after)
     and diverts_when_it_must(before, after, policy, sky, now)
