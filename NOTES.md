@@ -9,9 +9,6 @@
   stop, or "out of position" when the only plane overhead hasn't the fuel to land. The total is the
   same either way, but the evening's lesson may not be. It could go by whether a holding plane could
   have used the runway.
-- Should waiting outside a stack be charged? Here only fuel that's burned in a stack is. A go-around
-  is free, and a player who keeps moving the stacks away from inbound planes can cut the fuel bill
-  by over a third. The report could charge for every minute in the air beyond the trip.
 - The spec doesn't say what happens when every stack is full, or to a flight that's never let go.
   The first diverts, and the second is canceled in the evening. A stack is full when its top level
   is taken, so a plane can be turned away with only 12 of the 18 levels in use. It could wait
@@ -28,6 +25,8 @@
    it, or with a storm on its final approach, which is the runway and the four squares from the gate.
 6. Only a flight that's still at home can be delayed, and none leaves before its time.
 7. The evening report charges for both mistakes: the fuel burned in holding, and the idle runway.
+   Every minute of waiting, in a stack or inbound after its trip should have ended, is charged
+   exactly once.
 
 ## Other rules
 - Play starts at noon with the first flights under way, so the bill may not start at zero.
@@ -70,7 +69,10 @@
   behind a landing, but the rest of the six minutes that it takes to turn it can be. Idle time is
   "out of position" if a plane has been in the air that much longer than its trip should take, and
   otherwise "holding too few".
-- Fuel burned in a stack costs $1 a kg, at 10, 40 or 110 kg a minute for a light, medium or heavy
+- A trip counts from when the plane really left. Each inbound minute after it should have ended is a
+  minute of holding, at the usual burn. That includes flying back from a go-around, and the minute
+  in which a plane finds the stacks full. Cleared and diverting minutes are free.
+- Fuel burned in holding costs $1 a kg, at 10, 40 or 110 kg a minute for a light, medium or heavy
   plane. An idle minute costs $1,000, a diversion $8,000 and a cancellation $12,000.
 - The news shows only the latest event, for five minutes. The evening's list has every diversion.
 - The clock stops during the briefing, and while the window is too small. Nothing is saved.

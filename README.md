@@ -81,9 +81,11 @@ but they don't rule out a crash.
 6. **Delays.** A delay changes only the chosen flight, and only if it's at home. No flight leaves
    before its time in the timetable, before its delay is over or in a ground stop. With no limit on
    the flow, nothing else keeps it. It's canceled exactly if it's still at home at 20:00.
-7. **Mistakes.** The report totals all the fuel burned in a stack, including a storm's extra burn,
-   by each plane's weight. Each minute is recorded once, and is idle exactly when the weather allows
-   a landing, a light plane could follow the last one in the same direction and a flight is late.
+7. **Mistakes.** Each minute that a plane spends in a stack, or inbound after its trip should have
+   ended, is charged exactly once, and no other minute is. The report totals the fuel that those
+   burned, including a storm's extra burn, by each plane's weight. Each of the runway's minutes is
+   recorded once, and is idle exactly when the weather allows a landing, a light plane could follow
+   the last one in the same direction and a flight is late.
    The total cost is those two, the diversions and the cancellations, at the prices in NOTES.md.
 
 It's also proved that the controller clears a plane only if it would reach the runway with its
@@ -98,8 +100,8 @@ what its phase doesn't allow, such as to take off twice.
 ## What's only tested
 - The game doesn't crash, and every day ends.
 - Which squares a storm covers, and how hard the wind blows. The proofs take the weather as given.
-- How long a trip should take, which decides when a flight is late, and the fuel that it sets out
-  with.
+- How long a trip should take, which decides when a flight is late and when its inbound minutes are
+  charged, and how much fuel it has for holding.
 - Which stack a plane heads for, that it follows a stack that's moved, and that it keeps its place
   in the queue after a go-around.
 - The controller's order between stacks, that no plane delays one that's ahead of it in the queue,

@@ -38,7 +38,8 @@ pub fn show() {
     ui.text(
       "Storms will close your airport this afternoon. A controller lands the planes, and you set "
         + "the policy. Hold too many in the air and they waste fuel, or divert. Keep too many at "
-        + "home and the runway stands idle when the sky clears. The evening report prices both."
+        + "home and the runway stands idle when the sky clears. The evening report prices both. "
+        + "An overdue inbound plane counts as holding."
     )
     ui.column(
       () => for (title, text) in topics {

@@ -87,6 +87,7 @@ pub type Flight {
   pub readonly leaves: Minute,
   // When it first joined a stack. It keeps its place in the queue after a go-around.
   pub readonly queued_at: Minute? = none,
+  // Flying inbound after its trip should have ended counts as holding.
   pub readonly minutes_held: Size = 0,
   pub readonly fuel_burned_holding: Size = 0,
 }
@@ -179,9 +180,9 @@ pub fn Flight.divert(edit self, reason: DiversionReason) {
   @phase = :diverting(reason)
 }
 
-// Flies for a minute toward `target`, or circles there. If that would leave it short of fuel, it
-// turns for its alternate instead. Holding in a storm burns double.
-pub fn Flight.fly_toward(edit self, target: Point, is_in_storm: Bool) {
+// Flies toward `target` for the minute that ends at `now`, or circles there. If that would leave it
+// short of fuel, it turns for its alternate instead. Holding in a storm burns double.
+pub fn Flight.fly_toward(edit self, target: Point, is_in_storm: Bool, now: Minute) {
   require @phase.is_arriving()
 
   spec burn = if is_in_storm and (old @phase) is :holding(_) { 2 } else { 1 }
@@ -213,7 +214,7 @@ pub fn Flight.fly_toward(edit self, target: Point, is_in_storm: Bool) {
 
   @position = next
   @fuel -= burned
-  if is_holding {
+  if is_holding or (@phase is :inbound and now > @expected()) {
     @minutes_held += 1
     @fuel_burned_holding += burned
   }

@@ -4,7 +4,7 @@ import ./samples { sample_plan }
 fn holding_overhead() -> Flight {
   var flight = Flight.new(sample_plan())
   flight.take_off(660)
-  for _ in 0..24 { flight.fly_toward(airport, false) }
+  for _ in 0..24 { flight.fly_toward(airport, false, 660) }
   flight.hold_at(Hold { stack: :alder, level: 1 }, 684)
   flight
 }
@@ -19,7 +19,7 @@ test "a plane sets out with fuel for the trip, holding, its alternate and the re
 test "a plane holds until its spare fuel is gone, and reaches its alternate with the reserve" {
   (is_in_storm, minutes) = each((false, 22), (true, 11))
   var flight = holding_overhead()
-  while flight.phase is :holding(_) { flight.fly_toward(airport, is_in_storm) }
+  while flight.phase is :holding(_) { flight.fly_toward(airport, is_in_storm, 660) }
   expect flight.phase == :diverting(:short_of_fuel)
   expect flight.minutes_held == minutes and flight.fuel_burned_holding == 22
 
@@ -33,9 +33,9 @@ test "a plane that diverts at the last moment has its reserve left after every m
   fix = Point { x: 7, y: 3 }
   var flight = Flight.new(Plan { ..sample_plan(), alternate: :westmoor })
   flight.take_off(660)
-  while flight.spare_fuel() > 0 { flight.fly_toward(fix, false) }
+  while flight.spare_fuel() > 0 { flight.fly_toward(fix, false, 660) }
   var fuel = flight.fuel - 1
-  flight.fly_toward(fix, false)
+  flight.fly_toward(fix, false, 660)
   while flight.phase is :diverting(_) {
     flight.fly_to_alternate()
     fuel -= 1
@@ -50,7 +50,7 @@ test "a plane that's led anywhere keeps its reserve" (plan_fuel: u8, x: i8, y: i
   var spare = flight.spare_fuel()
   while flight.phase is :inbound {
     spare = flight.spare_fuel()
-    flight.fly_toward(Point { x, y }, true)
+    flight.fly_toward(Point { x, y }, true, 660)
   }
 
   while flight.phase is :diverting(_) { flight.fly_to_alternate() }
@@ -60,7 +60,7 @@ test "a plane that's led anywhere keeps its reserve" (plan_fuel: u8, x: i8, y: i
 test "a plane that runs short over its alternate lands there with the reserve" {
   var flight = Flight.new(sample_plan())
   flight.take_off(660)
-  while flight.phase is :inbound { flight.fly_toward(Alternate.northby.position, false) }
+  while flight.phase is :inbound { flight.fly_toward(Alternate.northby.position, false, 660) }
 
   // It's 22 minutes from there to the runway and 18 back, and it takes a minute to land.
   expect flight.phase == :diverted(:short_of_fuel) and flight.fuel == 30 + 22 + 18 - 1

@@ -126,7 +126,7 @@ pub fn Report.of(flights: [Flight], history: [Sample]) -> Report {
   claim result.diverted == flights.count(flight => flight.phase is :diverting(_) | :diverted(_))
   claim result.canceled == flights.count(flight => flight.phase is :canceled)
 
-  // **Mistakes.** It totals all the fuel that was burned in a stack, and every idle minute.
+  // **Mistakes.** It totals all the fuel that was burned waiting, and every idle minute.
   claim result.minutes_held == flights.sum(flight => flight.minutes_held)
   claim result.fuel_kg == flights.sum(flight => kg_burned_holding(flight))
   claim result.starved_minutes == history.count(sample => sample.runway is :starved)

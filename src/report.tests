@@ -1,7 +1,9 @@
 import ./aircraft { Weight }
 import ./clock { time_text }
 import ./day { Day }
+import ./map { Point }
 import ./samples { flight_named, sample_plan, storm_in_alder, storm_over }
+import ./stacks { Stack }
 import ./weather { Weather }
 
 fn evening(take day: Day) -> Report {
@@ -28,6 +30,27 @@ test "a storm's extra burn is charged too" {
   report = evening(Day.new([sample_plan(extra_fuel: 90)], storm_in_alder()))
   expect report.minutes_held == 43 and report.fuel_kg == (43 + 9) * 40
   expect report.fuel_cost() == (43 + 9) * 40
+}
+
+test "a plane that's kept from the stacks is charged from when it was due, and never double" {
+  // One storm covers the whole radar. The flight is delayed until 670, so it's due at 699.
+  var weather = storm_over(0, 0, 0, 1440)
+  weather.storms[0].radius = 20.0
+  var day = Day.new([sample_plan(extra_fuel: 90)], weather)
+  day.delay(0)
+  while day.now < 730 {
+    away = Point { x: if day.flight(0).position.x < 0 { 1 } else { -1 }, y: 0 }
+    for stack in Stack.all {
+      loop {
+        day.policy.nudge_stack(stack, away) catch _ { break }
+      }
+    }
+
+    day.advance()
+  }
+
+  expect day.flight(0).queued_at is none and day.sky().has_storm_at(day.flight(0).position)
+  expect day.report().minutes_held == 31 and day.report().fuel_kg == 31 * 40
 }
 
 // Returns the kg that a flight adds to the bill in each of the next `minutes`.

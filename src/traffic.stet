@@ -101,7 +101,7 @@ pub fn Traffic.go_around(edit self, id: FlightId) { @flights[id].go_around() }
 // Flies a plane for a minute toward `target`, and lands it if its slot has come.
 pub fn Traffic.fly_toward(edit self, id: FlightId, target: Point, is_in_storm: Bool, now: Minute) {
   edit flight = @flights[id]
-  flight.fly_toward(target, is_in_storm)
+  flight.fly_toward(target, is_in_storm, now)
   if flight.phase is :cleared(slot) and slot.time == now { flight.land(now) }
 }
 
