@@ -114,6 +114,23 @@ test "choosing the closed end doesn't hide an idle runway" {
   expect report.total_cost() == report.fuel_kg + report.out_of_reach_minutes * 1000 + 8000
 }
 
+test "on day 11, planes that only the runway's direction keeps holding are out of position" {
+  var day = Day.generate(11)
+  day.policy.is_ground_stopped = true
+  day.run_until(14 * 60)
+  day.policy.is_ground_stopped = false
+  day.run_until(14 * 60 + 30)
+  expect day.history.last_items(13).all(sample => sample.runway is :out_of_reach)
+
+  // Then a plane is cleared, and none has yet been in the air too long.
+  day.run_until(14 * 60 + 38)
+  expect day.history.last_items(8)
+    .all(sample => sample.runway is :starved and 11 <= sample.holding <= 13)
+
+  report = evening(day)
+  expect report.starved_minutes == 40 and report.out_of_reach_minutes == 58
+}
+
 test "a runway that the weather has closed isn't idle" {
   var day = Day.new([sample_plan()], storm_over(0, 0, 0, 1440))
   day.policy.is_ground_stopped = true
