@@ -33,17 +33,20 @@ pub data Sample { time: Minute, runway: RunwayUse, holding: Size }
 pub fn Sample.take_at(now: Minute, traffic: Traffic, sky: Sky) -> Sample {
   spec flights = traffic.flights
   spec is_unused = sky.is_flyable() and not flights.any(flight => has_just_landed(flight, now))
+  spec is_idle = is_unused and flights.any(flight => is_late(flight, now))
+  spec is_stalled = flights.any(flight => flight.phase is :holding(_))
+    and not flights.any(flight => flight.phase is :cleared(_))
 
   claim result.time == now
   claim result.holding == flights.count(flight => flight.phase is :holding(_))
 
   // **Mistakes.** The runway is idle exactly when it could be used, isn't, and a flight is late.
-  claim (result.runway is :starved | :out_of_reach)
-    == (is_unused and flights.any(flight => is_late(flight, now)))
+  claim (result.runway is :starved | :out_of_reach) == is_idle
 
-  // It's out of reach if a plane has been in the air too long, and otherwise it's starved.
+  // It's out of reach if planes are holding and none is cleared, or if one has been in the air too
+  // long. Otherwise it's starved.
   claim (result.runway is :out_of_reach)
-    == (is_unused and flights.any(flight => is_late_overhead(flight, now)))
+    == (is_idle and (is_stalled or flights.any(flight => is_late_overhead(flight, now))))
 
   holding = traffic.flights.count(flight => flight.phase is :holding(_))
   Sample { time: now, runway: runway_use(traffic.flights, sky, now), holding }
