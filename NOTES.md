@@ -4,11 +4,6 @@
 - Does "delay flights" mean one flight at a time, or a policy for all of them? The game offers both.
 - When is an empty runway a mistake? Here, only if the weather allows a landing at one end or the
   other, and a flight is late.
-- Which mistake is an idle minute? Here it goes by how long planes have been in the air, and not by
-  how many are holding. So it can be "holding too few" with 17 in the stacks, just after a ground
-  stop, or "out of position" when the only plane overhead hasn't the fuel to land. The total is the
-  same either way, but the evening's lesson may not be. It could go by whether a holding plane could
-  have used the runway.
 - The spec doesn't say what happens when every stack is full, or to a flight that's never let go.
   The first diverts, and the second is canceled in the evening. A stack is full when its top level
   is taken, so a plane can be turned away with only 12 of the 18 levels in use. It could wait
@@ -67,8 +62,8 @@
   board and the forecast show what would happen if it ended now.
 - A flight is late when it's more than 10 minutes behind. The runway isn't idle during the gap
   behind a landing, but the rest of the six minutes that it takes to turn it can be. Idle time is
-  "out of position" if a plane has been in the air that much longer than its trip should take, and
-  otherwise "holding too few".
+  "out of position" if, at the minute's end, a plane is holding and none is cleared, or one has been
+  in the air over 10 minutes longer than its trip should take. Otherwise it's "holding too few".
 - A trip counts from when the plane really left. Each inbound minute after it should have ended is a
   minute of holding, at the usual burn. That includes flying back from a go-around, and the minute
   in which a plane finds the stacks full. Cleared and diverting minutes are free.

@@ -85,7 +85,7 @@ but they don't rule out a crash.
    ended, is charged exactly once, and no other minute is. The report totals the fuel that those
    burned, including a storm's extra burn, by each plane's weight. Each of the runway's minutes is
    recorded once, and is idle exactly when the weather allows a landing, a light plane could follow
-   the last one in the same direction and a flight is late.
+   the last one in the same direction and a flight is late. It's blamed as NOTES.md says.
    The total cost is those two, the diversions and the cancellations, at the prices in NOTES.md.
 
 It's also proved that the controller clears a plane only if it would reach the runway with its

@@ -24,7 +24,7 @@ pub type RunwayUse =
   | quiet
   // Idle, because the late flights were kept at home and too few were holding.
   | starved
-  // Idle with late planes overhead, because of the runway's direction or where the stacks are.
+  // Idle with planes overhead, because of the runway's direction or where the stacks are.
   | out_of_reach
 
 // One minute of the day. `holding` is how many planes were in the stacks.
@@ -78,15 +78,20 @@ fn runway_use(flights: [Flight], sky: Sky, now: Minute) -> RunwayUse {
     :closed
   } else if flights.any(flight => occupies_runway(flight, now)) {
     :busy
-  } else if flights.any(
-    flight => flight.phase.is_arriving() and now > flight.expected() + grace_minutes
-  ) {
-    :out_of_reach
-  } else if flights.any(flight => is_overdue(flight, now)) {
-    :starved
-  } else {
+  } else if not flights.any(flight => is_overdue(flight, now)) {
     :quiet
+  } else if are_out_of_reach(flights, now) {
+    :out_of_reach
+  } else {
+    :starved
   }
+}
+
+fn are_out_of_reach(flights: [Flight], now: Minute) -> Bool {
+  is_any_holding = flights.any(flight => flight.phase is :holding(_))
+  is_any_cleared = flights.any(flight => flight.phase is :cleared(_))
+  (is_any_holding and not is_any_cleared)
+    or flights.any(flight => flight.phase.is_arriving() and now > flight.expected() + grace_minutes)
 }
 
 // This allows for the longest gap that the plane can need, so that no wake counts as idle time.

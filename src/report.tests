@@ -143,3 +143,15 @@ test "the gaps in a full stream of landings aren't idle" {
   report = evening(Day.new(plans, Weather {}))
   expect report.landed == 6 and report.idle_minutes() == 0 and report.minutes_held == 60
 }
+
+test "days 1 and 2, left alone, have these reports" {
+  (number, outcomes, waiting, idle, total) = each(
+    (u32(1), (54, 26, 0), (78_050, 1596), 38, 324_050),
+    (u32(2), (53, 27, 0), (98_570, 2061), 94, 408_570),
+  )
+  report = evening(Day.generate(number))
+  expect (report.landed, report.diverted, report.canceled) == outcomes
+  expect (report.fuel_kg, report.minutes_held) == waiting
+  expect report.starved_minutes == 0 and report.out_of_reach_minutes == idle
+  expect report.total_cost() == total
+}
