@@ -24,6 +24,8 @@ fn Player.frame(edit self) -> tui.Frame {
 
 fn Player.screen(edit self) -> Text { @frame().text() }
 
+fn Player.news(edit self) -> Text { @screen().lines()[21].trim() }
+
 // Returns the text on the screen after these keys are typed.
 fn Player.press(edit self, keys: Str) -> Text {
   @session.send_keys(keys)
@@ -270,6 +272,11 @@ test "a diversion is announced and charged at once" {
   screen = player.screen()
   expect screen.contains("KS100 diverts to Northby: short of fuel.")
   expect line_from(screen, "Flights lost, 1").ends_with(" $8,000")
+}
+
+test "on day 7, the news names both planes that divert at 16:23" {
+  var player = Player.watching(7, 16 * 60 + 23)
+  expect player.news() == "16:23 2 planes divert: TQ501, BR525."
 }
 
 test "the evening report totals both mistakes" {
