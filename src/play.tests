@@ -64,6 +64,22 @@ fn check_advice(day: Day) {
   }
 }
 
+// Checks that the news counts the planes that have just turned away, and names the first six in the
+// order of the evening's list.
+fn check_news(before: [Flight], day: Day) {
+  var lost = List<Text>()
+  for id, after in day.traffic.flights {
+    if before[id].phase.is_arriving() and after.phase is :diverting(_) | :diverted(_) {
+      lost.push(after.plan.callsign)
+    }
+  }
+
+  if lost.is_empty() { return }
+  (news, _) = outlook.headline(day, day.events.last() else panic("a diversion is an event"))
+  expect news.contains(lost.first_items(6).join(", "))
+  expect news.contains(if lost.size == 1 { " diverts to " } else { " {lost.size} planes divert: " })
+}
+
 fn check_evening(day: Day) {
   report = day.report()
   expect report.landed + report.diverted + report.canceled == 80
@@ -87,6 +103,7 @@ fn check_day(number: u32, player_seed: u32, busyness: F64) {
     before = copy day.traffic.flights
     day.advance()
     for id, after in day.traffic.flights { check_minute(before[id], after, day) }
+    check_news(before, day)
 
     holds = day.traffic.flights.filter_map(flight => if flight.phase is :holding(hold) {
       hold

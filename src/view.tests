@@ -1,5 +1,6 @@
 import ./clock { Minute }
 import ./day { Day }
+import ./flight { Plan }
 import ./forecast
 import ./samples { flight_named, sample_plan, storm_over }
 import ./weather { Weather }
@@ -277,6 +278,31 @@ test "a diversion is announced and charged at once" {
 test "on day 7, the news names both planes that divert at 16:23" {
   var player = Player.watching(7, 16 * 60 + 23)
   expect player.news() == "16:23 2 planes divert: TQ501, BR525."
+}
+
+test "any number of diversions outranks the other news of its minute, for five minutes" {
+  (count, news) = each(
+    (0, "KS999 is canceled at the curfew."),
+    (1, "KS118 diverts to Northby: stacks full."),
+    (2, "2 planes divert: KS118, KS119."),
+    (6, "6 planes divert: KS118, KS119, KS120, KS121, KS122, KS123."),
+    (7, "7 planes divert: KS118, KS119, KS120, KS121, KS122, KS123 and 1 more."),
+    (61, "61 planes divert: KS118, KS119, KS120, KS121, KS122, KS123 and 55 more."),
+  )
+
+  // All but the first 18 find the stacks full at 20:00, just before the last flight is canceled.
+  plans = List.filled_by(18 + count, id => Plan {
+    ..sample_plan(departs: 19 * 60 + 26, extra_fuel: 90),
+    callsign: "KS{100 + id}",
+  })
+
+  too_late = Plan { ..sample_plan(departs: 20 * 60), callsign: "KS999" }
+  var player = Player.new()
+  player.app.day = Day.new(plans + [too_late], storm_over(0, 0, 0, 1440))
+  for minute in 0..=5 {
+    player.app.day.run_until(20 * 60 + minute)
+    expect player.news() == if minute < 5 { "20:00 {news}" } else { "" }
+  }
 }
 
 test "the evening report totals both mistakes" {
