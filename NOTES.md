@@ -69,5 +69,6 @@
   in which a plane finds the stacks full. Cleared and diverting minutes are free.
 - Fuel burned in holding costs $1 a kg, at 10, 40 or 110 kg a minute for a light, medium or heavy
   plane. An idle minute costs $1,000, a diversion $8,000 and a cancellation $12,000.
-- The news shows only the latest event, for five minutes. The evening's list has every diversion.
+- The news shows the latest event for five minutes, but diversions outrank the rest of their minute.
+  Several are counted, and the first six are named in the order of the evening's list.
 - The clock stops during the briefing, and while the window is too small. Nothing is saved.

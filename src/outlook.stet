@@ -1,13 +1,14 @@
 // Draws the strip below the radar: the forecast, the running costs and the latest news.
 import extra/tui { Frame, Style }
 import ./clock { Minute, time_text }
-import ./day { Day, Event }
+import ./day { Day, Event, News }
 import ./flight { Flight }
 import ./forecast
 import ./look
 import ./policy { Policy }
 import ./report { Report }
 import ./runway { Direction }
+import ./traffic { FlightId }
 import ./weather { Approach, Sky }
 
 // The times, each direction of the runway, and the arrivals.
@@ -85,8 +86,25 @@ fn draw_cost(edit frame: Frame, row: Int, title: Str, cost: Int, style: Style) {
   frame.put(1, row, title.pad_end(21) + look.dollars(cost).pad_start(10), style)
 }
 
-pub fn headline(day: Day, event: Event) -> (Text, Style) {
-  (text, style): (Text, Style) = match event.news {
+// Returns the news of the minute that ended with the `latest` event. Diversions outrank the rest.
+pub fn headline(day: Day, latest: Event) -> (Text, Style) {
+  // Planes fly in the timetable's order, so these are in the order of the evening's list.
+  diversions = day.events.filter_map(event => match event.news {
+    :diverted(id, reason) if event.time == latest.time => (id, reason)
+    else => none
+  })
+
+  (text, style) = match diversions {
+    [] => describe(day, latest.news)
+    [(id, reason)] => describe(day, :diverted(id, reason))
+    else => (list_diversions(day, diversions.map(((id, _)) => id)), look.danger)
+  }
+
+  ("{time_text(latest.time)} {text}", style)
+}
+
+fn describe(day: Day, news: News) -> (Text, Style) {
+  match news {
     :went_around(id, reason) =>
       ("{day.flight(id).plan.callsign} goes around, as {reason.text}.", look.caution)
     :canceled(id) => ("{day.flight(id).plan.callsign} is canceled at the curfew.", look.danger)
@@ -95,8 +113,15 @@ pub fn headline(day: Day, event: Event) -> (Text, Style) {
       ("{plan.callsign} diverts to {plan.alternate.title}: {reason.text}.", look.danger)
     }
   }
+}
 
-  ("{time_text(event.time)} {text}", style)
+// As many as fit in 80 columns.
+const max_callsigns = 6
+
+fn list_diversions(day: Day, ids: [FlightId]) -> Text {
+  named = ids.first_items(max_callsigns).map(id => day.flight(id).plan.callsign)
+  rest = if ids.size > named.size { " and {ids.size - named.size} more" } else { "" }
+  "{ids.size} planes divert: {named.join(", ")}{rest}."
 }
 
 // Returns what's costing the player most just now, and which key helps.
