@@ -1,14 +1,5 @@
 # Notes
 
-## Open questions about the spec
-- Does "delay flights" mean one flight at a time, or a policy for all of them? The game offers both.
-- When is an empty runway a mistake? Here, only if the weather allows a landing at one end or the
-  other, and a flight is late.
-- The spec doesn't say what happens when every stack is full, or to a flight that's never let go.
-  The first diverts, and the second is canceled in the evening. A stack is full when its top level
-  is taken, so a plane can be turned away with only 12 of the 18 levels in use. It could wait
-  for the others to step down instead.
-
 ## Rules that must always hold
 1. No two planes are assigned the same level of one stack.
 2. A plane diverts before its fuel falls below what it needs to reach its alternate airport with a
@@ -17,7 +8,8 @@
 3. Every scheduled flight is accounted for exactly once: it lands, diverts or is canceled.
 4. No plane lands too soon behind another, and the gap is longer behind a heavy one.
 5. No plane is ever inside a storm while it's cleared to land. None lands with too much wind behind
-   it, or with a storm on its final approach, which is the runway and the four squares from the gate.
+   it, or with a storm on its final approach, which is the runway and the four squares from the
+   gate.
 6. Only a flight that's still at home can be delayed, and none leaves before its time.
 7. The evening report charges for both mistakes: the fuel burned in holding, and the idle runway.
    Every minute of waiting, in a stack or inbound after its trip should have ended, is charged
@@ -35,8 +27,8 @@
 - There are three stacks of six levels. A plane joins above the highest plane, and steps down one
   level a minute into an empty one.
 - A plane heads for the stack with the shortest way to the runway, avoiding one that's full. It goes
-  up to 30 minutes further to avoid one that's in a storm, and 10 for one that's cut off. It diverts
-  if it gets there and the top level of every stack is taken.
+  up to 30 minutes further to avoid one that's in a storm, and 10 for one that's cut off. A stack is
+  full when its top level is taken, and a plane that gets there and finds them all full diverts.
 - A stack stays on the radar, three squares from the others and two from the final approaches. It
   jumps over what's in its way, and its planes fly after it, still holding. At the radar's edge,
   part of its circuit may be out of sight.
@@ -56,14 +48,17 @@
   gives up its slot, flies that minute inbound and keeps its place in the queue. If both reasons
   apply, the news gives the approach.
 - When the player turns the runway, cleared planes still land the old way.
-- A delay counts from the flight's time in the timetable and its earlier delays, or from now if
-  that's later. Flights that are still at home at 20:00 are canceled.
+- Flights can be delayed one at a time, or all together by the flow or a ground stop. A delay counts
+  from the flight's time in the timetable and its earlier delays, or from now if that's later.
+  Flights that are still at home at 20:00 are canceled.
 - The forecast has the weather moving up to 15% too fast or too slowly. During a ground stop, the
   board and the forecast show what would happen if it ended now.
-- A flight is late when it's more than 10 minutes behind. The runway isn't idle during the gap
-  behind a landing, but the rest of the six minutes that it takes to turn it can be. Idle time is
-  "out of position" if, at the minute's end, a plane is holding and none is cleared, or one has been
-  in the air over 10 minutes longer than its trip should take. Otherwise it's "holding too few".
+- An empty runway is idle only if an end is usable and a flight is late, which is more than 10
+  minutes behind. It isn't idle during the gap behind a landing, but the rest of the six minutes
+  that it takes to turn it can be.
+- An idle minute is "out of position" if, at its end, a plane is holding and none is cleared, or one
+  has been in the air over 10 minutes longer than its trip should take. Otherwise it's "holding too
+  few".
 - A trip counts from when the plane really left. Each inbound minute after it should have ended is a
   minute of holding, at the usual burn. That includes flying back from a go-around, and the minute
   in which a plane finds the stacks full. Cleared and diverting minutes are free.

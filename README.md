@@ -12,9 +12,9 @@ report prices both mistakes, and compares your day with the same day left alone.
                   ░░░▒▓↖Northby                 ·  6  ·    ·  6  ·    ·  6  ·
      ·     ·   ░░░▒▒▒▒▒▒▒▒▒░░·     ·     ·      ·  5  ·    ·  5  ·    ·  5  ·
               ░░▒▒▒▒▓▓▓▓▓▒▒▒░░░░                ·  4  ·    ·  4  ·    ·  4  ·
-       ┏━●━●   ░░▒▒▒▓▓▓▓▓▒▒▒▒▒▒░░░              NV218 M 57 ·  3  ·    ·  3  ·
-     · ┃ A ┃    ░░░░▒▒▒▒▒▓▓▓▓▒▒▒▒░░·     ·      WE176 H 51 ·  2  ·    ·  2  ·
-       ┗━━━●        ░░▒▒▒▓▓▓▓▓▒▒▒░░░       ↙BR2 WE231 M 58 ·  1  ·    KS211 M 44
+       ┏━●━┓   ░░▒▒▒▓▓▓▓▓▒▒▒▒▒▒░░░              ·  3  ·    ·  3  ·    ·  3  ·
+     · ┃ A ┃    ░░░░▒▒▒▒▒▓▓▓▓▒▒▒▒░░·     ·      ·  2  ·    ·  2  ·    ·  2  ·
+       ┗━━━┛        ░░▒▒▒▓▓▓▓▓▒▒▒░░░       ↙BR2 WE231 M 45 ·  1  ·    KS211 M 40
                     ░░▒▒▒▓▓▓▓▓▒▒▒░░             7 min out  cut off    9 min out
  ↙Westmoor ·   ×××××××═══▒▓▒▒▒▒▒░░ ·     ·      AT HOME flow 20 an hour
                     ░░░▒▒▒▒▒▒▒░░░░              flight  from   late leave land
@@ -24,11 +24,11 @@ report prices both mistakes, and compares your day with the same day left alone.
                  │ C │ ░░▒▒▒▒▒░░                KS341 M Garnet      13:24 14:13
      ·     ·     ╰───╯ ·░░░░░░     ·     ·      NV347 H Halcyon  +1 13:27 14:20
                      ↑NV252          ↘Saltings  BR331 M Elmsby   +2 13:30 14:09
-       ╷now        ╷13:42      ╷14:12           Holding fuel             $2,020
->rwy 09██████████████████~~~~~~~~~~~~~~──────── Idle runway, 6 min       $6,000
+       ╷now        ╷13:42      ╷14:12           Holding fuel             $2,310
+>rwy 09██████████████████~~~~~~~~~~~~~~──────── Idle runway, 0 min           $0
  rwy 27██████████████────────────────────────── Flights lost, 0              $0
- due       2 1 2   1 1 1   2 1 1 1 1 1 1   1 1  Total, 11 landed         $8,020
- 13:08 NV218 goes around, as its approach has closed.
+ due       2 1 2   1 1 1   2 1 1 1 1 1 1   1 1  Total, 13 landed         $2,310
+ 13:08 KS211 goes around, as its approach has closed.
  a b c stack  ←↑↓→ move it  r runway  g ground stop  - + flow
  j k flight  d delay it  u undo  space pause  f speed  ? help  q quit
 ```
