@@ -65,9 +65,9 @@ but they don't rule out a crash.
    minute, every plane in the air moves one square at most and burns one minute's fuel, or two if it
    holds in a storm. No plane stays inbound or holding without the fuel to reach the runway by the
    nearer gate and still divert. One diverts for fuel only if a minute's flying toward its stack
-   would leave it with less, and then flies straight to its alternate. For an inbound plane, that's
-   proved of one of the three stacks, since its choice is only tested. A plane that reaches a stack
-   is turned away only if the top level of every stack is taken.
+   would leave it with less, and then flies straight to its alternate. For an inbound plane, the
+   proof doesn't say which stack that is. A plane that reaches a stack is turned away only if the
+   top level of every stack is taken.
 3. **Accounts.** A day starts with one flight for each line of its timetable, and is over exactly
    when each has landed, diverted or been canceled. No flight is added, dropped or swapped, and one
    that has finished never changes again. The report has each flight in exactly one count, and it's
@@ -86,7 +86,7 @@ but they don't rule out a crash.
    burned, including a storm's extra burn, by each plane's weight. Each of the runway's minutes is
    recorded once, and is idle exactly when the weather allows a landing, a light plane could follow
    the last one in the same direction and a flight is late. It's blamed as NOTES.md says.
-   The total cost is those two, the diversions and the cancellations, at the prices in NOTES.md.
+   The total cost is the fuel, the idle time and the lost flights, at the prices in NOTES.md.
 
 It's also proved that the controller clears a plane only if it would reach the runway with its
 diversion fuel, and never past one that's ahead of it in its own stack and could make an approach.

@@ -25,7 +25,7 @@ pub spec fn is_flown_once(before: Flight, after: Flight, sky: Sky) -> Bool {
 
 // A plane waits if it spends the minute in a stack, or inbound after its trip should have ended.
 // That minute goes on its bill, with all the fuel that it burned, and no other minute does. One
-// that goes around flies the minute inbound, and so has one that finds the stacks full.
+// that goes around flies the minute inbound, and so does one that finds the stacks full.
 pub spec fn is_charged_once(before: Flight, after: Flight, sky: Sky, now: Minute) -> Bool {
   is_inbound = before.phase is :inbound or must_go_around(before, sky, now)
   is_overdue = now - before.leaves > before.plan.trip_minutes()

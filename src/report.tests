@@ -71,7 +71,7 @@ test "on day 2, BR442's way back from a go-around is charged once its trip shoul
   expect Report.of([flight_named(day, "BR442")], []).fuel_kg == 160
 }
 
-test "on day 1, TQ651 is charged from the minute after its trip should have ended until it diverts" {
+test "on day 1, TQ651 is charged from the minute after it was due until it diverts" {
   var day = Day.generate(1)
   day.run_until(17 * 60 + 10)
   expect flight_named(day, "TQ651").phase is :cleared(_)
