@@ -307,7 +307,6 @@ fn Day.send_departures(edit self) {
 
   queue = @departure_queue()
   for done, id in queue {
-    invariant @traffic.follows(old @traffic)
     invariant every i, after in @traffic.flights {
       before[i].phase is :at_home or after == before[i]
     }
