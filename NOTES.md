@@ -12,8 +12,11 @@
    gate.
 6. Only a flight that's still at home can be delayed, and none leaves before its time.
 7. The evening report charges for both mistakes: the fuel burned in holding, and the idle runway.
-   Every minute of waiting, in a stack or inbound after its trip should have ended, is charged
-   exactly once.
+   Every minute of waiting is charged exactly once: in a stack, between stacks after the player has
+   sent the plane out of one, or inbound after its trip should have ended.
+8. No plane diverts by itself in a minute that it flies under the player's order to a stack.
+9. Giving an order changes only the picked plane, never moves it or changes its fuel, and never
+   touches one that's cleared.
 
 ## Other rules
 - Play starts at noon with the first flights under way, so the bill may not start at zero.
@@ -26,9 +29,30 @@
   fuel to land here, and flies that minute toward its alternate.
 - There are three stacks of six levels. A plane joins above the highest plane, and steps down one
   level a minute into an empty one.
-- A plane heads for the stack with the shortest way to the runway, avoiding one that's full. It goes
-  up to 30 minutes further to avoid one that's in a storm, and 10 for one that's cut off. A stack is
-  full when its top level is taken, and a plane that gets there and finds them all full diverts.
+- A plane with no order heads for the stack with the shortest way to the runway, avoiding one that's
+  full. It goes up to 30 minutes further to avoid one that's in a storm, and 10 for one that's cut
+  off. A stack is full when its top level is taken, and a plane that gets there and finds them all
+  full diverts.
+- A plane that's sent to a stack follows it whatever the weather, until it joins it or the order is
+  replaced, withdrawn or lapses. An order reserves no level.
+- An order to a stack is refused for the first of these that applies: the plane is cleared, it's
+  already in that stack, the stack is full, or flying straight there, which takes at least a minute,
+  would leave it without the fuel to land here. The order lapses if one of the last two applies just
+  before the plane flies, and it then chooses for itself that minute. Planes fly in the order of the
+  evening's list, so an earlier one can fill the stack in the same minute.
+- A holding plane that's sent elsewhere gives up its level at once and is inbound, but keeps its
+  place in the queue. Until it joins a stack or diverts, it counts as holding on the bill, at the
+  usual burn, and in the blame for idle minutes, even if the order has gone. The forecast counts it
+  as due, and the evening's chart leaves it out, like any inbound plane.
+- A plane that the player diverts gives up any level or order, is on the bill at once, and flies to
+  its alternate from the next minute. It's news of the minute on the clock. A cleared plane is
+  refused.
+- IN THE AIR lists the inbound, holding and cleared planes in the order of the evening's list. A "!"
+  marks a holding plane if the forecast has both ends closed in every minute from now to now plus
+  its spare minutes, inclusive.
+- Each day starts on AT HOME, and each board keeps its own pick. The pick stays on a flight until
+  that leaves the board, and then passes to the next, or else to the last. The flow and the ground
+  stop can be set from either board, so IN THE AIR shows whichever is keeping flights at home.
 - A stack stays on the radar, three squares from the others and two from the final approaches. It
   jumps over what's in its way, and its planes fly after it, still holding. At the radar's edge,
   part of its circuit may be out of sight.
@@ -66,4 +90,6 @@
   plane. An idle minute costs $1,000, a diversion $8,000 and a cancellation $12,000.
 - The news shows the latest event for five minutes, but diversions outrank the rest of their minute.
   Several are counted, and the first six are named in the order of the evening's list.
-- The clock stops during the briefing, and while the window is too small. Nothing is saved.
+- Space or Enter turns the briefing's page, and leaves from the last. Escape or `?` leaves at once.
+- The clock stops during the briefing, until the question about a diversion is answered, and while
+  the window is too small. Nothing is saved.
