@@ -12,6 +12,9 @@ pub table Speed | period: Duration | mark: Str {
   fast          | 150ms            | ">>>"
 }
 
+// The lists that take turns below the stacks.
+pub type Board = at_home | in_the_air
+
 pub data App {
   day_number: u32,
   day: Day,
@@ -20,8 +23,9 @@ pub data App {
   speed: Speed = :normal,
   is_paused: Bool = false,
   selected_stack: Stack = :alder,
-  // The flight that the player last picked, which may have left since.
-  picked_flight: FlightId = 0,
+  board: Board = :at_home,
+  // The flight that was last picked on each board, which may have left it since.
+  picks: [FlightId; 2] = [0, 0],
   // Why the last key did nothing.
   refusal: Text = "",
   is_briefing: Bool = false,
@@ -49,28 +53,45 @@ pub fn App.move_stack(edit self, step: Point) {
 
 pub fn App.turn_runway(edit self) { @day.policy.direction = @day.policy.direction.opposite() }
 
-fn App.flights_at_home(self) -> List<FlightId> {
-  @day.traffic.ids_where(flight => flight.phase is :at_home)
+pub fn App.advance(edit self) {
+  @keep_selection()
+  @day.advance()
 }
 
-// When the picked flight has left, the selection passes to the next in the timetable, or else to
-// the last.
+pub fn App.switch_board(edit self) {
+  @keep_selection()
+  @board = if @board is :at_home { :in_the_air } else { :at_home }
+}
+
+pub fn App.flights_on_board(self) -> List<FlightId> {
+  @day.traffic.ids_where(flight => match @board {
+    :at_home => flight.phase is :at_home
+    :in_the_air => flight.phase.is_arriving()
+  })
+}
+
+// When the picked flight has left the board, the selection passes to the next in the timetable, or
+// else to the last.
 pub fn App.selected_flight(self) -> FlightId? {
-  at_home = @flights_at_home()
-  at_home.first_where(id => id >= @picked_flight) else at_home.last()
+  listed = @flights_on_board()
+  listed.first_where(id => id >= @picks[Int(@board)]) else listed.last()
 }
 
-// Moves the selection up or down the flights that are at home, and stops at either end.
+// Stops a plane that takes off later from taking the selection away from the one that has it.
+fn App.keep_selection(edit self) {
+  if @selected_flight() is some(id) { @picks[Int(@board)] = id }
+}
+
+// Moves the selection up or down the board, and stops at either end.
 pub fn App.move_selection(edit self, rows: Int) {
   selected = @selected_flight() else return
-  at_home = @flights_at_home()
-  position = at_home.find(selected) else panic("the selected flight is at home")
-  if at_home.get(position + rows) is some(id) { @picked_flight = id }
+  listed = @flights_on_board()
+  position = listed.find(selected) else panic("the selected flight is on the board")
+  if listed.get(position + rows) is some(id) { @picks[Int(@board)] = id }
 }
 
 pub fn App.delay_selected(edit self) {
-  @picked_flight = @selected_flight() else return
-  @day.delay(@picked_flight)
+  if @selected_flight() is some(id) { @day.delay(id) }
 }
 
 pub fn App.release_selected(edit self) {

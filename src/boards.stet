@@ -1,8 +1,9 @@
-// Draws the boards beside the radar: who is in each stack, and who is still at home.
+// Draws the boards beside the radar: who is in each stack, and who is at home or in the air.
 import extra/tui { Frame, Style }
 import ./clock { time_text }
 import ./controller
 import ./day { Day }
+import ./flight { Flight }
 import ./forecast { Departure }
 import ./look
 import ./runway { final_minutes }
@@ -44,6 +45,11 @@ fn draw_level(edit frame: Frame, column: Int, day: Day, hold: Hold) {
   frame.put(column, row, text, look.fuel_style(flight.spare_fuel()))
 }
 
+// A list scrolls to keep one flight in sight below the selection.
+fn first_in_sight(selected: Int, count: Int, room: Int) -> Int {
+  max(min(selected + 2, count) - room, 0)
+}
+
 pub fn draw_departures(edit frame: Frame, day: Day, selected: FlightId?) {
   frame.put(1, 0, "AT HOME ", look.strong)
   frame.append(
@@ -58,10 +64,9 @@ pub fn draw_departures(edit frame: Frame, day: Day, selected: FlightId?) {
   if departures.is_empty() { return frame.put(1, 1, "No flights are left.", look.faint) }
   frame.put(1, 1, "flight  from   late leave land", look.faint)
 
-  // The list scrolls to keep one flight in sight below the selection.
   room = frame.rows - 2
   position = departures.find_where(departure => departure.id == selected) else 0
-  first = max(min(position + 2, departures.size) - room, 0)
+  first = first_in_sight(position, departures.size, room)
   for index, departure in departures[first..].first_items(room) {
     draw_departure(edit frame, 2 + index, day, departure, departure.id == selected)
   }
@@ -87,5 +92,51 @@ fn draw_departure(edit frame: Frame, row: Int, day: Day, departure: Departure, i
     frame.append("{time_text(departure.arrives)} ", style)
   } else {
     frame.append("{time_text(departure.arrives)}!", Style { ..look.danger, reverse: is_selected })
+  }
+}
+
+pub fn draw_planes(edit frame: Frame, day: Day, planes: [FlightId], selected: FlightId?) {
+  frame.put(1, 0, "IN THE AIR ", look.strong)
+
+  // The keys for these work on either board.
+  if day.policy.is_ground_stopped {
+    frame.append("departures STOPPED", Style { ..look.danger, reverse: true })
+  } else if day.policy.flow is not :unlimited {
+    frame.append("flow {day.policy.flow.title}", look.caution)
+  }
+
+  if planes.is_empty() {
+    return frame.put(1, 1, "No planes are on their way.", look.faint)
+  }
+
+  frame.put(1, 1, "flight  place         spare", look.faint)
+
+  room = frame.rows - 2
+  position = planes.find_where(id => id == selected) else 0
+  first = first_in_sight(position, planes.size, room)
+  for index, id in planes[first..].first_items(room) {
+    draw_plane(edit frame, 2 + index, day, day.flight(id), id == selected)
+  }
+}
+
+fn draw_plane(edit frame: Frame, row: Int, day: Day, flight: Flight, is_selected: Bool) {
+  text = "{flight.plan.callsign} {flight.plan.weight.mark} {place(flight, day).pad_end(14)}"
+  frame.put(1, row, text.pad_end(width - 1), Style { reverse: is_selected })
+  if flight.phase is :cleared(_) { return }
+
+  spare = flight.spare_fuel()
+  style = Style { ..look.fuel_style(spare), reverse: is_selected }
+  frame.put(1 + text.size, row, "{spare}".pad_start(5), style)
+  if flight.phase is :holding(_) and forecast.stays_closed(day, spare) {
+    frame.append("!", Style { ..look.danger, reverse: is_selected })
+  }
+}
+
+fn place(flight: Flight, day: Day) -> Text {
+  match flight.phase {
+    :inbound => "to {day.destination(flight, day.sky()).title}"
+    :holding(hold) => "{hold.stack.title} {hold.level}"
+    :cleared(slot) => "lands {time_text(slot.time)}"
+    :at_home | :diverting(_) | :landed(_) | :diverted(_) | :canceled => panic("it isn't arriving")
   }
 }

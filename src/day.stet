@@ -71,6 +71,11 @@ pub fn Day.sky(self) -> Sky { @weather.at(@now) }
 
 pub fn Day.flight(self, id: FlightId) -> read Flight { @traffic.flights[id] }
 
+// Returns the stack that an inbound plane is heading for.
+pub fn Day.destination(self, flight: Flight, sky: Sky) -> Stack {
+  controller.choose_stack(flight.position, @traffic, @policy, sky)
+}
+
 pub fn Day.is_over(self) -> Bool {
   // **Accounts.** The evening comes exactly when every flight has an outcome.
   claim result
@@ -268,7 +273,7 @@ fn Day.fly_inbound(edit self, id: FlightId, sky: Sky) {
     every stack: Stack { (old @traffic).is_taken(stack, 6) }
   }
 
-  stack = controller.choose_stack(@flight(id).position, @traffic, @policy, sky)
+  stack = @destination(@flight(id), sky)
   fix = @policy.fix(stack)
   @traffic.fly_toward(id, fix, false, @now)
   if @flight(id).phase is not :inbound or @flight(id).position != fix { return }

@@ -17,6 +17,11 @@ pub fn sky_at(day: Day, time: Minute) -> Sky {
   day.weather.at(time + slip)
 }
 
+// Returns whether both ends are forecast to be closed now, and in each of the next `minutes`.
+pub fn stays_closed(day: Day, minutes: Int) -> Bool {
+  every time in day.now..=day.now + minutes { not sky_at(day, time).is_flyable() }
+}
+
 pub data Departure { id: FlightId, leaves: Minute, arrives: Minute }
 
 pub fn Departure.misses_curfew(self) -> Bool { @leaves >= curfew }

@@ -152,7 +152,7 @@ fn draw_plane(edit frame: Frame, scale: Scale, flight: Flight, day: Day, sky: Sk
   (column, row) = scale.cell(flight.position)
   match flight.phase {
     :inbound => {
-      stack = controller.choose_stack(flight.position, day.traffic, day.policy, sky)
+      stack = day.destination(flight, sky)
       frame.put(column, row, arrow(flight.position, day.policy.fix(stack)), look.strong)
     }
     :holding(hold) => {

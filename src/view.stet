@@ -1,7 +1,7 @@
 // What the screen shows, and what each key does.
 import extra/term_ui as ui
 import extra/tui { Key, Run, Style }
-import ./app { App }
+import ./app { App, Board }
 import ./boards
 import ./briefing
 import ./clock { time_text }
@@ -18,17 +18,19 @@ const min_rows = 24
 const refusal_time = 3s
 const news_minutes = 5
 
-const key_rows: List<List<(Str, Str)>> = [
-  [("a b c", "stack"), ("←↑↓→", "move it"), ("r", "runway"), ("g", "ground stop"), ("- +", "flow")],
-  [
-    ("j k", "flight"),
-    ("d", "delay it"),
-    ("u", "undo"),
-    ("space", "pause"),
-    ("f", "speed"),
-    ("?", "help"),
-    ("q", "quit"),
-  ],
+const airport_keys: List<(Str, Str)> = [
+  ("a b c", "stack"),
+  ("←↑↓→", "move it"),
+  ("r", "runway"),
+  ("g", "ground stop"),
+  ("- +", "flow"),
+]
+
+const game_keys: List<(Str, Str)> = [
+  ("space", "pause"),
+  ("f", "speed"),
+  ("?", "help"),
+  ("q", "quit"),
 ]
 
 // This runs again after every key or timer, so the state changes only inside a handler.
@@ -93,14 +95,15 @@ fn tower(edit app: App) {
   })
 
   status_line(edit app)
-  for keys in key_rows { key_line(keys) }
+  key_lines(app.board)
 
   policy_keys(edit app)
   departure_keys(edit app)
+  board_keys(edit app)
   if ui.is_pressed(:char(' ')) { app.is_paused = not app.is_paused }
   if ui.is_pressed(:char('?')) { app.is_briefing = true }
   if ui.is_pressed(:char('f')) { app.next_speed() }
-  if not app.is_paused and ui.every("minute", app.speed.period) { app.day.advance() }
+  if not app.is_paused and ui.every("minute", app.speed.period) { app.advance() }
 }
 
 fn side_boards(app: App) {
@@ -108,7 +111,11 @@ fn side_boards(app: App) {
     height: :fixed(boards.stacks_height),
     (edit frame) => boards.draw_stacks(edit frame, app.day, app.selected_stack),
   )
-  ui.canvas((edit frame) => boards.draw_departures(edit frame, app.day, app.selected_flight()))
+  ui.canvas((edit frame) => match app.board {
+    :at_home => boards.draw_departures(edit frame, app.day, app.selected_flight())
+    :in_the_air =>
+      boards.draw_planes(edit frame, app.day, app.flights_on_board(), app.selected_flight())
+  })
 }
 
 fn policy_keys(edit app: App) {
@@ -128,11 +135,16 @@ fn departure_keys(edit app: App) {
   if ui.is_pressed(:char('g')) { policy.is_ground_stopped = not policy.is_ground_stopped }
   if ui.is_pressed(:char('-')) { policy.flow = policy.flow.tighter() }
   if ui.is_pressed(:char('+')) or ui.is_pressed(:char('=')) { policy.flow = policy.flow.looser() }
+}
 
+fn board_keys(edit app: App) {
+  if ui.is_pressed(:char('v')) { app.switch_board() }
   if ui.is_pressed(:char('j')) { app.move_selection(1) }
   if ui.is_pressed(:char('k')) { app.move_selection(-1) }
-  if ui.is_pressed(:char('d')) { app.delay_selected() }
-  if ui.is_pressed(:char('u')) { app.release_selected() }
+  if app.board is :at_home {
+    if ui.is_pressed(:char('d')) { app.delay_selected() }
+    if ui.is_pressed(:char('u')) { app.release_selected() }
+  }
 }
 
 table approach_label(approach: Approach) -> (Str, Style) {
@@ -176,6 +188,16 @@ fn status_line(edit app: App) {
   } else {
     ui.label(" {outlook.advice(app.day) else ""}", style: look.caution)
   }
+}
+
+fn key_lines(board: Board) {
+  (other_board, flight_keys): (Str, List<(Str, Str)>) = match board {
+    :at_home => ("in the air", [("j k", "flight"), ("d", "delay it"), ("u", "undo")])
+    :in_the_air => ("at home", [("j k", "plane")])
+  }
+
+  key_line(airport_keys + [("v", other_board)])
+  key_line(flight_keys + game_keys)
 }
 
 fn key_line(keys: [(Str, Str)]) {

@@ -170,6 +170,135 @@ test "the flight keys do nothing once every flight has left" {
   expect player.press("jkdu").contains("No flights are left.")
 }
 
+// Returns the rows of the lower board, with single spaces.
+fn Player.rows(edit self) -> List<Text> {
+  rows = @screen().lines()[11..17].map(line => {
+    var row = ""
+    for char in line.pad_end(80).char_list()[48..] { row.push_char(char) }
+    row.words().list().join(" ")
+  })
+
+  rows.filter(row => not row.is_empty())
+}
+
+// Returns the highlighted row of the lower board, with single spaces.
+fn Player.picked_row(edit self) -> Text {
+  highlighted = ui.highlighted_text(@frame())
+  (highlighted.lines().last() else panic("the clock is highlighted")).words().list().join(" ")
+}
+
+test "on day 1, v lists the 13 planes in the air, and j and k scroll through them" {
+  var player = Player.watching(1, 13 * 60 + 13)
+  screen = player.press("v")
+  expect screen.contains("IN THE AIR") and not screen.contains("AT HOME")
+  first_six: List<Text> = [
+    "NV186 H Cedar 2 28!",
+    "WE223 H Birch 2 39",
+    "BR207 M Alder 1 43",
+    "BR195 M Cedar 1 10!",
+    "NV215 M Birch 1 24!",
+    "BR250 M to Alder 45",
+  ]
+  expect player.rows() == first_six and player.picked_row() == first_six[0]
+
+  _ = player.press("j".repeat(11))
+  expect player.rows()[4..] == [player.picked_row(), "KS323 H to Alder 54"]
+  _ = player.press("jj")
+  expect player.picked_row() == "KS323 H to Alder 54"
+  _ = player.press("k".repeat(12))
+  expect player.rows() == first_six and player.picked_row() == first_six[0]
+}
+
+test "on day 7, a cleared plane's row says when it lands" {
+  var player = Player.watching(7, 16 * 60 + 33)
+  _ = player.press("v")
+  expect player.rows()[0] == "WE512 M lands 16:38"
+}
+
+test "a ! marks a holding plane only if no end opens from now to its last spare minute" {
+  // Its last minute in the stack is 707. The forecast is exact for three minutes ahead.
+  (closures, row): (List<(Int, Minute, Minute)>, Str) = each(
+    ([(0, 600, 708)], "KS100 M Alder 1 3!"),
+    ([(0, 601, 707)], "KS100 M Alder 1 3"),
+    ([(0, 601, 705), (0, 705, 801)], "KS100 M Alder 1 3"),
+    ([(-4, 600, 800), (0, 704, 800)], "KS100 M Alder 1 3"),
+  )
+  var player = Player.new()
+  storms = closures.flat_map(((x, start, end)) => storm_over(x, 0, start, end).storms)
+  player.app.day = Day.new([sample_plan()], Weather { storms })
+  player.app.day.run_until(704)
+  _ = player.press("v")
+  expect player.rows() == [row]
+}
+
+test "an inbound plane has no !, and one that's diverting isn't listed" {
+  var player = Player.new()
+  player.app.day = Day.new([sample_plan()], storm_over(0, 0, 0, 1440))
+  player.app.day.run_until(670)
+  _ = player.press("v")
+  expect player.rows() == ["KS100 M to Alder 30"]
+  player.app.day.run_until(708)
+  expect player.screen().contains("No planes are on their way.")
+}
+
+test "each board keeps its own pick" {
+  var player = Player.watching(1, 13 * 60 + 13)
+  _ = player.press("jvjjjv")
+  expect player.picked_row() == player.rows()[1]
+  _ = player.press("v")
+  expect player.picked_row() == "BR195 M Cedar 1 10!"
+
+  // BR195 diverts, and the pick passes to the next.
+  player.app.day.run_until(13 * 60 + 24)
+  expect player.picked_row().starts_with("NV215")
+}
+
+test "a plane that takes off doesn't take the pick from the one that has it" {
+  (before, after) = each(("v", ""), ("vv", "v"))
+  var player = Player.new()
+  player.app.day = Day.new([sample_plan(), Plan { ..sample_plan(), callsign: "KS200" }], Weather {})
+  player.app.day.delay(0)
+  player.app.day.run_until(669)
+  _ = player.press(before)
+  _ = player.wait(1s)
+  _ = player.press(after)
+  expect player.rows().size == 2 and player.picked_row().starts_with("KS200")
+}
+
+test "d and u leave the flights at home alone while the planes in the air are showing" {
+  var player = Player.new()
+  _ = player.press("d")
+  before = copy player.app.day.traffic
+  _ = player.press(each("vd", "vu"))
+  expect player.app.day.traffic == before
+}
+
+test "the flow and a ground stop can be set and seen with the planes in the air" {
+  var player = Player.new()
+  expect player.press("v-").contains("IN THE AIR flow 20 an hour")
+  expect player.press("g").contains("IN THE AIR departures STOPPED")
+}
+
+test "the key lines follow the board" {
+  var player = Player.new()
+  expect player.screen().lines()[22..].map(line => line.trim()) == [
+    "a b c stack  ←↑↓→ move it  r runway  g ground stop  - + flow  v in the air",
+    "j k flight  d delay it  u undo  space pause  f speed  ? help  q quit",
+  ]
+  expect player.press("v").lines()[22..].map(line => line.trim()) == [
+    "a b c stack  ←↑↓→ move it  r runway  g ground stop  - + flow  v at home",
+    "j k plane  space pause  f speed  ? help  q quit",
+  ]
+}
+
+test "each day starts with the flights at home" {
+  var player = Player.new()
+  _ = player.press("v")
+  player.app.day.run_to_end()
+  _ = player.screen()
+  expect player.press(each("p", "n")).contains("AT HOME")
+}
+
 // Returns a player whose day has one flight, which can't land from the west.
 fn facing_a_storm() -> Player {
   var player = Player.new()
