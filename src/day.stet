@@ -4,6 +4,7 @@ import ./clock { Minute }
 import ./controller { GoAroundReason }
 import ./flight { DiversionReason, Flight, Plan }
 import ./minute
+import ./orders { Hindrance }
 import ./policy { Policy }
 import ./report { Report, Sample }
 import ./stacks { Stack }
@@ -22,6 +23,7 @@ const storm_crossings = [13 * 60 + 30, 15 * 60 + 45, 18 * 60]
 // What the player should hear about.
 pub type News =
   | went_around(FlightId, GoAroundReason)
+  | gave_up(FlightId, Stack, Hindrance)
   | diverted(FlightId, DiversionReason)
   | canceled(FlightId)
 
@@ -73,7 +75,7 @@ pub fn Day.flight(self, id: FlightId) -> read Flight { @traffic.flights[id] }
 
 // Returns the stack that an inbound plane is heading for.
 pub fn Day.destination(self, flight: Flight, sky: Sky) -> Stack {
-  controller.choose_stack(flight.position, @traffic, @policy, sky)
+  flight.order else controller.choose_stack(flight.position, @traffic, @policy, sky)
 }
 
 pub fn Day.is_over(self) -> Bool {
@@ -121,6 +123,15 @@ spec fn is_only_rescheduled(before: Traffic, after: Traffic, id: FlightId, leave
     }
   }
 }
+
+// Orders an inbound or holding plane to a stack, or fails with the reason that it can't go.
+pub fn Day.send(edit self, id: FlightId, stack: Stack) {
+  if not @flight(id).phase.is_arriving() { return }
+  if orders.refusal_to_send(@flight(id), stack, @traffic, @policy) is some(refusal) { fail refusal }
+  @traffic.send_to(id, stack)
+}
+
+pub fn Day.withdraw_order(edit self, id: FlightId) { @traffic.drop_order(id) }
 
 // Returns the flights that are at home, in the order that they'll leave.
 pub fn Day.departure_queue(self) -> List<FlightId> {
@@ -266,13 +277,15 @@ fn Day.fly(edit self, id: FlightId, sky: Sky) {
   }
 }
 
-// The stack is chosen afresh each minute, and the plane gets a level only when it's there.
+// Without an order, the stack is chosen afresh each minute. The plane gets a level only when it's
+// there.
 fn Day.fly_inbound(edit self, id: FlightId, sky: Sky) {
   // A plane is turned away only if the top level of every stack is taken.
   claim if @traffic.flights[id].phase is :diverting(:stacks_full) {
     every stack: Stack { (old @traffic).is_taken(stack, 6) }
   }
 
+  @review_order(id)
   stack = @destination(@flight(id), sky)
   fix = @policy.fix(stack)
   @traffic.fly_toward(id, fix, false, @now)
@@ -283,6 +296,14 @@ fn Day.fly_inbound(edit self, id: FlightId, sky: Sky) {
   } else {
     @traffic.join_stack(id, stack, @now)
   }
+}
+
+// This comes just before the plane flies, since an earlier one may have filled the stack.
+fn Day.review_order(edit self, id: FlightId) {
+  stack = @flight(id).order else return
+  hindrance = orders.hindrance(@flight(id), stack, @traffic, @policy) else return
+  @traffic.drop_order(id)
+  @announce(:gave_up(id, stack, hindrance))
 }
 
 fn Day.step_down_stacks(edit self) {

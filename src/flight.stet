@@ -4,7 +4,7 @@ import ./clock { Minute }
 import ./map { Point, airport }
 import ./places { Alternate, Home }
 import ./runway { Direction, Slot, final_minutes }
-import ./stacks { Hold }
+import ./stacks { Hold, Stack }
 
 // The fuel that a plane must still have when it reaches its alternate.
 pub const reserve = 30
@@ -85,9 +85,13 @@ pub type Flight {
   pub readonly fuel: Int,
   // The earliest time that it may leave home. Once it has left, this is when it did.
   pub readonly leaves: Minute,
-  // When it first joined a stack. It keeps its place in the queue after a go-around.
+  // When it first joined a stack. It keeps its place in the queue after a go-around or an order.
   pub readonly queued_at: Minute? = none,
-  // Flying inbound after its trip should have ended counts as holding.
+  // The stack that the player has sent it to.
+  pub readonly order: Stack? = none,
+  // The player sent it out of a stack, and it hasn't joined one since. This can outlast the order.
+  pub readonly is_between_stacks: Bool = false,
+  // Flying between stacks, or inbound after its trip should have ended, counts as holding.
   pub readonly minutes_held: Size = 0,
   pub readonly fuel_burned_holding: Size = 0,
 }
@@ -126,6 +130,12 @@ pub fn Flight.spare_fuel(self) -> Int {
   @fuel - @plan.fuel_to_land(@position)
 }
 
+// Returns whether it could fly straight to `fix`, and still have the fuel to land here. Even from
+// overhead, it takes a minute to join a stack.
+pub fn Flight.has_fuel_to_go_by(self, fix: Point) -> Bool {
+  @fuel - max(@position.minutes_to(fix), 1) >= @plan.fuel_to_land(fix)
+}
+
 // Returns when it lands if it leaves at `leaves`, and doesn't have to hold.
 pub fn Flight.expected(self) -> Minute { @leaves + @plan.trip_minutes() }
 
@@ -148,11 +158,23 @@ pub fn Flight.cancel(edit self) {
   @phase = :canceled
 }
 
+pub fn Flight.send_to(edit self, stack: Stack) {
+  require @phase is :inbound | :holding(_)
+
+  if @phase is :holding(_) { @is_between_stacks = true }
+  @phase = :inbound
+  @order = stack
+}
+
+pub fn Flight.drop_order(edit self) { @order = none }
+
 // Puts the plane in a stack, or moves it to another level.
 pub fn Flight.hold_at(edit self, hold: Hold, now: Minute) {
   require @phase is :inbound | :holding(_)
 
   @phase = :holding(hold)
+  @order = none
+  @is_between_stacks = false
   if @queued_at is none { @queued_at = now }
 }
 
@@ -178,6 +200,8 @@ pub fn Flight.divert(edit self, reason: DiversionReason) {
   require @phase.is_arriving()
 
   @phase = :diverting(reason)
+  @order = none
+  @is_between_stacks = false
 }
 
 // Flies toward `target` for the minute that ends at `now`, or circles there. If that would leave it
@@ -214,7 +238,7 @@ pub fn Flight.fly_toward(edit self, target: Point, is_in_storm: Bool, now: Minut
 
   @position = next
   @fuel -= burned
-  if is_holding or (@phase is :inbound and now > @expected()) {
+  if is_holding or @is_between_stacks or (@phase is :inbound and now > @expected()) {
     @minutes_held += 1
     @fuel_burned_holding += burned
   }

@@ -107,6 +107,10 @@ fn describe(day: Day, news: News) -> (Text, Style) {
   match news {
     :went_around(id, reason) =>
       ("{day.flight(id).plan.callsign} goes around, as {reason.text}.", look.caution)
+    :gave_up(id, stack, hindrance) => {
+      callsign = day.flight(id).plan.callsign
+      ("{callsign} gives up on {stack.title}, which is {hindrance.text}.", look.caution)
+    }
     :canceled(id) => ("{day.flight(id).plan.callsign} is canceled at the curfew.", look.danger)
     :diverted(id, reason) => {
       plan = day.flight(id).plan

@@ -88,7 +88,7 @@ fn runway_use(flights: [Flight], sky: Sky, now: Minute) -> RunwayUse {
 }
 
 fn are_out_of_reach(flights: [Flight], now: Minute) -> Bool {
-  is_any_holding = flights.any(flight => flight.phase is :holding(_))
+  is_any_holding = flights.any(flight => flight.phase is :holding(_) or flight.is_between_stacks)
   is_any_cleared = flights.any(flight => flight.phase is :cleared(_))
   (is_any_holding and not is_any_cleared)
     or flights.any(flight => flight.phase.is_arriving() and now > flight.expected() + grace_minutes)

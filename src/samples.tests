@@ -3,6 +3,7 @@ import ./aircraft { Weight }
 import ./clock { Minute }
 import ./day { Day }
 import ./flight { Flight, Plan }
+import ./traffic { FlightId }
 import ./weather { Storm, Vector, Weather }
 
 // Ashford is 24 minutes from the airport, and Northby is 18.
@@ -24,7 +25,9 @@ pub fn storm_in_alder() -> Weather {
   Weather { storms: storm_over(0, 0, 600, 720).storms + storm_over(-7, -3, 680, 690).storms }
 }
 
-pub fn flight_named(day: Day, callsign: Str) -> Flight {
-  day.traffic.flights.first_where(flight => flight.plan.callsign == callsign)
+pub fn id_named(day: Day, callsign: Str) -> FlightId {
+  day.traffic.flights.find_where(flight => flight.plan.callsign == callsign)
     else panic("{callsign} isn't in the timetable")
 }
+
+pub fn flight_named(day: Day, callsign: Str) -> Flight { day.flight(id_named(day, callsign)) }

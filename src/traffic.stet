@@ -98,6 +98,10 @@ pub fn Traffic.turn_away(edit self, id: FlightId) {
 
 pub fn Traffic.go_around(edit self, id: FlightId) { @flights[id].go_around() }
 
+pub fn Traffic.send_to(edit self, id: FlightId, stack: Stack) { @flights[id].send_to(stack) }
+
+pub fn Traffic.drop_order(edit self, id: FlightId) { @flights[id].drop_order() }
+
 // Flies a plane for a minute toward `target`, and lands it if its slot has come.
 pub fn Traffic.fly_toward(edit self, id: FlightId, target: Point, is_in_storm: Bool, now: Minute) {
   edit flight = @flights[id]

@@ -1,0 +1,40 @@
+// When a plane in the air can't take the player's order, or can't keep to it.
+import ./flight { Flight }
+import ./policy { Policy }
+import ./stacks { Stack }
+import ./traffic { Traffic }
+
+// What keeps a plane from a stack. It refuses a new order, and makes a standing one lapse.
+pub table Hindrance | text: Str {
+  full              | "full"
+  too_far           | "too far"
+}
+
+pub type Refusal = cleared | already_in(Stack) | hindered(Stack, Hindrance)
+
+pub fn hindrance(flight: Flight, stack: Stack, traffic: Traffic, policy: Policy) -> Hindrance? {
+  if traffic.entry_level(stack) is none {
+    :full
+  } else if not flight.has_fuel_to_go_by(policy.fix(stack)) {
+    :too_far
+  } else {
+    none
+  }
+}
+
+pub fn refusal_to_send(flight: Flight, stack: Stack, traffic: Traffic, policy: Policy) -> Refusal? {
+  match flight.phase {
+    :cleared(_) => :cleared
+    :holding(hold) if hold.stack == stack => :already_in(stack)
+    else => :hindered(stack, try hindrance(flight, stack, traffic, policy))
+  }
+}
+
+pub fn Refusal.message(self, callsign: Str) -> Text {
+  match self {
+    :cleared => "{callsign} is cleared to land."
+    :already_in(stack) => "{callsign} is already in {stack.title}."
+    :hindered(stack, :full) => "{stack.title} is full."
+    :hindered(stack, :too_far) => "{callsign} hasn't the fuel to go by {stack.title}."
+  }
+}
