@@ -1,6 +1,7 @@
 // The state of the interface, and what the player can do to it.
 import ./day { Day }
 import ./map { Point }
+import ./orders { Refusal }
 import ./report { Report }
 import ./stacks { Stack }
 import ./traffic { FlightId }
@@ -96,4 +97,18 @@ pub fn App.delay_selected(edit self) {
 
 pub fn App.release_selected(edit self) {
   if @selected_flight() is some(id) { @day.release(id) }
+}
+
+pub fn App.send_selected(edit self) {
+  id = @selected_flight() else return
+  @refusal.clear()
+  @day.send(id, @selected_stack) catch refusal { @refuse_order(id, refusal) }
+}
+
+pub fn App.withdraw_selected(edit self) {
+  if @selected_flight() is some(id) { @day.withdraw_order(id) }
+}
+
+fn App.refuse_order(edit self, id: FlightId, refusal: Refusal) {
+  @refusal = refusal.message(@day.flight(id).plan.callsign)
 }

@@ -134,7 +134,10 @@ fn draw_plane(edit frame: Frame, row: Int, day: Day, flight: Flight, is_selected
 
 fn place(flight: Flight, day: Day) -> Text {
   match flight.phase {
-    :inbound => "to {day.destination(flight, day.sky()).title}"
+    :inbound => {
+      stack = day.destination(flight, day.sky())
+      if flight.order is none { "to {stack.title}" } else { "sent to {stack.title}" }
+    }
     :holding(hold) => "{hold.stack.title} {hold.level}"
     :cleared(slot) => "lands {time_text(slot.time)}"
     :at_home | :diverting(_) | :landed(_) | :diverted(_) | :canceled => panic("it isn't arriving")

@@ -141,9 +141,15 @@ fn board_keys(edit app: App) {
   if ui.is_pressed(:char('v')) { app.switch_board() }
   if ui.is_pressed(:char('j')) { app.move_selection(1) }
   if ui.is_pressed(:char('k')) { app.move_selection(-1) }
-  if app.board is :at_home {
-    if ui.is_pressed(:char('d')) { app.delay_selected() }
-    if ui.is_pressed(:char('u')) { app.release_selected() }
+  match app.board {
+    :at_home => {
+      if ui.is_pressed(:char('d')) { app.delay_selected() }
+      if ui.is_pressed(:char('u')) { app.release_selected() }
+    }
+    :in_the_air => {
+      if ui.is_pressed(:char('s')) { app.send_selected() }
+      if ui.is_pressed(:char('u')) { app.withdraw_selected() }
+    }
   }
 }
 
@@ -193,7 +199,7 @@ fn status_line(edit app: App) {
 fn key_lines(board: Board) {
   (other_board, flight_keys): (Str, List<(Str, Str)>) = match board {
     :at_home => ("in the air", [("j k", "flight"), ("d", "delay it"), ("u", "undo")])
-    :in_the_air => ("at home", [("j k", "plane")])
+    :in_the_air => ("at home", [("j k", "plane"), ("s", "send"), ("u", "undo")])
   }
 
   key_line(airport_keys + [("v", other_board)])

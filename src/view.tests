@@ -1,8 +1,9 @@
 import ./clock { Minute }
 import ./day { Day }
-import ./flight { Plan }
+import ./flight { Phase, Plan }
 import ./forecast
-import ./samples { flight_named, sample_plan, storm_over }
+import ./samples { flight_named, id_named, sample_plan, storm_over }
+import ./stacks { Hold }
 import ./weather { Weather }
 
 // A Session runs the view with no terminal.
@@ -181,10 +182,13 @@ fn Player.rows(edit self) -> List<Text> {
   rows.filter(row => not row.is_empty())
 }
 
-// Returns the highlighted row of the lower board, with single spaces.
+// Returns the one that's highlighted. The radar highlights only single cells.
 fn Player.picked_row(edit self) -> Text {
-  highlighted = ui.highlighted_text(@frame())
-  (highlighted.lines().last() else panic("the clock is highlighted")).words().list().join(" ")
+  row = @frame()
+    .runs()[11..17]
+    .find_where(runs => runs.any(run => run.style.reverse and run.text.contains(" ")))
+
+  @rows()[row else panic("no row is highlighted")]
 }
 
 test "on day 1, v lists the 13 planes in the air, and j and k scroll through them" {
@@ -287,7 +291,7 @@ test "the key lines follow the board" {
   ]
   expect player.press("v").lines()[22..].map(line => line.trim()) == [
     "a b c stack  ←↑↓→ move it  r runway  g ground stop  - + flow  v at home",
-    "j k plane  space pause  f speed  ? help  q quit",
+    "j k plane  s send  u undo  space pause  f speed  ? help  q quit",
   ]
 }
 
@@ -297,6 +301,131 @@ test "each day starts with the flights at home" {
   player.app.day.run_to_end()
   _ = player.screen()
   expect player.press(each("p", "n")).contains("AT HOME")
+}
+
+// Returns a player who has left this day alone until `time`, paused it and picked a plane.
+fn Player.picking(number: u32, time: Minute, callsign: Str) -> Player {
+  var player = Player.watching(number, time)
+  _ = player.press(" v")
+  player.pick(callsign)
+  player
+}
+
+fn Player.pick(edit self, callsign: Str) {
+  planes = @app.flights_on_board()
+  row = planes.find(id_named(@app.day, callsign)) else panic("{callsign} isn't on the board")
+  _ = @press("k".repeat(planes.size) + "j".repeat(row))
+  expect @picked_row().starts_with(callsign)
+}
+
+// Runs the day until a flight's phase passes a test, and returns the time.
+fn Player.time_when(edit self, callsign: Str, passes: fn(Phase) -> Bool) -> Text {
+  while not passes(flight_named(@app.day, callsign).phase) {
+    expect not @app.day.is_over()
+    @app.advance()
+  }
+
+  time_text(@app.day.now)
+}
+
+test "on day 1, s sends WE734 from Birch to Alder, and it lands" {
+  var player = Player.picking(1, 18 * 60 + 8, "WE734")
+  expect player.picked_row().contains("Birch 1") and player.screen().lines()[7].contains("WE734 M")
+  expect not player.press("as").lines()[7].contains("WE734 M")
+  expect player.app.day.traffic.occupant(Hold { stack: :birch, level: 1 }) is none
+  expect player.picked_row() == "WE734 M sent to Alder 37"
+
+  expect player.time_when("WE734", phase => phase is :holding(_)) == "18:22"
+  expect player.picked_row().starts_with("WE734 M Alder 1 ")
+  expect player.time_when("WE734", phase => phase is :cleared(_)) == "18:25"
+  expect player.time_when("WE734", phase => phase is :landed(_)) == "18:32"
+  expect flight_named(player.app.day, "WE734").minutes_held == 43
+
+  player.app.day.run_to_end()
+  report = player.app.day.report()
+  expect (report.landed, report.diverted) == (55, 25)
+  expect (report.fuel_kg, report.minutes_held, report.total_cost()) == (77_290, 1595, 315_290)
+}
+
+test "on day 7, an order that's refused says why, and changes nothing" {
+  (minute, callsign, keys, refusal) = each(
+    (22, "WE512", "as", "WE512 is already in Alder."),
+    (22, "WE512", "bs", "WE512 hasn't the fuel to go by Birch."),
+    (22, "NV538", "as", "Alder is full."),
+    (33, "WE512", "s", "WE512 is cleared to land."),
+  )
+  var player = Player.picking(7, 16 * 60 + minute, callsign)
+  before = copy player.app.day
+  _ = player.press(keys)
+  expect player.news() == refusal and player.app.day == before
+  player.app.day.run_to_end()
+  expect player.app.day.report().total_cost() == 293_380
+}
+
+test "an order that's taken clears an earlier refusal" {
+  var player = Player.picking(1, 13 * 60 + 13, "BR195")
+  expect player.press("cs").contains("is already in")
+  expect not player.press("bs").contains("is already in")
+}
+
+test "on day 1, KS500 gives up on Alder when it fills, and lands from Cedar" {
+  var player = Player.picking(1, 15 * 60 + 58, "KS500")
+  expect player.picked_row().starts_with("KS500 M Birch")
+  _ = player.press("as")
+  player.app.day.run_until(16 * 60)
+  expect player.news() == "16:00 KS500 gives up on Alder, which is full."
+
+  expect player.time_when("KS500", phase => phase is not :inbound) == "16:07"
+  expect flight_named(player.app.day, "KS500").position == player.app.day.policy.fix(:cedar)
+  expect player.picked_row() == "KS500 M lands 16:16"
+  expect player.time_when("KS500", phase => phase is :landed(_)) == "16:16"
+  expect flight_named(player.app.day, "KS500").minutes_held == 35
+  player.app.day.run_to_end()
+  expect player.app.day.report().total_cost() == 315_770
+}
+
+test "on day 1, BR195 gives up on Birch when it's moved two squares away" {
+  var player = Player.picking(1, 13 * 60 + 13, "BR195")
+  _ = player.press("bs\x1b[C\x1b[C")
+  player.app.advance()
+  expect player.news() == "13:14 BR195 gives up on Birch, which is too far."
+  expect player.picked_row() == "BR195 M Cedar 3 9!"
+}
+
+test "on day 1, BR195 follows Birch when it's moved one square away" {
+  var player = Player.picking(1, 13 * 60 + 13, "BR195")
+  _ = player.press("bs\x1b[C")
+  expect player.time_when("BR195", phase => phase is :holding(_)) == "13:23"
+  expect flight_named(player.app.day, "BR195").phase == :holding(Hold { stack: :birch, level: 5 })
+  expect flight_named(player.app.day, "BR195").spare_fuel() == 1
+}
+
+test "on day 1, u withdraws NV215's order, and it rejoins Birch at the top" {
+  var player = Player.picking(1, 13 * 60 + 13, "NV215")
+  _ = player.press("asu")
+  expect player.picked_row() == "NV215 M to Birch 24"
+  player.app.advance()
+  expect player.picked_row().starts_with("NV215 M Birch 4 ")
+}
+
+test "the radar points a plane at the stack that it's sent to" {
+  var player = Player.new()
+  player.app.day = Day.new([sample_plan()], storm_over(0, 0, 0, 1440))
+  player.app.day.run_until(680)
+  _ = player.press("vcs")
+  player.app.day.run_until(684)
+  expect player.screen().contains("↓KS100") and player.press("u").contains("↖KS100")
+}
+
+test "orders do nothing from the board at home, or with no plane in the air" {
+  var player = Player.watching(1, 13 * 60 + 13)
+  if each(false, true) {
+    player.app.day = Day.new([sample_plan()], Weather {})
+    _ = player.press("v")
+  }
+
+  (screen, day) = (player.screen(), copy player.app.day)
+  expect player.press(each("s", "u")) == screen and player.app.day == day
 }
 
 // Returns a player whose day has one flight, which can't land from the west.
