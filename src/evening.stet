@@ -18,7 +18,7 @@ pub fn summary(day: Day, left_alone: Report) {
   ui.label("")
   cost_line(
     "Holding too many",
-    "{report.fuel_kg.with_commas()} kg of fuel in {report.minutes_held.with_commas()} min of circling",
+    "{report.fuel_kg.with_commas()} kg of fuel in {report.minutes_held.with_commas()} min of waiting",
     report.fuel_cost(),
   )
   cost_line(

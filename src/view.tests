@@ -574,7 +574,7 @@ test "the evening report totals both mistakes" {
 
   screen = player.wait(15s)
   expect screen.contains("2 flights were scheduled: 2 landed, 0 diverted and 0 canceled.")
-  expect line_from(screen, "Holding too many").contains("920 kg of fuel in 23 min")
+  expect line_from(screen, "Holding too many").contains("920 kg of fuel in 23 min of waiting")
   expect line_from(screen, "Holding too many").ends_with(" $920")
   expect line_from(screen, "Holding too few").ends_with(" $35,000")
   expect line_from(screen, "Out of position").ends_with(" $7,000")
