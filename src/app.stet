@@ -27,6 +27,8 @@ pub data App {
   board: Board = :at_home,
   // The flight that was last picked on each board, which may have left it since.
   picks: [FlightId; 2] = [0, 0],
+  // The plane that the player is being asked about. The clock waits for their answer.
+  plane_to_divert: FlightId? = none,
   // Why the last key did nothing.
   refusal: Text = "",
   is_briefing: Bool = false,
@@ -53,6 +55,8 @@ pub fn App.move_stack(edit self, step: Point) {
 }
 
 pub fn App.turn_runway(edit self) { @day.policy.direction = @day.policy.direction.opposite() }
+
+pub fn App.is_clock_running(self) -> Bool { not @is_paused and @plane_to_divert is none }
 
 pub fn App.advance(edit self) {
   @keep_selection()
@@ -107,6 +111,21 @@ pub fn App.send_selected(edit self) {
 
 pub fn App.withdraw_selected(edit self) {
   if @selected_flight() is some(id) { @day.withdraw_order(id) }
+}
+
+pub fn App.ask_to_divert(edit self) {
+  id = @selected_flight() else return
+  if orders.refusal_to_divert(@day.flight(id)) is some(refusal) {
+    return @refuse_order(id, refusal)
+  }
+
+  @refusal.clear()
+  @plane_to_divert = id
+}
+
+pub fn App.confirm_diversion(edit self) {
+  id = @plane_to_divert.take() else return
+  @day.divert(id) catch refusal { @refuse_order(id, refusal) }
 }
 
 fn App.refuse_order(edit self, id: FlightId, refusal: Refusal) {

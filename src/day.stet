@@ -133,6 +133,14 @@ pub fn Day.send(edit self, id: FlightId, stack: Stack) {
 
 pub fn Day.withdraw_order(edit self, id: FlightId) { @traffic.drop_order(id) }
 
+// Turns an inbound or holding plane for its alternate, or fails if it's cleared to land.
+pub fn Day.divert(edit self, id: FlightId) {
+  if not @flight(id).phase.is_arriving() { return }
+  if orders.refusal_to_divert(@flight(id)) is some(refusal) { fail refusal }
+  @traffic.divert_on_order(id)
+  @announce(:diverted(id, :on_order))
+}
+
 // Returns the flights that are at home, in the order that they'll leave.
 pub fn Day.departure_queue(self) -> List<FlightId> {
   claim every id in result { id < @traffic.flights.size }

@@ -31,7 +31,7 @@ pub fn summary(day: Day, left_alone: Report) {
     "{report.out_of_reach_minutes} min of idle runway, planes overhead",
     report.out_of_reach_cost(),
   )
-  cost_line("Diversions", report.diverted.with_noun("flight", "flights"), report.diversion_cost())
+  cost_line("Diversions", diversions_text(report), report.diversion_cost())
   cost_line(
     "Cancellations",
     report.canceled.with_noun("flight", "flights"),
@@ -50,6 +50,12 @@ pub fn summary(day: Day, left_alone: Report) {
   ui.canvas(
     (edit frame) => draw_chart(edit frame, day.history.filter(sample => sample.time >= noon))
   )
+}
+
+fn diversions_text(report: Report) -> Text {
+  flights = report.diverted.with_noun("flight", "flights")
+  if report.diverted_on_order == 0 { return flights }
+  "{flights}, {report.diverted_on_order} on your order"
 }
 
 fn cost_line(title: Str, detail: Str, cost: Int, style: Style = look.plain) {

@@ -50,6 +50,7 @@ pub spec fn Plan.can_land_from(self, square: Point, fuel: Int) -> Bool {
 pub table DiversionReason | text: Str {
   short_of_fuel           | "short of fuel"
   stacks_full             | "stacks full"
+  on_order                | "on your order"
 }
 
 pub type Phase =

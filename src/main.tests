@@ -28,6 +28,14 @@ test "q quits, and the terminal is put back" {
   expect Stdout.out.contains("HOLDING ABOVE THE STORM") and Stdout.out.contains("12:00")
 }
 
+test "q quits while the game is asking about a diversion" {
+  run_as_written()
+  Env.arguments = ["--day", "1"]
+  Stdin.after(1s, "?vjjjx")
+  Stdin.after(2s, "q")
+  expect main() == 0 and last_screen().contains("y or n")
+}
+
 test "Ctrl-C isn't a success" {
   run_as_written()
   Stdin.after(1s, "\x03")

@@ -77,6 +77,7 @@ pub spec fn diverts_when_it_must(
     match reason {
       :short_of_fuel => would_run_short(before, policy, sky, now)
       :stacks_full => before.phase is :inbound | :cleared(_)
+      :on_order => false
     }
   } else {
     true

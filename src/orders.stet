@@ -30,6 +30,10 @@ pub fn refusal_to_send(flight: Flight, stack: Stack, traffic: Traffic, policy: P
   }
 }
 
+pub fn refusal_to_divert(flight: Flight) -> Refusal? {
+  if flight.phase is :cleared(_) { :cleared } else { none }
+}
+
 pub fn Refusal.message(self, callsign: Str) -> Text {
   match self {
     :cleared => "{callsign} is cleared to land."

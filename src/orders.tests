@@ -130,10 +130,25 @@ test "a stack that's both full and too far is said to be full" {
   expect day.send(6, :alder) fails :hindered(:alder, :full)
 }
 
+test "a plane that's diverted gives up its level or its order, and flies from the next minute" {
+  var day = closed_day([sample_plan()], 680)
+  if each(false, true) { day.send(0, :cedar) }
+  before = copy day.flight(0)
+  day.divert(0)
+  expect day.flight(0).phase == :diverting(:on_order) and day.flight(0).order is none
+  expect day.flight(0).position == before.position and day.flight(0).fuel == before.fuel
+
+  // Northby is 15 minutes from Alder, and they're free.
+  day.run_to_end()
+  expect day.now == 695 and day.flight(0).minutes_held == before.minutes_held
+  expect day.events == [Event { time: 680, news: :diverted(0, :on_order) }]
+}
+
 test "a flight that's at home, diverting or down takes no order" {
   var day = closed_day([sample_plan()], each(659, 708, 800))
   before = copy day
   day.send(0, :birch)
   day.withdraw_order(0)
+  day.divert(0)
   expect day == before
 }

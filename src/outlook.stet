@@ -88,7 +88,6 @@ fn draw_cost(edit frame: Frame, row: Int, title: Str, cost: Int, style: Style) {
 
 // Returns the news of the minute that ended with the `latest` event. Diversions outrank the rest.
 pub fn headline(day: Day, latest: Event) -> (Text, Style) {
-  // Planes fly in the timetable's order, so these are in the order of the evening's list.
   diversions = day.events.filter_map(event => match event.news {
     :diverted(id, reason) if event.time == latest.time => (id, reason)
     else => none
@@ -123,7 +122,8 @@ fn describe(day: Day, news: News) -> (Text, Style) {
 const max_callsigns = 6
 
 fn list_diversions(day: Day, ids: [FlightId]) -> Text {
-  named = ids.first_items(max_callsigns).map(id => day.flight(id).plan.callsign)
+  // They're named in the order of the evening's list, whatever order they were diverted in.
+  named = ids.sorted().first_items(max_callsigns).map(id => day.flight(id).plan.callsign)
   rest = if ids.size > named.size { " and {ids.size - named.size} more" } else { "" }
   "{ids.size} planes divert: {named.join(", ")}{rest}."
 }

@@ -8,7 +8,7 @@ import ./weather { Sky }
 // The prices, in dollars.
 const fuel_kg_price = 1
 const idle_minute_price = 1000
-const diversion_price = 8000
+pub const diversion_price = 8000
 const cancellation_price = 12000
 
 // A flight is late when it's more than this many minutes behind.
@@ -110,6 +110,8 @@ pub data Report {
   arriving: Size,
   landed: Size,
   diverted: Size,
+  // How many of those the player diverted.
+  diverted_on_order: Size,
   canceled: Size,
   minutes_held: Int,
   fuel_kg: Int,
@@ -145,6 +147,9 @@ pub fn Report.of(flights: [Flight], history: [Sample]) -> Report {
     arriving: flights.count(flight => flight.phase.is_arriving()),
     landed: flights.count(flight => flight.phase is :landed(_)),
     diverted: flights.count(flight => flight.phase is :diverting(_) | :diverted(_)),
+    diverted_on_order: flights.count(
+      flight => flight.phase is :diverting(:on_order) | :diverted(:on_order)
+    ),
     canceled: flights.count(flight => flight.phase is :canceled),
     minutes_held: flights.sum(flight => flight.minutes_held),
     fuel_kg: flights.sum(flight => flight.fuel_burned_holding * flight.plan.weight.kg_a_minute),

@@ -102,6 +102,8 @@ pub fn Traffic.send_to(edit self, id: FlightId, stack: Stack) { @flights[id].sen
 
 pub fn Traffic.drop_order(edit self, id: FlightId) { @flights[id].drop_order() }
 
+pub fn Traffic.divert_on_order(edit self, id: FlightId) { @flights[id].divert(:on_order) }
+
 // Flies a plane for a minute toward `target`, and lands it if its slot has come.
 pub fn Traffic.fly_toward(edit self, id: FlightId, target: Point, is_in_storm: Bool, now: Minute) {
   edit flight = @flights[id]

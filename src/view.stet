@@ -10,7 +10,9 @@ import ./look
 import ./map { Point }
 import ./outlook
 import ./radar
+import ./report { diversion_price }
 import ./stacks { Stack }
+import ./traffic { FlightId }
 import ./weather { Approach }
 
 const min_columns = 80
@@ -94,6 +96,29 @@ fn tower(edit app: App) {
     )
   })
 
+  if app.plane_to_divert is some(id) {
+    diversion_question(edit app, id)
+  } else {
+    controls(edit app)
+  }
+}
+
+// This takes the place of the controls, so their keys and the clock wait for the answer.
+fn diversion_question(edit app: App, id: FlightId) {
+  plan = app.day.flight(id).plan
+  price = look.dollars(diversion_price)
+  ui.label(
+    " Divert {plan.callsign} to {plan.alternate.title} for {price}? y or n",
+    style: look.caution,
+  )
+  ui.label("")
+  key_line([("y", "divert it"), ("n", "keep it"), ("q", "quit")])
+
+  if ui.is_pressed(:char('y')) { app.confirm_diversion() }
+  if ui.is_pressed(:char('n')) or ui.is_pressed(:escape) { app.plane_to_divert = none }
+}
+
+fn controls(edit app: App) {
   status_line(edit app)
   key_lines(app.board)
 
@@ -103,7 +128,7 @@ fn tower(edit app: App) {
   if ui.is_pressed(:char(' ')) { app.is_paused = not app.is_paused }
   if ui.is_pressed(:char('?')) { app.is_briefing = true }
   if ui.is_pressed(:char('f')) { app.next_speed() }
-  if not app.is_paused and ui.every("minute", app.speed.period) { app.advance() }
+  if app.is_clock_running() and ui.every("minute", app.speed.period) { app.advance() }
 }
 
 fn side_boards(app: App) {
@@ -149,6 +174,7 @@ fn board_keys(edit app: App) {
     :in_the_air => {
       if ui.is_pressed(:char('s')) { app.send_selected() }
       if ui.is_pressed(:char('u')) { app.withdraw_selected() }
+      if ui.is_pressed(:char('x')) { app.ask_to_divert() }
     }
   }
 }
@@ -164,7 +190,7 @@ fn header(app: App) {
   sky = app.day.sky()
   direction = app.day.policy.direction
   (state, state_style) = approach_label(sky.approach(direction))
-  pace = if app.is_paused { "PAUSED" } else { app.speed.mark }
+  pace = if app.is_clock_running() { app.speed.mark } else { "PAUSED" }
   ui.row(() => {
     ui.label(" {time_text(app.day.now)} {pace.pad_end(6)} ", style: Style {
       bold: true,
@@ -199,7 +225,7 @@ fn status_line(edit app: App) {
 fn key_lines(board: Board) {
   (other_board, flight_keys): (Str, List<(Str, Str)>) = match board {
     :at_home => ("in the air", [("j k", "flight"), ("d", "delay it"), ("u", "undo")])
-    :in_the_air => ("at home", [("j k", "plane"), ("s", "send"), ("u", "undo")])
+    :in_the_air => ("at home", [("j k", "plane"), ("s", "send"), ("u", "undo"), ("x", "divert")])
   }
 
   key_line(airport_keys + [("v", other_board)])

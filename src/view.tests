@@ -291,7 +291,7 @@ test "the key lines follow the board" {
   ]
   expect player.press("v").lines()[22..].map(line => line.trim()) == [
     "a b c stack  ←↑↓→ move it  r runway  g ground stop  - + flow  v at home",
-    "j k plane  s send  u undo  space pause  f speed  ? help  q quit",
+    "j k plane  s send  u undo  x divert  space pause  f speed  ? help  q quit",
   ]
 }
 
@@ -353,6 +353,8 @@ test "on day 7, an order that's refused says why, and changes nothing" {
     (22, "WE512", "bs", "WE512 hasn't the fuel to go by Birch."),
     (22, "NV538", "as", "Alder is full."),
     (33, "WE512", "s", "WE512 is cleared to land."),
+    (33, "WE512", "x", "WE512 is cleared to land."),
+    (33, "WE512", "xy", "WE512 is cleared to land."),
   )
   var player = Player.picking(7, 16 * 60 + minute, callsign)
   before = copy player.app.day
@@ -417,6 +419,58 @@ test "the radar points a plane at the stack that it's sent to" {
   expect player.screen().contains("↓KS100") and player.press("u").contains("↖KS100")
 }
 
+test "on day 1, x asks before it diverts BR195, and n or Escape changes nothing" {
+  var player = Player.picking(1, 13 * 60 + 13, "BR195")
+  (screen, day) = (player.screen(), copy player.app.day)
+  _ = player.press("x")
+  expect player.news() == "Divert BR195 to Westmoor for $8,000? y or n"
+  expect player.press(each("n", "\x1b")) == screen and player.app.day == day
+}
+
+test "the clock and the other keys wait for the answer, and then the clock is as it was" {
+  (pause, clock) = each(("", "13:17 >> "), (" ", "13:13 PAUSED"))
+  var player = Player.watching(1, 13 * 60 + 13)
+  screen = player.press("{pause}vx")
+  before = copy player.app
+  for key in "abcrg-+=vjkdsux f?lp\r\t".chars {
+    expect player.press("{key}") == screen and player.app == before
+  }
+
+  expect player.press("\x1b[A\x1b[C") == screen and player.wait(2s) == screen
+  _ = player.press(each("y", "n", "\x1b"))
+  expect player.wait(2s).contains(clock)
+}
+
+test "on day 1, BR195 and NV186 are diverted on the player's order" {
+  var player = Player.picking(1, 13 * 60 + 13, "BR195")
+  expect shows_cost(player.screen(), "Total", 13_160)
+  _ = player.press("xy")
+  expect player.news() == "13:13 BR195 diverts to Westmoor: on your order."
+  player.pick("NV186")
+  expect shows_cost(player.press("xy"), "Total", 29_160)
+  expect player.news() == "13:13 2 planes divert: NV186, BR195."
+
+  player.app.day.run_to_end()
+  screen = player.screen()
+  expect screen.contains("54 landed") and shows_cost(screen, "Total", 320_570)
+  expect screen.contains("74,570 kg of fuel in 1,558 min of waiting")
+  expect line_from(screen, "Diversions").contains(" 26 flights, 2 on your order ")
+  expect line_from(player.press("l"), "BR195").contains(" 26  diverted to Westmoor: on your order")
+}
+
+test "the report mentions orders only if a plane diverted on one" {
+  var player = Player.watching(1, 24 * 60)
+  expect line_from(player.screen(), "Diversions").contains(" 26 flights  ")
+}
+
+test "on day 7, a diversion on order is counted with the others of its minute" {
+  var player = Player.picking(7, 16 * 60 + 23, "WE512")
+
+  // The s is refused, and that mustn't hide the news.
+  _ = player.press("asxy")
+  expect player.news() == "16:23 3 planes divert: TQ501, WE512, BR525."
+}
+
 test "orders do nothing from the board at home, or with no plane in the air" {
   var player = Player.watching(1, 13 * 60 + 13)
   if each(false, true) {
@@ -425,7 +479,7 @@ test "orders do nothing from the board at home, or with no plane in the air" {
   }
 
   (screen, day) = (player.screen(), copy player.app.day)
-  expect player.press(each("s", "u")) == screen and player.app.day == day
+  expect player.press(each("s", "u", "x", "xy")) == screen and player.app.day == day
 }
 
 // Returns a player whose day has one flight, which can't land from the west.
