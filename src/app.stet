@@ -1,4 +1,5 @@
 // The state of the interface, and what the player can do to it.
+import ./briefing { Page }
 import ./day { Day }
 import ./map { Point }
 import ./orders { Refusal }
@@ -31,7 +32,7 @@ pub data App {
   plane_to_divert: FlightId? = none,
   // Why the last key did nothing.
   refusal: Text = "",
-  is_briefing: Bool = false,
+  briefing_page: Page? = none,
   is_listing_flights: Bool = false,
 }
 

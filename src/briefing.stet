@@ -1,10 +1,25 @@
-// The page that opens the game, and that ? brings back.
+// The pages that open the game, and that ? brings back.
 import extra/term_ui as ui
+import ./aircraft { Weight }
 import ./clock { time_text }
 import ./day { curfew, delay_minutes }
-import ./look
+import ./look { dollars }
+import ./report { cancellation_price, diversion_price, fuel_kg_price, idle_minute_price }
 
-const topics: List<(Text, Text)> = [
+pub type Page = airport | orders
+
+pub table Page.next(self) -> Page? {
+  :airport => :orders
+  :orders  => none
+}
+
+const introduction =
+  "Storms will close your airport this afternoon. A controller lands the planes, and you set "
+    + "the policy. Hold too many in the air and they waste fuel, or divert. Keep too many at "
+    + "home and the runway stands idle when the sky clears. The evening report prices both. "
+    + "An overdue inbound plane counts as holding."
+
+const airport_topics: List<(Text, Text)> = [
   (
     "Stacks",
     "a, b or c picks one, and the arrows move it. Keep them near the approach in use. "
@@ -32,15 +47,45 @@ const topics: List<(Text, Text)> = [
   ("Clock", "Space pauses, and every key still works. f changes the speed."),
 ]
 
-pub fn show() {
+const order_topics: List<(Text, Text)> = [
+  (
+    "Boards",
+    "v switches between AT HOME and IN THE AIR, where j and k pick a plane. "
+      + "Each row has a plane's place and its spare minutes. A ! marks a holding plane "
+      + "that's forecast to run out of them before either end opens.",
+  ),
+  (
+    "Send",
+    "s sends the picked plane to the picked stack, whatever the weather, and u withdraws the order. "
+      + "It gives up if the stack is full, or too far for its fuel. "
+      + "A holding plane loses its level, but not its place in the queue. "
+      + "It's charged as holding until it joins a stack again.",
+  ),
+  ("Divert", "x diverts it to its alternate, once you answer y. You can't undo it."),
+  (
+    "Prices",
+    "Holding fuel  {dollars(fuel_kg_price).pad_start(7)} a kg, at {Weight.light.kg_a_minute} (L), "
+      + "{Weight.medium.kg_a_minute} (M) or {Weight.heavy.kg_a_minute} (H) a minute\n"
+      + "Idle runway   {dollars(idle_minute_price).pad_start(7)} a minute\n"
+      + "Diversion     {dollars(diversion_price).pad_start(7)} a flight, on your order or not\n"
+      + "Cancellation  {dollars(cancellation_price).pad_start(7)} a flight",
+  ),
+]
+
+pub fn show(page: Page) {
   ui.label(" HOLDING ABOVE THE STORM", style: look.banner)
-  ui.column(height: :fill, gap: 1, padding: (1, 1), () => {
-    ui.text(
-      "Storms will close your airport this afternoon. A controller lands the planes, and you set "
-        + "the policy. Hold too many in the air and they waste fuel, or divert. Keep too many at "
-        + "home and the runway stands idle when the sky clears. The evening report prices both. "
-        + "An overdue inbound plane counts as holding."
+  match page {
+    :airport => show_topics(introduction, airport_topics)
+    :orders => show_topics(
+      "You can give orders to a plane in the air, until it's cleared to land.",
+      order_topics,
     )
+  }
+}
+
+fn show_topics(opening: Str, topics: [(Text, Text)]) {
+  ui.column(height: :fill, gap: 1, padding: (1, 1), () => {
+    ui.text(opening)
     ui.column(
       () => for (title, text) in topics {
         ui.row(() => {

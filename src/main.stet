@@ -40,7 +40,7 @@ fn run_on_screen(edit app: App) -> ui.Ending {
 fn main() -> u8 {
   options = cli.read<Options>("holding") catch e { return cli.report(e) }
   var app = App.new(options.day else u32(1 + Random.below(random_days)))
-  app.is_briefing = true
+  app.briefing_page = :airport
   ending = run_on_screen(edit app) catch e {
     return io.report(1, "holding: can't use the terminal: {e}")
   }

@@ -22,7 +22,7 @@ fn last_screen() -> Text {
 test "q quits, and the terminal is put back" {
   // If the q were lost, the program would rightly keep running.
   run_as_written()
-  Stdin.after(1s, " ")
+  Stdin.after(1s, "  ")
   Stdin.after(2s, "q")
   expect main() == 0 and Terminal.mode is :normal
   expect Stdout.out.contains("HOLDING ABOVE THE STORM") and Stdout.out.contains("12:00")
@@ -57,7 +57,7 @@ test "it says so if there's no terminal" {
 test "--day picks the day" {
   run_as_written()
   Env.arguments = ["--day", "4294967295"]
-  Stdin.after(1s, " ")
+  Stdin.after(1s, "  ")
   Stdin.after(2s, "q")
   expect main() == 0 and Stdout.out.contains("Day 4294967295")
 }
@@ -71,7 +71,7 @@ test "a whole day can be played through to its evening report" {
   run_as_written()
   set_time_limit(120s)
   Env.arguments = ["--day", "1"]
-  Stdin.after(1s, " f")
+  Stdin.after(1s, "  f")
   Stdin.after(2m, "q")
   expect main() == 0 and last_screen().contains("80 flights were scheduled")
 }

@@ -6,10 +6,10 @@ import ./traffic { Traffic }
 import ./weather { Sky }
 
 // The prices, in dollars.
-const fuel_kg_price = 1
-const idle_minute_price = 1000
+pub const fuel_kg_price = 1
+pub const idle_minute_price = 1000
 pub const diversion_price = 8000
-const cancellation_price = 12000
+pub const cancellation_price = 12000
 
 // A flight is late when it's more than this many minutes behind.
 const grace_minutes = 10

@@ -1,9 +1,9 @@
 // What the screen shows, and what each key does.
 import extra/term_ui as ui
-import extra/tui { Key, Run, Style }
+import extra/tui { Run, Style }
 import ./app { App, Board }
 import ./boards
-import ./briefing
+import ./briefing { Page }
 import ./clock { time_text }
 import ./evening
 import ./look
@@ -40,8 +40,8 @@ pub fn show(edit app: App) {
   ui.with_size((columns, rows) => {
     if columns < min_columns or rows < min_rows {
       ui.text("The game waits until the window is {min_columns} by {min_rows}. Press q to quit.")
-    } else if app.is_briefing {
-      briefing_page(edit app)
+    } else if app.briefing_page is some(page) {
+      briefing_page(edit app, page)
     } else if app.day.is_over() {
       evening_report(edit app)
     } else {
@@ -52,12 +52,16 @@ pub fn show(edit app: App) {
   if ui.is_pressed(:char('q')) { ui.quit() }
 }
 
-fn briefing_page(edit app: App) {
-  briefing.show()
-  key_line([("space", "to the tower"), ("q", "quit")])
-  for key in [Key.char(' '), :enter, :escape, :char('?')] {
-    if ui.is_pressed(key) { app.is_briefing = false }
+fn briefing_page(edit app: App, page: Page) {
+  briefing.show(page)
+  if page.next() is none {
+    key_line([("space", "to the tower"), ("q", "quit")])
+  } else {
+    key_line([("space", "next page"), ("esc", "to the tower"), ("q", "quit")])
   }
+
+  if ui.is_pressed(:char(' ')) or ui.is_pressed(:enter) { app.briefing_page = page.next() }
+  if ui.is_pressed(:escape) or ui.is_pressed(:char('?')) { app.briefing_page = none }
 }
 
 // The report appears by itself, so its keys are ones that the player wasn't just using.
@@ -126,7 +130,7 @@ fn controls(edit app: App) {
   departure_keys(edit app)
   board_keys(edit app)
   if ui.is_pressed(:char(' ')) { app.is_paused = not app.is_paused }
-  if ui.is_pressed(:char('?')) { app.is_briefing = true }
+  if ui.is_pressed(:char('?')) { app.briefing_page = :airport }
   if ui.is_pressed(:char('f')) { app.next_speed() }
   if app.is_clock_running() and ui.every("minute", app.speed.period) { app.advance() }
 }

@@ -757,7 +757,22 @@ test "? shows all of the briefing, and the clock waits for it" {
   screen = player.press("?")
   expect screen.contains("f changes the speed.") and not screen.contains("…")
   _ = player.wait(2s)
+  second = player.press(each(" ", "\r"))
+  expect not second.contains("…")
+  for text in [
+    "v switches", "s sends", "u withdraws", "x diverts", "$1 a kg", "$1,000", "$8,000", "$12,000",
+  ] {
+    expect second.contains(text)
+  }
+
+  _ = player.wait(2s)
   expect player.press(each(" ", "\r", "?")).contains("12:00 >>")
+}
+
+test "Escape or ? leaves the briefing from its first page" {
+  var player = Player.new()
+  _ = player.press("?")
+  expect player.press(each("\x1b", "?")).contains("12:00 >>")
 }
 
 test "any keys leave a screen that can be drawn, at any size and hour" (

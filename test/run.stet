@@ -31,9 +31,12 @@ fn main() {
   var screen = tui.Pane.new(80, 24, 0)
   wait_for(terminal, edit screen, "HOLDING ABOVE THE STORM")
   terminal.add(" ".bytes)
+  wait_for(terminal, edit screen, "Prices")
+  terminal.add(" ".bytes)
   wait_for(terminal, edit screen, "Runway 09")
-  terminal.add("rf".bytes)
+  terminal.add("rfv".bytes)
   wait_for(terminal, edit screen, "Runway 27")
+  wait_for(terminal, edit screen, "IN THE AIR")
   wait_for(terminal, edit screen, "12:1")
   terminal.add("q".bytes)
 
