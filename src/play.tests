@@ -8,6 +8,7 @@ import ./outlook
 import ./policy { Flow, Policy }
 import ./report { Report }
 import ./stacks { Stack }
+import ./traffic { FlightId }
 
 const steps = [
   Point { x: 1, y: 0 },
@@ -24,6 +25,42 @@ fn meddle(edit day: Day, edit rng: Rng) {
     3 => day.delay(rng.below(day.traffic.flights.size))
     4 => day.release(rng.below(day.traffic.flights.size))
     else => day.policy.nudge_stack(Stack.all[rng.below(3)], steps[rng.below(4)]) catch _ {}
+  }
+}
+
+// Gives an order to any plane in the air, and checks that it changes only what it may.
+fn give_order(edit day: Day, edit rng: Rng) {
+  planes = day.traffic.ids_where(flight => flight.phase.is_arriving())
+  id = rng.choice(planes) else return
+  before = copy day.traffic.flights
+  match rng.below(20) {
+    0 => day.divert(id) catch _ { expect day.traffic.flights == before }
+    1..=4 => day.withdraw_order(id)
+    else => day.send(id, Stack.all[rng.below(3)]) catch _ { expect day.traffic.flights == before }
+  }
+
+  for other, after in day.traffic.flights {
+    expect after.position == before[other].position and after.fuel == before[other].fuel
+    if other != id or before[id].phase is :cleared(_) { expect after == before[other] }
+  }
+}
+
+// Checks that a plane has flown this minute by its order, unless the news says that it gave up.
+fn check_order(id: FlightId, before: Flight, day: Day) {
+  after = day.flight(id)
+  if before.is_between_stacks and after.phase.is_arriving() {
+    expect after.minutes_held == before.minutes_held + 1
+    expect after.fuel_burned_holding == before.fuel_burned_holding + 1
+  }
+
+  stack = before.order else return
+  fix = day.policy.fix(stack)
+  has_given_up = day.events.any(
+    event => event.time == day.now and event.news is :gave_up(who, _, _) and who == id
+  )
+  expect (after.order is none) == (has_given_up or after.position == fix)
+  if not has_given_up {
+    expect after.phase.is_arriving() and after.position == before.position.step_toward(fix)
   }
 }
 
@@ -94,15 +131,21 @@ fn check_evening(day: Day) {
   }
 }
 
-// Plays a day with a player who keeps meddling with this chance, and checks each minute.
-fn check_day(number: u32, player_seed: u32, busyness: F64) {
+// Plays a day with a player who keeps meddling and giving orders with these chances, and checks
+// each minute.
+fn check_day(number: u32, player_seed: u32, busyness: F64, order_chance: F64? = none) {
   var day = Day.generate(number), rng = random.new(player_seed)
   while not day.is_over() {
     while rng.chance(busyness) { meddle(edit day, edit rng) }
     check_advice(day)
     before = copy day.traffic.flights
     day.advance()
-    for id, after in day.traffic.flights { check_minute(before[id], after, day) }
+    for id, after in day.traffic.flights {
+      check_minute(before[id], after, day)
+      check_order(id, before[id], day)
+    }
+
+    while order_chance is some(chance) and rng.chance(chance) { give_order(edit day, edit rng) }
     check_news(before, day)
 
     holds = day.traffic.flights.filter_map(flight => if flight.phase is :holding(hold) {
@@ -128,6 +171,21 @@ test "the rules hold all day whatever the player does, and the day ends before m
 test "the rules hold on any day" (number: u32, player_seed: u32, is_busy: Bool) {
   set_time_limit(120s)
   check_day(number, player_seed, if is_busy { 0.9 } else { 0.05 })
+}
+
+test "the rules hold on any day, whatever orders are given" (
+  number: u32,
+  player_seed: u32,
+  is_busy: Bool,
+  gives_many: Bool,
+) {
+  set_time_limit(120s)
+  check_day(
+    number,
+    player_seed,
+    if is_busy { 0.9 } else { 0.05 },
+    if gives_many { 0.7 } else { 0.2 },
+  )
 }
 
 // All but `hands_off` look after the runway and the stacks. They differ in what they keep at home.
