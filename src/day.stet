@@ -43,6 +43,10 @@ pub type Day {
   claim every method { @traffic.follows(old @traffic) }
   // The claims about storms and wind are judged by this weather, so nothing may change it.
   claim every method { identical(@weather, old @weather) }
+  // No news is taken back.
+  claim every method {
+    every event in old @events { @events.has(event) }
+  }
   claim if @last_departure is some(time) { time <= @now }
 
 // The day begins just before its first departure.
@@ -126,19 +130,73 @@ spec fn is_only_rescheduled(before: Traffic, after: Traffic, id: FlightId, leave
 
 // Orders an inbound or holding plane to a stack, or fails with the reason that it can't go.
 pub fn Day.send(edit self, id: FlightId, stack: Stack) {
+  spec before = (old @traffic).flights[id]
+  spec is_waiting = before.phase is :inbound | :holding(_)
+  spec is_there = before.phase is :holding(hold) and hold.stack == stack
+
+  claim identical(self, Day { ..old self, traffic: @traffic })
+  claim is_only_ordered(old @traffic, @traffic, id)
+  claim fails
+    == (before.phase is :cleared(_)
+      or (is_waiting and (is_there or (old self).is_hindered(before, stack))))
+  claim if succeeds and is_waiting {
+    @flight(id).order == stack
+      and @flight(id).is_between_stacks == (before.is_between_stacks or before.phase is :holding(_))
+  } else {
+    @flight(id) == before
+  }
+
   if not @flight(id).phase.is_arriving() { return }
   if orders.refusal_to_send(@flight(id), stack, @traffic, @policy) is some(refusal) { fail refusal }
   @traffic.send_to(id, stack)
 }
 
-pub fn Day.withdraw_order(edit self, id: FlightId) { @traffic.drop_order(id) }
+pub fn Day.withdraw_order(edit self, id: FlightId) {
+  spec before = (old @traffic).flights[id]
+
+  claim identical(self, Day { ..old self, traffic: @traffic })
+  claim is_only_ordered(old @traffic, @traffic, id)
+  claim @flight(id).order is none
+  claim @flight(id).phase == before.phase
+    and @flight(id).is_between_stacks == before.is_between_stacks
+
+  @traffic.drop_order(id)
+}
 
 // Turns an inbound or holding plane for its alternate, or fails if it's cleared to land.
 pub fn Day.divert(edit self, id: FlightId) {
+  spec before = (old @traffic).flights[id]
+
+  claim identical(self, Day { ..old self, traffic: @traffic, events: @events })
+  claim is_only_ordered(old @traffic, @traffic, id)
+  claim fails == (before.phase is :cleared(_))
+  claim if before.phase is :inbound | :holding(_) {
+    @flight(id).phase == :diverting(:on_order)
+  } else {
+    identical(self, old self)
+  }
+
   if not @flight(id).phase.is_arriving() { return }
   if orders.refusal_to_divert(@flight(id)) is some(refusal) { fail refusal }
   @traffic.divert_on_order(id)
   @announce(:diverted(id, :on_order))
+}
+
+// **Orders.** Only the picked plane changes, and only if it's inbound or holding. It doesn't move
+// or burn anything, and keeps its place in the queue.
+spec fn is_only_ordered(before: Traffic, after: Traffic, id: FlightId) -> Bool {
+  before.flights.size == after.flights.size and every i, flight in after.flights {
+    if i == id and before.flights[i].phase is :inbound | :holding(_) {
+      flight.is_unflown_since(before.flights[i]) and flight.queued_at == before.flights[i].queued_at
+    } else {
+      flight == before.flights[i]
+    }
+  }
+}
+
+// The stack's top level is taken, or the plane couldn't land here after going there.
+spec fn Day.is_hindered(self, flight: Flight, stack: Stack) -> Bool {
+  @traffic.is_taken(stack, 6) or not flight.can_land_by_way_of(@policy.fix(stack))
 }
 
 // Returns the flights that are at home, in the order that they'll leave.
@@ -205,6 +263,11 @@ pub fn Day.advance(edit self) {
     minute.is_charged_once(before[id], after, @sky(), @now)
   }
 
+  // **Orders.** A plane that has an order flies by it, and so doesn't divert, unless this minute's
+  // news has it give up first.
+  claim every id, after in @traffic.flights { @obeys_or_gives_up(id, before[id], after) }
+  claim every id, after in @traffic.flights { minute.gains_no_order(before[id], after) }
+
   // Each minute is recorded once for the report, as it stood at its end.
   claim @now == old @now + 1
   claim @history == old @history + [Sample.take_at(@now, @traffic, @sky())]
@@ -217,6 +280,13 @@ pub fn Day.advance(edit self) {
   controller.clear_planes(edit @traffic, @policy, sky, @now)
   @send_departures()
   @history.push(Sample.take_at(@now, @traffic, sky))
+}
+
+spec fn Day.obeys_or_gives_up(self, id: Int, before: Flight, after: Flight) -> Bool {
+  stack = before.order else return true
+  minute.flies_as_ordered(before, after, stack, @policy) or any event in @events {
+    event.time == @now and event.news is :gave_up(plane, _, _) and plane == id
+  }
 }
 
 // This comes before anything flies, so that no cleared plane enters a storm, or lands in a minute
@@ -250,8 +320,10 @@ fn Day.fly_planes(edit self, sky: Sky) {
   }
 
   claim minute.are_newcomers_on_top(before, @traffic.flights)
+  claim every id, after in @traffic.flights { @obeys_or_gives_up(id, before[id], after) }
 
   for id in 0..@traffic.flights.size {
+    invariant every i in 0..id { @obeys_or_gives_up(i, before[i], @traffic.flights[i]) }
     invariant every i, after in @traffic.flights {
       if i < id {
         minute.is_only_flown(before[i], after, @policy, sky, @now)
@@ -269,6 +341,17 @@ fn Day.fly(edit self, id: FlightId, sky: Sky) {
   claim minute.is_only_flown(before[id], @traffic.flights[id], @policy, sky, @now)
   claim every other, after in @traffic.flights { other == id or after == before[other] }
   claim minute.are_newcomers_on_top(before, @traffic.flights)
+  claim @obeys_or_gives_up(id, before[id], @traffic.flights[id])
+
+  // **Orders.** It flies by its order unless the stack is full or too far, and then the order
+  // lapses.
+  claim if before[id].order is some(stack) {
+    if (old self).is_hindered(before[id], stack) {
+      @traffic.flights[id].order is none
+    } else {
+      minute.flies_as_ordered(before[id], @traffic.flights[id], stack, @policy)
+    }
+  }
 
   position = @flight(id).position
   match @flight(id).phase {

@@ -109,6 +109,8 @@ pub type Flight {
   claim if @phase is :cleared(slot) | :landed(slot) { slot.weight == @plan.weight }
   // No flight leaves before its time in the timetable.
   claim @leaves >= @plan.departs
+  // **Orders.** Only an inbound plane has an order, or is between stacks.
+  claim @phase is :inbound or (@order is none and not @is_between_stacks)
 
 // Returns whether it's where it was, and has burned nothing since.
 pub spec fn Flight.is_unflown_since(self, earlier: Flight) -> Bool {
@@ -134,7 +136,14 @@ pub fn Flight.spare_fuel(self) -> Int {
 // Returns whether it could fly straight to `fix`, and still have the fuel to land here. Even from
 // overhead, it takes a minute to join a stack.
 pub fn Flight.has_fuel_to_go_by(self, fix: Point) -> Bool {
+  claim result == @can_land_by_way_of(fix)
+
   @fuel - max(@position.minutes_to(fix), 1) >= @plan.fuel_to_land(fix)
+}
+
+pub spec fn Flight.can_land_by_way_of(self, fix: Point) -> Bool {
+  minutes = if @position == fix { 1 } else { @position.minutes_to(fix) }
+  @plan.can_land_from(fix, @fuel - minutes)
 }
 
 // Returns when it lands if it leaves at `leaves`, and doesn't have to hold.

@@ -23,18 +23,36 @@ pub spec fn is_flown_once(before: Flight, after: Flight, sky: Sky) -> Bool {
     and after.fuel == before.fuel - flown - storm_burn
 }
 
-// A plane waits if it spends the minute in a stack, or inbound after its trip should have ended.
-// That minute goes on its bill, with all the fuel that it burned, and no other minute does. One
-// that goes around flies the minute inbound, and so does one that finds the stacks full.
+// A plane waits if it spends the minute in a stack, between stacks, or inbound after its trip
+// should have ended. That minute goes on its bill, with all the fuel that it burned, and no other
+// minute does. One that goes around flies the minute inbound, and so does one that finds the stacks
+// full.
 pub spec fn is_charged_once(before: Flight, after: Flight, sky: Sky, now: Minute) -> Bool {
   is_inbound = before.phase is :inbound or must_go_around(before, sky, now)
   is_overdue = now - before.leaves > before.plan.trip_minutes()
-  has_waited = (before.phase is :holding(_) or (is_inbound and is_overdue))
+  has_waited = (before.phase is :holding(_)
+      or before.is_between_stacks
+      or (is_inbound and is_overdue))
     and after.phase is not :diverting(:short_of_fuel) | :diverted(:short_of_fuel)
   (minutes, fuel) = if has_waited { (1, before.fuel - after.fuel) } else { (0, 0) }
 
   after.minutes_held == before.minutes_held + minutes
     and after.fuel_burned_holding == before.fuel_burned_holding + fuel
+}
+
+// Only the player gives orders. A plane that's between stacks stays so for as long as it's inbound,
+// whatever becomes of its order.
+pub spec fn gains_no_order(before: Flight, after: Flight) -> Bool {
+  (after.order is none or after.order == before.order)
+    and after.is_between_stacks == (before.is_between_stacks and after.phase is :inbound)
+}
+
+// The plane flies straight toward the stack, and doesn't divert. It keeps its order until it gets
+// there, and then it joins, though it may be cleared at once.
+pub spec fn flies_as_ordered(before: Flight, after: Flight, stack: Stack, policy: Policy) -> Bool {
+  if after.position != before.position.step_toward(policy.fix(stack)) { return false }
+  if after.position != policy.fix(stack) { return after.phase is :inbound and after.order == stack }
+  after.phase is :cleared(_) or (after.phase is :holding(hold) and hold.stack == stack)
 }
 
 pub spec fn waits_in_vain(flight: Flight) -> Bool {
@@ -175,7 +193,7 @@ pub spec fn leaves_on_time(before: Flight, after: Flight, policy: Policy, now: M
 
 pub spec fn is_only_sent_around(before: Flight, after: Flight, sky: Sky, now: Minute) -> Bool {
   if must_go_around(before, sky, now) {
-    after.phase is :inbound and after.is_unflown_since(before)
+    after.phase is :inbound and after.is_unflown_since(before) and gains_no_order(before, after)
   } else {
     after == before
   }
@@ -201,6 +219,7 @@ pub spec fn is_only_flown(
   is_flown_once(before, after, sky)
     and (must_go_around(before, sky, now) or is_charged_once(before, after, sky, now))
     and not has_strayed
+    and gains_no_order(before, after)
     and not waits_in_vain(after)
     and diverts_when_it_must(before, after, policy, sky, now)
     and (after.phase == before.phase or is_next_phase)
@@ -234,5 +253,7 @@ pub spec fn is_only_stepped_down(before: Flight, after: Flight, earlier: Traffic
 
 pub spec fn is_only_sent_off(before: Flight, after: Flight, policy: Policy, now: Minute) -> Bool {
   if before.phase is not :at_home { return after == before }
-  after.is_unflown_since(before) and leaves_on_time(before, after, policy, now)
+  after.is_unflown_since(before)
+    and gains_no_order(before, after)
+    and leaves_on_time(before, after, policy, now)
 }

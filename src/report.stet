@@ -34,7 +34,7 @@ pub fn Sample.take_at(now: Minute, traffic: Traffic, sky: Sky) -> Sample {
   spec flights = traffic.flights
   spec is_unused = sky.is_flyable() and not flights.any(flight => has_just_landed(flight, now))
   spec is_idle = is_unused and flights.any(flight => is_late(flight, now))
-  spec is_stalled = flights.any(flight => flight.phase is :holding(_))
+  spec is_stalled = flights.any(flight => flight.phase is :holding(_) or flight.is_between_stacks)
     and not flights.any(flight => flight.phase is :cleared(_))
 
   claim result.time == now
@@ -44,7 +44,7 @@ pub fn Sample.take_at(now: Minute, traffic: Traffic, sky: Sky) -> Sample {
   claim (result.runway is :starved | :out_of_reach) == is_idle
 
   // It's out of reach if planes are holding and none is cleared, or if one has been in the air too
-  // long. Otherwise it's starved.
+  // long. Otherwise it's starved. A plane between stacks counts as holding.
   claim (result.runway is :out_of_reach)
     == (is_idle and (is_stalled or flights.any(flight => is_late_overhead(flight, now))))
 
@@ -134,6 +134,8 @@ pub fn Report.of(flights: [Flight], history: [Sample]) -> Report {
     == flights.count(flight => flight.phase is :inbound | :holding(_) | :cleared(_))
   claim result.landed == flights.count(flight => flight.phase is :landed(_))
   claim result.diverted == flights.count(flight => flight.phase is :diverting(_) | :diverted(_))
+  claim result.diverted_on_order
+    == flights.count(flight => flight.phase is :diverting(:on_order) | :diverted(:on_order))
   claim result.canceled == flights.count(flight => flight.phase is :canceled)
 
   // **Mistakes.** It totals all the fuel that was burned waiting, and every idle minute.
