@@ -323,7 +323,6 @@ fn Day.fly_planes(edit self, sky: Sky) {
   claim every id, after in @traffic.flights { @obeys_or_gives_up(id, before[id], after) }
 
   for id in 0..@traffic.flights.size {
-    invariant every i in 0..id { @obeys_or_gives_up(i, before[i], @traffic.flights[i]) }
     invariant every i, after in @traffic.flights {
       if i < id {
         minute.is_only_flown(before[i], after, @policy, sky, @now)
