@@ -2,9 +2,10 @@
 
 A management game for the terminal. Thunderstorms drift across the approaches to your airport, and
 80 flights are due between noon and seven. A controller lands the planes, and you set the policy:
-where they hold, which way the runway faces and who stays at home. Hold too many in the air and they
-waste fuel, or divert. Hold too few and the runway stands idle when the sky clears. The evening
-report prices both mistakes, and compares your day with the same day left alone.
+where they hold, which way the runway faces and who stays at home. You can also send a plane to
+another stack, or divert it. Hold too many in the air and they waste fuel, or divert. Hold too few
+and the runway stands idle when the sky clears. The evening report prices both mistakes, and
+compares your day with the same day left alone.
 
 ```text
  13:12 >        Runway 09 CLOSED by storm                  Wind → 10 kt   Day 7
@@ -29,7 +30,7 @@ report prices both mistakes, and compares your day with the same day left alone.
  rwy 27██████████████────────────────────────── Flights lost, 0              $0
  due       2 1 2   1 1 1   2 1 1 1 1 1 1   1 1  Total, 13 landed         $2,310
  13:08 KS211 goes around, as its approach has closed.
- a b c stack  ←↑↓→ move it  r runway  g ground stop  - + flow
+ a b c stack  ←↑↓→ move it  r runway  g ground stop  - + flow  v in the air
  j k flight  d delay it  u undo  space pause  f speed  ? help  q quit
 ```
 
@@ -39,7 +40,7 @@ report prices both mistakes, and compares your day with the same day left alone.
     tmp/main --day 7    # always the same flights and weather
 
 It needs a UTF-8 terminal of at least 80 by 24. A day takes about four minutes, and opens with a
-briefing that explains the screen.
+briefing that explains the screen, the orders and the prices.
 
 | Key | What it does |
 |-|-|
@@ -47,13 +48,18 @@ briefing that explains the screen.
 | `r` | Turn the runway around |
 | `g` | Stop all departures from home, or let them go again |
 | `-` `+` | Set how many flights may leave home in an hour |
-| `j` `k`, then `d` or `u` | Pick a flight that's at home, and delay it 10 minutes or undo its delays |
+| `v` | Switch the lower board between AT HOME and IN THE AIR |
+| `j` `k` | Pick a flight on that board |
+| `d`, `u` | At home: delay it 10 minutes, or undo its delays |
+| `s`, `u` | In the air: send it to the picked stack, or withdraw that order |
+| `x`, then `y` or `n` | In the air: divert it now |
 | Space, `f` | Pause, or change the speed |
 | `?`, `q` | Show the briefing, or quit |
 | `l`, `p`, `n` | In the evening: list every flight, play the day again or go on to the next |
 
 A trip takes half an hour or more, so go by the forecast and not the radar: stop flights before the
-storm comes, and let them go while it's still overhead.
+storm comes, and let them go while it's still overhead. In the air, a `!` marks a holding plane whose
+spare minutes are forecast to run out before either end of the runway opens.
 
 ## What's proved
 The numbers are those of the rules in NOTES.md. The proofs hold for any timetable, weather and play,
@@ -81,12 +87,20 @@ but they don't rule out a crash.
 6. **Delays.** A delay changes only the chosen flight, and only if it's at home. No flight leaves
    before its time in the timetable, before its delay is over or in a ground stop. With no limit on
    the flow, nothing else keeps it. It's canceled exactly if it's still at home at 20:00.
-7. **Mistakes.** Each minute that a plane spends in a stack, or inbound after its trip should have
-   ended, is charged exactly once, and no other minute is. The report totals the fuel that those
+7. **Mistakes.** Each minute that a plane spends in a stack, between stacks, or inbound after its
+   trip should have ended, is charged exactly once, and no other minute is. A plane is between
+   stacks from when you send it out of one until it joins one or diverts, whatever becomes of the
+   order, and never burns double there. The report totals the fuel that the charged minutes
    burned, including a storm's extra burn, by each plane's weight. Each of the runway's minutes is
    recorded once, and is idle exactly when the weather allows a landing, a light plane could follow
    the last one in the same direction and a flight is late. It's blamed as NOTES.md says.
    The total cost is the fuel, the idle time and the lost flights, at the prices in NOTES.md.
+8. **Flying by an order.** An order lapses if its stack is full or too far just before the plane
+   flies. Otherwise the plane doesn't divert that minute: it flies straight toward the stack,
+   wherever that now is, and keeps the order until it gets there.
+9. **Giving an order.** Sending a plane, withdrawing its order or diverting it changes no other
+   flight, and none that's cleared. It doesn't change the plane's position, its fuel or its place in
+   the queue. An order is refused exactly when NOTES.md says, and then changes nothing.
 
 It's also proved that the controller clears a plane only if it would reach the runway with its
 diversion fuel, and never past one that's ahead of it in its own stack and could make an approach.
@@ -102,8 +116,10 @@ what its phase doesn't allow, such as to take off twice.
 - Which squares a storm covers, and how hard the wind blows. The proofs take the weather as given.
 - How long a trip should take, which decides when a flight is late and when its inbound minutes are
   charged, and how much fuel it has for holding.
-- Which stack a plane heads for, that it follows a stack that's moved, and that it keeps its place
-  in the queue after a go-around.
+- Which stack a plane with no order heads for, that a holding plane follows a stack that's moved,
+  and that a plane still has its place in the queue when it joins a stack again.
+- That an order goes to the plane that's highlighted, and which reason is given when it's refused or
+  lapses.
 - The controller's order between stacks, that no plane delays one that's ahead of it in the queue,
   and that it clears each plane as soon as it can. One that cleared nobody would pass the proofs.
 - That the report is given the whole day, and that the screen shows its numbers.
@@ -117,4 +133,5 @@ too few both lose to good timing.
 ## The code
 src/day.stet runs a minute of the game, and is the place to start. src/minute.stet spells out what
 its claims say of that minute. The rules about one plane are in src/flight.stet, and those between
-planes in src/traffic.stet. src/view.stet lays out the screen and has the keys.
+planes in src/traffic.stet. src/orders.stet says when an order is refused or lapses. src/view.stet
+lays out the screen and has the keys.

@@ -56,8 +56,8 @@ const order_topics: List<(Text, Text)> = [
   ),
   (
     "Send",
-    "s sends the picked plane to the picked stack, whatever the weather, and u withdraws the order. "
-      + "It gives up if the stack is full, or too far for its fuel. "
+    "s sends the picked plane to the picked stack, whatever the weather, "
+      + "and u withdraws the order. It gives up if the stack is full, or too far for its fuel. "
       + "A holding plane loses its level, but not its place in the queue. "
       + "It's charged as holding until it joins a stack again.",
   ),
