@@ -106,7 +106,8 @@ fn check_advice(day: Day) {
 fn check_news(before: [Flight], day: Day) {
   var lost = List<Text>()
   for id, after in day.traffic.flights {
-    if before[id].phase.is_arriving() and after.phase is :diverting(_) | :diverted(_) {
+    had_turned = before[id].phase is :diverting(_) | :diverted(_)
+    if not had_turned and after.phase is :diverting(_) | :diverted(_) {
       lost.push(after.plan.callsign)
     }
   }
@@ -186,6 +187,11 @@ test "the rules hold on any day, whatever orders are given" (
     if is_busy { 0.9 } else { 0.05 },
     if gives_many { 0.7 } else { 0.2 },
   )
+}
+
+test "the news counts a plane that's diverted in the minute that it takes off" {
+  // That's WE219, at 12:58.
+  check_day(0, 70, 0.9, 0.7)
 }
 
 // All but `hands_off` look after the runway and the stacks. They differ in what they keep at home.
