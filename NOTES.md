@@ -1,10 +1,17 @@
 # Notes
 
+## Open questions
+- Is it right to refuse `h` for a plane that can't get home with its reserve? The ticket refuses
+  only a cleared plane, but rule 2 outranks it. On day 1 at 13:41, NV186 would reach Halcyon with 9
+  minutes of fuel, and on day 6 at 18:10, TQ703 would have none. So the game says "NV186 hasn't the
+  fuel to go back to Halcyon.", and `x` still works. A plane that is sent back needn't have the fuel
+  to go on from home to its old alternate.
+
 ## Rules that must always hold
 1. No two planes are assigned the same level of one stack.
 2. A plane diverts before its fuel falls below what it needs to reach its alternate airport with a
    reserve. None stays inbound or holding once it hasn't the fuel to land here, and none diverts for
-   fuel sooner.
+   fuel sooner. Once a plane has been sent back, its home takes the place of its alternate.
 3. Every scheduled flight is accounted for exactly once: it lands, diverts or is canceled.
 4. No plane lands too soon behind another, and the gap is longer behind a heavy one.
 5. No plane is ever inside a storm while it's cleared to land. None lands with too much wind behind
@@ -17,6 +24,8 @@
 8. No plane diverts by itself in a minute that it flies under the player's order to a stack.
 9. Giving an order changes only the picked plane, never moves it or changes its fuel, and never
    touches one that's cleared.
+10. A plane that's sent back is charged $5,000 exactly once, and never the $8,000 as well.
+11. A day in which no plane is sent back plays and costs as it would if there were no such order.
 
 ## Other rules
 - Play starts at noon with the first flights under way, so the bill may not start at zero.
@@ -47,6 +56,10 @@
 - A plane that the player diverts gives up any level or order, is on the bill at once, and flies to
   its alternate from the next minute. It's news of the minute on the clock. A cleared plane is
   refused.
+- A plane that's sent back is a diversion on the player's order everywhere, except that it flies to
+  its home, costs less, and "turns back" in the news and the list. It doesn't set out again.
+- Sending a plane back is refused, before the question, for the first of these that applies: it's
+  cleared, or flying straight home, which takes at least a minute, would use any of its reserve.
 - IN THE AIR lists the inbound, holding and cleared planes in the order of the evening's list. A "!"
   marks a holding plane if the forecast has both ends closed in every minute from now to now plus
   its spare minutes, inclusive.
@@ -87,7 +100,8 @@
   minute of holding, at the usual burn. That includes flying back from a go-around, and the minute
   in which a plane finds the stacks full. Cleared and diverting minutes are free.
 - Fuel burned in holding costs $1 a kg, at 10, 40 or 110 kg a minute for a light, medium or heavy
-  plane. An idle minute costs $1,000, a diversion $8,000 and a cancellation $12,000.
+  plane. An idle minute costs $1,000, a diversion $8,000, or $5,000 if the plane is sent back, and a
+  cancellation $12,000.
 - The news shows the latest event for five minutes, but diversions outrank the rest of their minute.
   Several are counted, and the first six are named in the order of the evening's list.
 - Space or Enter turns the briefing's page, and leaves from the last. Escape or `?` leaves at once.
