@@ -116,7 +116,7 @@ pub fn App.withdraw_selected(edit self) {
 
 pub fn App.ask_to_divert(edit self) {
   id = @selected_flight() else return
-  if orders.refusal_to_divert(@day.flight(id)) is some(refusal) {
+  if orders.refusal_to_divert(@day.flight(id), :alternate) is some(refusal) {
     return @refuse_order(id, refusal)
   }
 
@@ -126,7 +126,7 @@ pub fn App.ask_to_divert(edit self) {
 
 pub fn App.confirm_diversion(edit self) {
   id = @plane_to_divert.take() else return
-  @day.divert(id) catch refusal { @refuse_order(id, refusal) }
+  @day.divert(id, :alternate) catch refusal { @refuse_order(id, refusal) }
 }
 
 fn App.refuse_order(edit self, id: FlightId, refusal: Refusal) {

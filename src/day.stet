@@ -2,7 +2,7 @@
 import random
 import ./clock { Minute }
 import ./controller { GoAroundReason }
-import ./flight { DiversionReason, Flight, Plan }
+import ./flight { DiversionReason, Flight, Plan, Refuge }
 import ./minute
 import ./orders { Hindrance }
 import ./policy { Policy }
@@ -163,23 +163,27 @@ pub fn Day.withdraw_order(edit self, id: FlightId) {
   @traffic.drop_order(id)
 }
 
-// Turns an inbound or holding plane for its alternate, or fails if it's cleared to land.
-pub fn Day.divert(edit self, id: FlightId) {
+// Turns an inbound or holding plane for its alternate or its home, or fails with the reason that
+// it can't go.
+pub fn Day.divert(edit self, id: FlightId, refuge: Refuge) {
   spec before = (old @traffic).flights[id]
+  spec is_waiting = before.phase is :inbound | :holding(_)
+  spec can_get_home = before.fuel - before.position.minutes_to(before.plan.home.position) >= 30
 
   claim identical(self, Day { ..old self, traffic: @traffic, events: @events })
   claim is_only_ordered(old @traffic, @traffic, id)
-  claim fails == (before.phase is :cleared(_))
-  claim if before.phase is :inbound | :holding(_) {
-    @flight(id).phase == :diverting(:on_order)
+  claim fails
+    == (before.phase is :cleared(_) or (is_waiting and refuge is :home and not can_get_home))
+  claim if succeeds and is_waiting {
+    @flight(id).phase == :diverting(:on_order(refuge))
   } else {
     identical(self, old self)
   }
 
   if not @flight(id).phase.is_arriving() { return }
-  if orders.refusal_to_divert(@flight(id)) is some(refusal) { fail refusal }
-  @traffic.divert_on_order(id)
-  @announce(:diverted(id, :on_order))
+  if orders.refusal_to_divert(@flight(id), refuge) is some(refusal) { fail refusal }
+  @traffic.divert_on_order(id, refuge)
+  @announce(:diverted(id, :on_order(refuge)))
 }
 
 // **Orders.** Only the picked plane changes, and only if it's inbound or holding. It doesn't move
@@ -222,7 +226,7 @@ pub fn Day.advance(edit self) {
   // No plane stays inbound or holding once it hasn't the fuel to land here.
   claim every after in @traffic.flights { not minute.waits_in_vain(after) }
 
-  // No plane diverts needlessly, and none turns back.
+  // No plane diverts needlessly, and none that has diverted comes back.
   claim every id, after in @traffic.flights {
     minute.diverts_when_it_must(before[id], after, @policy, @sky(), @now)
   }
@@ -358,7 +362,7 @@ fn Day.fly(edit self, id: FlightId, sky: Sky) {
     :holding(hold) =>
       @traffic.fly_toward(id, @policy.fix(hold.stack), sky.has_storm_at(position), @now)
     :cleared(slot) => @traffic.fly_toward(id, controller.waypoint(slot, @now), false, @now)
-    :diverting(_) => return @traffic.fly_to_alternate(id)
+    :diverting(_) => return @traffic.fly_to_refuge(id)
     :at_home | :landed(_) | :diverted(_) | :canceled => panic("it isn't flying")
   }
 

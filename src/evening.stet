@@ -153,7 +153,10 @@ fn flight_line(flight: Flight) -> Text {
   plan = flight.plan
   outcome = match flight.phase {
     :landed(slot) => "landed on {slot.direction.number} at {time_text(slot.time)}"
-    :diverted(reason) => "diverted to {plan.alternate.title}: {reason.text}"
+    :diverted(reason) => match reason.refuge() {
+      :alternate => "diverted to {plan.alternate.title}: {reason.label()}"
+      :home => "turned back to {plan.home.title}: {reason.label()}"
+    }
     :canceled => "canceled"
     :at_home | :inbound | :holding(_) | :cleared(_) | :diverting(_) => panic("the day isn't over")
   }

@@ -47,10 +47,26 @@ pub spec fn Plan.can_land_from(self, square: Point, fuel: Int) -> Bool {
     or square.minutes_to(Point { x: 4, y: 0 }) <= range
 }
 
-pub table DiversionReason | text: Str {
-  short_of_fuel           | "short of fuel"
-  stacks_full             | "stacks full"
-  on_order                | "on your order"
+// Where a plane lands if it diverts.
+pub type Refuge = alternate | home
+
+pub fn Plan.position_of(self, refuge: Refuge) -> Point {
+  match refuge {
+    :alternate => @alternate.position
+    :home => @home.position
+  }
+}
+
+pub type DiversionReason = short_of_fuel | stacks_full | on_order(Refuge)
+
+pub table DiversionReason.label(self) -> Str {
+  :short_of_fuel => "short of fuel"
+  :stacks_full   => "stacks full"
+  :on_order(_)   => "on your order"
+}
+
+pub fn DiversionReason.refuge(self) -> Refuge {
+  if self is :on_order(refuge) { refuge } else { :alternate }
 }
 
 pub type Phase =
@@ -79,6 +95,12 @@ pub fn Phase.slot(self) -> Slot? {
   if self is :cleared(slot) | :landed(slot) { slot } else { none }
 }
 
+// Only a plane that the player has sent back diverts to anywhere but its alternate.
+pub spec fn Plan.diversion_airport(self, phase: Phase) -> Point {
+  is_sent_back = phase is :diverting(:on_order(:home)) | :diverted(:on_order(:home))
+  if is_sent_back { @home.position } else { @alternate.position }
+}
+
 pub type Flight {
   pub readonly plan: Plan,
   pub readonly phase: Phase = :at_home,
@@ -96,14 +118,15 @@ pub type Flight {
   pub readonly minutes_held: Size = 0,
   pub readonly fuel_burned_holding: Size = 0,
 }
-  // **Fuel.** Wherever a plane is, it can reach its alternate and still have half an hour's fuel.
-  claim @fuel - @position.minutes_to(@plan.alternate.position) >= 30
+  // **Fuel.** Wherever a plane is, it can reach its alternate, or its home once it has been sent
+  // back, and still have half an hour's fuel.
+  claim @fuel - @position.minutes_to(@plan.diversion_airport(@phase)) >= 30
   // Until it's down there, it has the fuel for another minute too.
   claim @phase is :diverted(_) or @fuel > 30
   // It sets out with the fuel to land here.
   claim if @phase is :at_home { @plan.can_land_from(@position, @fuel) }
   // A flight ends at the airport that its outcome names.
-  claim if @phase is :diverted(_) { @position == @plan.alternate.position }
+  claim if @phase is :diverted(_) { @position == @plan.diversion_airport(@phase) }
   claim if @phase is :landed(_) { @position == airport }
   // **Gaps.** A slot has the weight of the plane that uses it, so a heavy one gets its longer gap.
   claim if @phase is :cleared(slot) | :landed(slot) { slot.weight == @plan.weight }
@@ -144,6 +167,12 @@ pub fn Flight.has_fuel_to_go_by(self, fix: Point) -> Bool {
 pub spec fn Flight.can_land_by_way_of(self, fix: Point) -> Bool {
   minutes = if @position == fix { 1 } else { @position.minutes_to(fix) }
   @plan.can_land_from(fix, @fuel - minutes)
+}
+
+// Returns whether it could fly straight home, and land with the reserve. Even from overhead, that
+// takes a minute.
+pub fn Flight.has_fuel_to_go_home(self) -> Bool {
+  @fuel - max(@position.minutes_to(@plan.home.position), 1) >= reserve
 }
 
 // Returns when it lands if it leaves at `leaves`, and doesn't have to hold.
@@ -208,6 +237,7 @@ pub fn Flight.land(edit self, now: Minute) {
 
 pub fn Flight.divert(edit self, reason: DiversionReason) {
   require @phase.is_arriving()
+  require reason is not :on_order(:home) or @has_fuel_to_go_home()
 
   @phase = :diverting(reason)
   @order = none
@@ -243,7 +273,7 @@ pub fn Flight.fly_toward(edit self, target: Point, is_in_storm: Bool, now: Minut
   needed = if @phase is :cleared(_) { @plan.fuel_to_divert(next) } else { @plan.fuel_to_land(next) }
   if @fuel - burned < needed {
     @divert(:short_of_fuel)
-    return @fly_to_alternate()
+    return @fly_to_refuge()
   }
 
   @position = next
@@ -254,16 +284,18 @@ pub fn Flight.fly_toward(edit self, target: Point, is_in_storm: Bool, now: Minut
   }
 }
 
-// Flies for a minute toward the alternate, above the weather, and lands if that brings it there.
-pub fn Flight.fly_to_alternate(edit self) {
+// Flies for a minute toward its refuge, above the weather, and lands if that brings it there.
+pub fn Flight.fly_to_refuge(edit self) {
   // Each minute takes it a minute closer, for a minute's fuel.
-  spec minutes_left = (old @position).minutes_to((old @plan).alternate.position)
+  spec goal = (old @plan).diversion_airport(old @phase)
+  spec minutes_left = (old @position).minutes_to(goal)
   claim (@phase is :diverted(_)) == (minutes_left <= 1)
-  claim @position.minutes_to(@plan.alternate.position) == max(minutes_left - 1, 0)
+  claim @position.minutes_to(goal) == max(minutes_left - 1, 0)
   claim @fuel == old @fuel - 1
 
   :diverting(reason) = @phase else panic("it isn't diverting")
-  @position = @position.step_toward(@plan.alternate.position)
+  target = @plan.position_of(reason.refuge())
+  @position = @position.step_toward(target)
   @fuel -= 1
-  if @position == @plan.alternate.position { @phase = :diverted(reason) }
+  if @position == target { @phase = :diverted(reason) }
 }

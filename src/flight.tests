@@ -23,7 +23,7 @@ test "a plane holds until its spare fuel is gone, and reaches its alternate with
   expect flight.phase == :diverting(:short_of_fuel)
   expect flight.minutes_held == minutes and flight.fuel_burned_holding == 22
 
-  while flight.phase is :diverting(_) { flight.fly_to_alternate() }
+  while flight.phase is :diverting(_) { flight.fly_to_refuge() }
   expect flight.phase == :diverted(:short_of_fuel)
   expect flight.position == Alternate.northby.position and flight.fuel == 30 + 8
 }
@@ -37,7 +37,7 @@ test "a plane that diverts at the last moment has its reserve left after every m
   var fuel = flight.fuel - 1
   flight.fly_toward(fix, false, 660)
   while flight.phase is :diverting(_) {
-    flight.fly_to_alternate()
+    flight.fly_to_refuge()
     fuel -= 1
   }
 
@@ -53,7 +53,7 @@ test "a plane that's led anywhere keeps its reserve" (plan_fuel: u8, x: i8, y: i
     flight.fly_toward(Point { x, y }, true, 660)
   }
 
-  while flight.phase is :diverting(_) { flight.fly_to_alternate() }
+  while flight.phase is :diverting(_) { flight.fly_to_refuge() }
   expect flight.phase is :diverted(_) and flight.fuel >= 30 and 0 <= spare <= 1
 }
 

@@ -78,7 +78,7 @@ spec fn can_afford_step(flight: Flight, target: Point, burn: Int) -> Bool {
 }
 
 // A plane diverts for fuel only if it would otherwise run short. One that has turned away flies
-// straight to its alternate, and lands there.
+// straight to its alternate, or home if it was sent back, and lands there.
 pub spec fn diverts_when_it_must(
   before: Flight,
   after: Flight,
@@ -86,16 +86,16 @@ pub spec fn diverts_when_it_must(
   sky: Sky,
   now: Minute,
 ) -> Bool {
-  minutes_left = before.position.minutes_to(before.plan.alternate.position)
+  goal = before.plan.diversion_airport(before.phase)
+  minutes_left = before.position.minutes_to(goal)
   if before.phase is :diverting(reason) {
     if minutes_left <= 1 { return after.phase == :diverted(reason) }
-    after.phase == before.phase
-      and after.position.minutes_to(before.plan.alternate.position) == minutes_left - 1
+    after.phase == before.phase and after.position.minutes_to(goal) == minutes_left - 1
   } else if after.phase != before.phase and after.phase is :diverting(reason) | :diverted(reason) {
     match reason {
       :short_of_fuel => would_run_short(before, policy, sky, now)
       :stacks_full => before.phase is :inbound | :cleared(_)
-      :on_order => false
+      :on_order(_) => false
     }
   } else {
     true

@@ -1,5 +1,6 @@
 // When a plane in the air can't take the player's order, or can't keep to it.
-import ./flight { Flight }
+import ./flight { Flight, Refuge }
+import ./places { Home }
 import ./policy { Policy }
 import ./stacks { Stack }
 import ./traffic { Traffic }
@@ -10,7 +11,7 @@ pub table Hindrance | text: Str {
   too_far           | "too far"
 }
 
-pub type Refusal = cleared | already_in(Stack) | hindered(Stack, Hindrance)
+pub type Refusal = cleared | already_in(Stack) | hindered(Stack, Hindrance) | too_far_from(Home)
 
 pub fn hindrance(flight: Flight, stack: Stack, traffic: Traffic, policy: Policy) -> Hindrance? {
   if traffic.entry_level(stack) is none {
@@ -30,8 +31,14 @@ pub fn refusal_to_send(flight: Flight, stack: Stack, traffic: Traffic, policy: P
   }
 }
 
-pub fn refusal_to_divert(flight: Flight) -> Refusal? {
-  if flight.phase is :cleared(_) { :cleared } else { none }
+pub fn refusal_to_divert(flight: Flight, refuge: Refuge) -> Refusal? {
+  if flight.phase is :cleared(_) {
+    :cleared
+  } else if refuge is :home and not flight.has_fuel_to_go_home() {
+    :too_far_from(flight.plan.home)
+  } else {
+    none
+  }
 }
 
 pub fn Refusal.message(self, callsign: Str) -> Text {
@@ -40,5 +47,6 @@ pub fn Refusal.message(self, callsign: Str) -> Text {
     :already_in(stack) => "{callsign} is already in {stack.title}."
     :hindered(stack, :full) => "{stack.title} is full."
     :hindered(stack, :too_far) => "{callsign} hasn't the fuel to go by {stack.title}."
+    :too_far_from(home) => "{callsign} hasn't the fuel to go back to {home.title}."
   }
 }

@@ -1,7 +1,7 @@
 // Orders are tested by what becomes of the flights in a day.
 import ./clock { Minute, time_text }
 import ./day { Day, Event }
-import ./flight { Plan }
+import ./flight { Plan, Refuge }
 import ./map { Point }
 import ./report { Report }
 import ./samples { flight_named, id_named, sample_plan, storm_in_alder, storm_over }
@@ -131,17 +131,50 @@ test "a stack that's both full and too far is said to be full" {
 }
 
 test "a plane that's diverted gives up its level or its order, and flies from the next minute" {
+  // Northby is 15 minutes from Alder, and Ashford is 17.
+  (refuge, minutes, position) = each(
+    (Refuge.alternate, 15, Point { x: -6, y: -18 }),
+    (Refuge.home, 17, Point { x: -24, y: -9 }),
+  )
   var day = closed_day([sample_plan()], 680)
   if each(false, true) { day.send(0, :cedar) }
   before = copy day.flight(0)
-  day.divert(0)
-  expect day.flight(0).phase == :diverting(:on_order) and day.flight(0).order is none
+  day.divert(0, refuge)
+  expect day.flight(0).phase == :diverting(:on_order(refuge)) and day.flight(0).order is none
   expect day.flight(0).position == before.position and day.flight(0).fuel == before.fuel
 
-  // Northby is 15 minutes from Alder, and they're free.
+  // Those minutes are free.
   day.run_to_end()
-  expect day.now == 695 and day.flight(0).minutes_held == before.minutes_held
-  expect day.events == [Event { time: 680, news: :diverted(0, :on_order) }]
+  expect day.now == 680 + minutes and day.flight(0).minutes_held == before.minutes_held
+  expect day.flight(0).position == position and day.flight(0).fuel == before.fuel - minutes
+  expect day.events == [Event { time: 680, news: :diverted(0, :on_order(refuge)) }]
+}
+
+test "a plane can be sent back with just the fuel to get home with its reserve, but no later" {
+  var day = Day.generate(1)
+  day.run_until(13 * 60 + 20)
+  id = id_named(day, "NV186")
+  var later = copy day
+  day.divert(id, :home)
+  day.run_to_end()
+  expect day.flight(id).phase == :diverted(:on_order(:home)) and day.flight(id).fuel == 30
+
+  later.advance()
+  before = copy later
+  expect later.divert(id, :home) fails :too_far_from(:halcyon)
+  expect later == before
+  later.divert(id, :alternate)
+  expect later.flight(id).phase == :diverting(:on_order(:alternate))
+}
+
+test "a plane that's sent back out of a storm flies above it" {
+  var day = Day.new([sample_plan()], storm_in_alder())
+  day.run_until(682)
+  before = copy day.flight(0)
+  day.divert(0, :home)
+  day.run_to_end()
+  expect day.flight(0).fuel == before.fuel - 17
+  expect day.flight(0).fuel_burned_holding == before.fuel_burned_holding
 }
 
 test "a flight that's at home, diverting or down takes no order" {
@@ -149,6 +182,6 @@ test "a flight that's at home, diverting or down takes no order" {
   before = copy day
   day.send(0, :birch)
   day.withdraw_order(0)
-  day.divert(0)
+  day.divert(0, each(Refuge.all))
   expect day == before
 }

@@ -113,7 +113,12 @@ fn describe(day: Day, news: News) -> (Text, Style) {
     :canceled(id) => ("{day.flight(id).plan.callsign} is canceled at the curfew.", look.danger)
     :diverted(id, reason) => {
       plan = day.flight(id).plan
-      ("{plan.callsign} diverts to {plan.alternate.title}: {reason.text}.", look.danger)
+      action = match reason.refuge() {
+        :alternate => "diverts to {plan.alternate.title}"
+        :home => "turns back to {plan.home.title}"
+      }
+
+      ("{plan.callsign} {action}: {reason.label()}.", look.danger)
     }
   }
 }

@@ -34,7 +34,7 @@ fn give_order(edit day: Day, edit rng: Rng) {
   id = rng.choice(planes) else return
   before = copy day.traffic.flights
   match rng.below(20) {
-    0 => day.divert(id) catch _ { expect day.traffic.flights == before }
+    0 => day.divert(id, :alternate) catch _ { expect day.traffic.flights == before }
     1..=4 => day.withdraw_order(id)
     else => day.send(id, Stack.all[rng.below(3)]) catch _ { expect day.traffic.flights == before }
   }

@@ -163,8 +163,10 @@ fn draw_plane(edit frame: Frame, scale: Scale, flight: Flight, day: Day, sky: Sk
       glyph = arrow(flight.position, controller.waypoint(slot, day.now + 1))
       frame.put(column, row, glyph, Style { ..look.good, bold: true, reverse: true })
     }
-    :diverting(_) =>
-      frame.put(column, row, arrow(flight.position, flight.plan.alternate.position), look.danger)
+    :diverting(reason) => {
+      glyph = arrow(flight.position, flight.plan.position_of(reason.refuge()))
+      frame.put(column, row, glyph, look.danger)
+    }
     :at_home | :landed(_) | :diverted(_) | :canceled => {}
   }
 }

@@ -104,7 +104,7 @@ fn is_overdue(flight: Flight, now: Minute) -> Bool {
   is_awaited and now > flight.plan.departs + flight.plan.trip_minutes() + grace_minutes
 }
 
-// A plane that has turned for its alternate counts as diverted at once.
+// A plane that has turned for its alternate or its home counts as diverted at once.
 pub data Report {
   at_home: Size,
   arriving: Size,
@@ -135,7 +135,7 @@ pub fn Report.of(flights: [Flight], history: [Sample]) -> Report {
   claim result.landed == flights.count(flight => flight.phase is :landed(_))
   claim result.diverted == flights.count(flight => flight.phase is :diverting(_) | :diverted(_))
   claim result.diverted_on_order
-    == flights.count(flight => flight.phase is :diverting(:on_order) | :diverted(:on_order))
+    == flights.count(flight => flight.phase is :diverting(:on_order(_)) | :diverted(:on_order(_)))
   claim result.canceled == flights.count(flight => flight.phase is :canceled)
 
   // **Mistakes.** It totals all the fuel that was burned waiting, and every idle minute.
@@ -150,7 +150,7 @@ pub fn Report.of(flights: [Flight], history: [Sample]) -> Report {
     landed: flights.count(flight => flight.phase is :landed(_)),
     diverted: flights.count(flight => flight.phase is :diverting(_) | :diverted(_)),
     diverted_on_order: flights.count(
-      flight => flight.phase is :diverting(:on_order) | :diverted(:on_order)
+      flight => flight.phase is :diverting(:on_order(_)) | :diverted(:on_order(_))
     ),
     canceled: flights.count(flight => flight.phase is :canceled),
     minutes_held: flights.sum(flight => flight.minutes_held),

@@ -1,7 +1,7 @@
 // All of a day's flights, and the rules that hold between them. A flight's phase is the only record
 // of its level or its landing slot, so there's no second list to fall out of step.
 import ./clock { Minute }
-import ./flight { Flight, Plan }
+import ./flight { Flight, Plan, Refuge }
 import ./map { Point }
 import ./runway { Slot }
 import ./stacks { Hold, Level, Stack, top_level }
@@ -102,7 +102,9 @@ pub fn Traffic.send_to(edit self, id: FlightId, stack: Stack) { @flights[id].sen
 
 pub fn Traffic.drop_order(edit self, id: FlightId) { @flights[id].drop_order() }
 
-pub fn Traffic.divert_on_order(edit self, id: FlightId) { @flights[id].divert(:on_order) }
+pub fn Traffic.divert_on_order(edit self, id: FlightId, refuge: Refuge) {
+  @flights[id].divert(:on_order(refuge))
+}
 
 // Flies a plane for a minute toward `target`, and lands it if its slot has come.
 pub fn Traffic.fly_toward(edit self, id: FlightId, target: Point, is_in_storm: Bool, now: Minute) {
@@ -111,7 +113,7 @@ pub fn Traffic.fly_toward(edit self, id: FlightId, target: Point, is_in_storm: B
   if flight.phase is :cleared(slot) and slot.time == now { flight.land(now) }
 }
 
-pub fn Traffic.fly_to_alternate(edit self, id: FlightId) { @flights[id].fly_to_alternate() }
+pub fn Traffic.fly_to_refuge(edit self, id: FlightId) { @flights[id].fly_to_refuge() }
 
 pub fn Traffic.occupant(self, hold: Hold) -> FlightId? {
   @flights.find_where(flight => flight.phase == :holding(hold))
