@@ -67,7 +67,8 @@ const order_topics: List<(Text, Text)> = [
     "Holding fuel  {dollars(fuel_kg_price).pad_start(7)} a kg, at {Weight.light.kg_a_minute} (L), "
       + "{Weight.medium.kg_a_minute} (M) or {Weight.heavy.kg_a_minute} (H) a minute\n"
       + "Idle runway   {dollars(idle_minute_price).pad_start(7)} a minute\n"
-      + "Diversion     {dollars(diversion_price).pad_start(7)} a flight, on your order or not\n"
+      + "Diversion     {dollars(diversion_price(:alternate)).pad_start(7)} a flight, "
+      + "on your order or not\n"
       + "Cancellation  {dollars(cancellation_price).pad_start(7)} a flight",
   ),
 ]

@@ -9,6 +9,9 @@ test "the lesson is about the costliest mistake" {
   expect lesson(Report { ..nothing, diverted: 2, starved_minutes: 15 })
     .contains("keep flights at home")
   expect lesson(Report { ..nothing, diverted: 2, starved_minutes: 17 }).contains("let flights go")
+  sent_back = Report { ..nothing, diverted: 2, diverted_on_order: 2, sent_back: 2 }
+  expect lesson(Report { ..sent_back, starved_minutes: 9 }).contains("keep flights at home")
+  expect lesson(Report { ..sent_back, starved_minutes: 11 }).contains("let flights go")
   expect lesson(Report { ..nothing, fuel_kg: 900, out_of_reach_minutes: 1 })
     .contains("turn the runway")
 }

@@ -1,15 +1,19 @@
 // The evening report, which is also the running score. It accounts for every flight, and puts a
 // price on each mistake.
 import ./clock { Minute }
-import ./flight { Flight }
+import ./flight { Flight, Refuge }
 import ./traffic { Traffic }
 import ./weather { Sky }
 
 // The prices, in dollars.
 pub const fuel_kg_price = 1
 pub const idle_minute_price = 1000
-pub const diversion_price = 8000
 pub const cancellation_price = 12000
+
+pub table diversion_price(refuge: Refuge) -> Int {
+  :alternate => 8000
+  :home      => 5000
+}
 
 // A flight is late when it's more than this many minutes behind.
 const grace_minutes = 10
@@ -112,6 +116,8 @@ pub data Report {
   diverted: Size,
   // How many of those the player diverted.
   diverted_on_order: Size,
+  // And how many of those went back home.
+  sent_back: Size,
   canceled: Size,
   minutes_held: Int,
   fuel_kg: Int,
@@ -136,6 +142,9 @@ pub fn Report.of(flights: [Flight], history: [Sample]) -> Report {
   claim result.diverted == flights.count(flight => flight.phase is :diverting(_) | :diverted(_))
   claim result.diverted_on_order
     == flights.count(flight => flight.phase is :diverting(:on_order(_)) | :diverted(:on_order(_)))
+  claim result.sent_back == flights.count(
+    flight => flight.phase is :diverting(:on_order(:home)) | :diverted(:on_order(:home))
+  )
   claim result.canceled == flights.count(flight => flight.phase is :canceled)
 
   // **Mistakes.** It totals all the fuel that was burned waiting, and every idle minute.
@@ -151,6 +160,9 @@ pub fn Report.of(flights: [Flight], history: [Sample]) -> Report {
     diverted: flights.count(flight => flight.phase is :diverting(_) | :diverted(_)),
     diverted_on_order: flights.count(
       flight => flight.phase is :diverting(:on_order(_)) | :diverted(:on_order(_))
+    ),
+    sent_back: flights.count(
+      flight => flight.phase is :diverting(:on_order(:home)) | :diverted(:on_order(:home))
     ),
     canceled: flights.count(flight => flight.phase is :canceled),
     minutes_held: flights.sum(flight => flight.minutes_held),
@@ -186,14 +198,17 @@ pub fn Report.idle_cost(self) -> Int {
   @starved_cost() + @out_of_reach_cost()
 }
 
-pub fn Report.diversion_cost(self) -> Int { @diverted * diversion_price }
+pub fn Report.diversion_cost(self) -> Int {
+  (@diverted - @sent_back) * diversion_price(:alternate) + @sent_back * diversion_price(:home)
+}
 
 pub fn Report.cancellation_cost(self) -> Int { @canceled * cancellation_price }
 
 pub fn Report.total_cost(self) -> Int {
   // **Mistakes.** Both are charged for, and so is each flight that's lost.
   spec idle_minutes = @starved_minutes + @out_of_reach_minutes
-  claim result == @fuel_kg + 1000 * idle_minutes + 8000 * @diverted + 12000 * @canceled
+  spec diversions = 8000 * (@diverted - @sent_back) + 5000 * @sent_back
+  claim result == @fuel_kg + 1000 * idle_minutes + diversions + 12000 * @canceled
 
   @fuel_cost() + @idle_cost() + @diversion_cost() + @cancellation_cost()
 }

@@ -138,6 +138,20 @@ test "a runway that the weather has closed isn't idle" {
   expect report.idle_minutes() == 0 and report.canceled == 1 and report.total_cost() == 12000
 }
 
+test "a plane that's sent back costs $5,000 at once, and nothing more whatever is ordered next" {
+  var day = Day.new([sample_plan()], Weather {})
+  day.run_until(each(660, 670))
+  day.divert(0, :home)
+  report = day.report()
+  expect (report.diverted, report.diverted_on_order, report.total_cost()) == (1, 1, 5000)
+  while day.now <= 20 * 60 {
+    for refuge in Refuge.all { day.divert(0, refuge) }
+    day.release(0)
+    day.advance()
+    expect day.report() == report
+  }
+}
+
 test "the gaps in a full stream of landings aren't idle" {
   plans = List.filled(6, sample_plan(weight: :heavy, extra_fuel: 60))
   report = evening(Day.new(plans, Weather {}))

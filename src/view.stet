@@ -110,7 +110,7 @@ fn tower(edit app: App) {
 // This takes the place of the controls, so their keys and the clock wait for the answer.
 fn diversion_question(edit app: App, id: FlightId) {
   plan = app.day.flight(id).plan
-  price = look.dollars(diversion_price)
+  price = look.dollars(diversion_price(:alternate))
   ui.label(
     " Divert {plan.callsign} to {plan.alternate.title} for {price}? y or n",
     style: look.caution,
