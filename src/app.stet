@@ -1,6 +1,7 @@
 // The state of the interface, and what the player can do to it.
 import ./briefing { Page }
 import ./day { Day }
+import ./flight { Refuge }
 import ./map { Point }
 import ./orders { Refusal }
 import ./report { Report }
@@ -17,6 +18,8 @@ pub table Speed | period: Duration | mark: Str {
 // The lists that take turns below the stacks.
 pub type Board = at_home | in_the_air
 
+pub data Diversion { plane: FlightId, refuge: Refuge }
+
 pub data App {
   day_number: u32,
   day: Day,
@@ -28,8 +31,8 @@ pub data App {
   board: Board = :at_home,
   // The flight that was last picked on each board, which may have left it since.
   picks: [FlightId; 2] = [0, 0],
-  // The plane that the player is being asked about. The clock waits for their answer.
-  plane_to_divert: FlightId? = none,
+  // What the player is being asked about. The clock waits for their answer.
+  pending_diversion: Diversion? = none,
   // Why the last key did nothing.
   refusal: Text = "",
   briefing_page: Page? = none,
@@ -57,7 +60,7 @@ pub fn App.move_stack(edit self, step: Point) {
 
 pub fn App.turn_runway(edit self) { @day.policy.direction = @day.policy.direction.opposite() }
 
-pub fn App.is_clock_running(self) -> Bool { not @is_paused and @plane_to_divert is none }
+pub fn App.is_clock_running(self) -> Bool { not @is_paused and @pending_diversion is none }
 
 pub fn App.advance(edit self) {
   @keep_selection()
@@ -114,19 +117,19 @@ pub fn App.withdraw_selected(edit self) {
   if @selected_flight() is some(id) { @day.withdraw_order(id) }
 }
 
-pub fn App.ask_to_divert(edit self) {
+pub fn App.ask_to_divert(edit self, refuge: Refuge) {
   id = @selected_flight() else return
-  if orders.refusal_to_divert(@day.flight(id), :alternate) is some(refusal) {
+  if orders.refusal_to_divert(@day.flight(id), refuge) is some(refusal) {
     return @refuse_order(id, refusal)
   }
 
   @refusal.clear()
-  @plane_to_divert = id
+  @pending_diversion = Diversion { plane: id, refuge }
 }
 
 pub fn App.confirm_diversion(edit self) {
-  id = @plane_to_divert.take() else return
-  @day.divert(id, :alternate) catch refusal { @refuse_order(id, refusal) }
+  Diversion { plane, refuge } = @pending_diversion.take() else return
+  @day.divert(plane, refuge) catch refusal { @refuse_order(plane, refusal) }
 }
 
 fn App.refuse_order(edit self, id: FlightId, refusal: Refusal) {

@@ -31,7 +31,7 @@ test "q quits, and the terminal is put back" {
 test "q quits while the game is asking about a diversion" {
   run_as_written()
   Env.arguments = ["--day", "1"]
-  Stdin.after(1s, "?vjjjx")
+  Stdin.after(1s, each("?vjjjx", "?vjjjh"))
   Stdin.after(2s, "q")
   expect main() == 0 and last_screen().contains("y or n")
 }

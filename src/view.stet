@@ -1,7 +1,7 @@
 // What the screen shows, and what each key does.
 import extra/term_ui as ui
 import extra/tui { Run, Style }
-import ./app { App, Board }
+import ./app { App, Board, Diversion }
 import ./boards
 import ./briefing { Page }
 import ./clock { time_text }
@@ -12,7 +12,6 @@ import ./outlook
 import ./radar
 import ./report { diversion_price }
 import ./stacks { Stack }
-import ./traffic { FlightId }
 import ./weather { Approach }
 
 const min_columns = 80
@@ -100,26 +99,28 @@ fn tower(edit app: App) {
     )
   })
 
-  if app.plane_to_divert is some(id) {
-    diversion_question(edit app, id)
+  if app.pending_diversion is some(diversion) {
+    diversion_question(edit app, diversion)
   } else {
     controls(edit app)
   }
 }
 
 // This takes the place of the controls, so their keys and the clock wait for the answer.
-fn diversion_question(edit app: App, id: FlightId) {
-  plan = app.day.flight(id).plan
-  price = look.dollars(diversion_price(:alternate))
-  ui.label(
-    " Divert {plan.callsign} to {plan.alternate.title} for {price}? y or n",
-    style: look.caution,
-  )
+fn diversion_question(edit app: App, diversion: Diversion) {
+  plan = app.day.flight(diversion.plane).plan
+  (order, answer): (Text, Str) = match diversion.refuge {
+    :alternate => ("Divert {plan.callsign} to {plan.alternate.title}", "divert it")
+    :home => ("Send {plan.callsign} back to {plan.home.title}", "send it back")
+  }
+
+  price = look.dollars(diversion_price(diversion.refuge))
+  ui.label(" {order} for {price}? y or n", style: look.caution)
   ui.label("")
-  key_line([("y", "divert it"), ("n", "keep it"), ("q", "quit")])
+  key_line([("y", answer), ("n", "keep it"), ("q", "quit")])
 
   if ui.is_pressed(:char('y')) { app.confirm_diversion() }
-  if ui.is_pressed(:char('n')) or ui.is_pressed(:escape) { app.plane_to_divert = none }
+  if ui.is_pressed(:char('n')) or ui.is_pressed(:escape) { app.pending_diversion = none }
 }
 
 fn controls(edit app: App) {
@@ -178,7 +179,8 @@ fn board_keys(edit app: App) {
     :in_the_air => {
       if ui.is_pressed(:char('s')) { app.send_selected() }
       if ui.is_pressed(:char('u')) { app.withdraw_selected() }
-      if ui.is_pressed(:char('x')) { app.ask_to_divert() }
+      if ui.is_pressed(:char('x')) { app.ask_to_divert(:alternate) }
+      if ui.is_pressed(:char('h')) { app.ask_to_divert(:home) }
     }
   }
 }
@@ -229,7 +231,8 @@ fn status_line(edit app: App) {
 fn key_lines(board: Board) {
   (other_board, flight_keys): (Str, List<(Str, Str)>) = match board {
     :at_home => ("in the air", [("j k", "flight"), ("d", "delay it"), ("u", "undo")])
-    :in_the_air => ("at home", [("j k", "plane"), ("s", "send"), ("u", "undo"), ("x", "divert")])
+    :in_the_air =>
+      ("at home", [("j k", "row"), ("s", "send"), ("u", "undo"), ("x", "divert"), ("h", "home")])
   }
 
   key_line(airport_keys + [("v", other_board)])

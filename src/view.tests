@@ -291,7 +291,7 @@ test "the key lines follow the board" {
   ]
   expect player.press("v").lines()[22..].map(line => line.trim()) == [
     "a b c stack  ←↑↓→ move it  r runway  g ground stop  - + flow  v at home",
-    "j k plane  s send  u undo  x divert  space pause  f speed  ? help  q quit",
+    "j k row  s send  u undo  x divert  h home  space pause  f speed  ? help  q quit",
   ]
 }
 
@@ -328,6 +328,12 @@ fn Player.time_when(edit self, callsign: Str, passes: fn(Phase) -> Bool) -> Text
   time_text(@app.day.now)
 }
 
+// Leaves the rest of the day alone, and returns the text of the report.
+fn Player.evening(edit self) -> Text {
+  @app.day.run_to_end()
+  @screen()
+}
+
 test "on day 1, s sends WE734 from Birch to Alder, and it lands" {
   var player = Player.picking(1, 18 * 60 + 8, "WE734")
   expect player.picked_row().contains("Birch 1") and player.screen().lines()[7].contains("WE734 M")
@@ -355,6 +361,8 @@ test "on day 7, an order that's refused says why, and changes nothing" {
     (33, "WE512", "s", "WE512 is cleared to land."),
     (33, "WE512", "x", "WE512 is cleared to land."),
     (33, "WE512", "xy", "WE512 is cleared to land."),
+    (33, "WE512", "h", "WE512 is cleared to land."),
+    (33, "WE512", "hy", "WE512 is cleared to land."),
   )
   var player = Player.picking(7, 16 * 60 + minute, callsign)
   before = copy player.app.day
@@ -419,20 +427,24 @@ test "the radar points a plane at the stack that it's sent to" {
   expect player.screen().contains("↓KS100") and player.press("u").contains("↖KS100")
 }
 
-test "on day 1, x asks before it diverts BR195, and n or Escape changes nothing" {
+test "on day 1, x and h ask before they divert BR195, and n or Escape changes nothing" {
+  (key, question, keys) = each(
+    ("x", "Divert BR195 to Westmoor for $8,000? y or n", "y divert it  n keep it  q quit"),
+    ("h", "Send BR195 back to Ashford for $5,000? y or n", "y send it back  n keep it  q quit"),
+  )
   var player = Player.picking(1, 13 * 60 + 13, "BR195")
   (screen, day) = (player.screen(), copy player.app.day)
-  _ = player.press("x")
-  expect player.news() == "Divert BR195 to Westmoor for $8,000? y or n"
+  expect player.press(key).contains(keys) and player.news() == question
   expect player.press(each("n", "\x1b")) == screen and player.app.day == day
+  expect shows_cost(player.evening(), "Total", 324_050)
 }
 
 test "the clock and the other keys wait for the answer, and then the clock is as it was" {
   (pause, clock) = each(("", "13:17 >> "), (" ", "13:13 PAUSED"))
   var player = Player.watching(1, 13 * 60 + 13)
-  screen = player.press("{pause}vx")
+  screen = player.press("{pause}v{each("x", "h")}")
   before = copy player.app
-  for key in "abcrg-+=vjkdsux f?lp\r\t".chars {
+  for key in "abcrg-+=vjkdsuxh f?lp\r\t".chars {
     expect player.press("{key}") == screen and player.app == before
   }
 
@@ -467,8 +479,86 @@ test "on day 7, a diversion on order is counted with the others of its minute" {
   var player = Player.picking(7, 16 * 60 + 23, "WE512")
 
   // The s is refused, and that mustn't hide the news.
-  _ = player.press("asxy")
+  _ = player.press(each("asxy", "ashy"))
   expect player.news() == "16:23 3 planes divert: TQ501, WE512, BR525."
+}
+
+test "on day 1, h sends BR195 back to Ashford" {
+  var player = Player.picking(1, 13 * 60 + 13, "BR195")
+  expect shows_cost(player.screen(), "Total", 13_160)
+  expect player.screen().lines()[7].ends_with("BR195 M 10")
+  tower = player.press("hy")
+  expect tower.lines()[7].ends_with("·  1  ·") and not tower.contains("BR195 M")
+  expect player.news() == "13:13 BR195 turns back to Ashford: on your order."
+  expect shows_cost(tower, "Total", 18_160)
+  expect player.time_when("BR195", phase => phase is :diverted(_)) == "13:35"
+
+  screen = player.evening()
+  expect screen.contains("54 landed, 26 diverted") and shows_cost(screen, "Total", 320_650)
+  expect shows_cost(screen, " 26 flights, 1 on your order ", 205_000)
+  expect line_from(player.press("l"), "BR195")
+    .contains(" 26  turned back to Ashford: on your order")
+}
+
+test "on day 1, BR195 is sent back and NV186 diverted, each at its own price" {
+  var player = Player.picking(1, 13 * 60 + 13, "BR195")
+  _ = player.press("hy")
+  player.pick("NV186")
+  expect shows_cost(player.press("xy"), "Flights lost, 2 ", 13_000)
+  expect player.news() == "13:13 2 planes divert: NV186, BR195."
+
+  screen = player.evening()
+  expect shows_cost(screen, " 26 flights, 2 on your order ", 205_000)
+  expect shows_cost(screen, "Total", 317_570)
+  expect line_from(player.press("l"), "NV186").contains("diverted to Saltings: on your order")
+}
+
+test "on day 1, KS323 is sent back as it takes off, and doesn't set out again" {
+  var player = Player.picking(1, 13 * 60 + 12, "KS323")
+  _ = player.press("hy")
+  expect player.time_when("KS323", phase => phase is :diverted(_)) == "13:13"
+  id = id_named(player.app.day, "KS323")
+  while not player.app.day.is_over() {
+    for _ in Board.all {
+      player.app.switch_board()
+      expect not player.app.flights_on_board().has(id)
+    }
+
+    player.app.advance()
+  }
+
+  expect shows_cost(player.screen(), "Total", 315_840)
+  player.session.resize((80, 90))
+  expect line_from(player.press("l"), "KS323").trim()
+    == "KS323 H  Garnet   13:12      0     0  turned back to Garnet: on your order"
+}
+
+test "on day 1, BR236 is sent back from between stacks, and its waiting stops there" {
+  var player = Player.picking(1, 13 * 60 + 13, "BR236")
+  _ = player.press("as")
+  player.app.day.run_until(13 * 60 + 17)
+  expect player.picked_row() == "BR236 M sent to Alder 50"
+  _ = player.press("hy")
+  expect player.time_when("BR236", phase => phase is :diverted(_)) == "13:36"
+  expect shows_cost(player.evening(), "Total", 319_090)
+  expect line_from(player.press("l"), "BR236").contains(" 7  turned back to Brindle: on your order")
+}
+
+test "on day 1, the radar points BR260 at Brindle once it's sent back" {
+  var player = Player.picking(1, 13 * 60 + 13, "BR260")
+  expect player.screen().contains("↓BR260") and player.press("hy").contains("↗BR260")
+}
+
+test "a plane that can't get home with its reserve isn't asked about, but can be diverted" {
+  // NV186 would get there with 29 minutes of fuel, and TQ703 with none.
+  (number, time, callsign) = each((u32(1), 13 * 60 + 21, "NV186"), (u32(6), 18 * 60 + 10, "TQ703"))
+  var player = Player.picking(number, time, callsign)
+  before = copy player.app.day
+  _ = player.press(each("h", "hy"))
+  expect player.news() == "{callsign} hasn't the fuel to go back to Halcyon."
+  expect player.app.day == before
+  _ = player.press("xy")
+  expect flight_named(player.app.day, callsign).phase == :diverting(:on_order(:alternate))
 }
 
 test "orders do nothing from the board at home, or with no plane in the air" {
@@ -479,7 +569,7 @@ test "orders do nothing from the board at home, or with no plane in the air" {
   }
 
   (screen, day) = (player.screen(), copy player.app.day)
-  expect player.press(each("s", "u", "x", "xy")) == screen and player.app.day == day
+  expect player.press(each("s", "u", "x", "xy", "h", "hy")) == screen and player.app.day == day
 }
 
 // Returns a player whose day has one flight, which can't land from the west.

@@ -37,6 +37,9 @@ fn main() {
   terminal.add("rfv".bytes)
   wait_for(terminal, edit screen, "Runway 27")
   wait_for(terminal, edit screen, "IN THE AIR")
+
+  // This line runs to the terminal's very last cell.
+  wait_for(terminal, edit screen, "h home  space pause  f speed  ? help  q quit")
   wait_for(terminal, edit screen, "12:1")
   terminal.add("q".bytes)
 
