@@ -63,12 +63,18 @@ const order_topics: List<(Text, Text)> = [
   ),
   ("Divert", "x diverts it to its alternate, once you answer y. You can't undo it."),
   (
+    "Home",
+    "h sends it back where it came from, which is a cheaper diversion. "
+      + "It needs the fuel to get there with its reserve, and won't set out again.",
+  ),
+  (
     "Prices",
     "Holding fuel  {dollars(fuel_kg_price).pad_start(7)} a kg, at {Weight.light.kg_a_minute} (L), "
       + "{Weight.medium.kg_a_minute} (M) or {Weight.heavy.kg_a_minute} (H) a minute\n"
       + "Idle runway   {dollars(idle_minute_price).pad_start(7)} a minute\n"
       + "Diversion     {dollars(diversion_price(:alternate)).pad_start(7)} a flight, "
       + "on your order or not\n"
+      + "Sent back     {dollars(diversion_price(:home)).pad_start(7)} a flight, in place of that\n"
       + "Cancellation  {dollars(cancellation_price).pad_start(7)} a flight",
   ),
 ]

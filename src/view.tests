@@ -850,7 +850,16 @@ test "? shows all of the briefing, and the clock waits for it" {
   second = player.press(each(" ", "\r"))
   expect not second.contains("…")
   for text in [
-    "v switches", "s sends", "u withdraws", "x diverts", "$1 a kg", "$1,000", "$8,000", "$12,000",
+    "v switches",
+    "s sends",
+    "u withdraws",
+    "x diverts",
+    "$1 a kg",
+    "$1,000",
+    "$8,000",
+    "$12,000",
+    "h sends it back",
+    "Sent back      $5,000",
   ] {
     expect second.contains(text)
   }
