@@ -2,7 +2,7 @@
 import random { Rng }
 import ./controller
 import ./day { Day }
-import ./flight { Flight }
+import ./flight { Flight, Refuge }
 import ./map { Point }
 import ./outlook
 import ./policy { Flow, Policy }
@@ -29,12 +29,12 @@ fn meddle(edit day: Day, edit rng: Rng) {
 }
 
 // Gives an order to any plane in the air, and checks that it changes only what it may.
-fn give_order(edit day: Day, edit rng: Rng) {
+fn give_order(edit day: Day, edit rng: Rng, sends_back: Bool) {
   planes = day.traffic.ids_where(flight => flight.phase.is_arriving())
   id = rng.choice(planes) else return
   before = copy day.traffic.flights
   match rng.below(20) {
-    0 => day.divert(id, :alternate) catch _ { expect day.traffic.flights == before }
+    0 => divert(edit day, id, if sends_back and rng.chance(0.7) { :home } else { :alternate })
     1..=4 => day.withdraw_order(id)
     else => day.send(id, Stack.all[rng.below(3)]) catch _ { expect day.traffic.flights == before }
   }
@@ -43,6 +43,17 @@ fn give_order(edit day: Day, edit rng: Rng) {
     expect after.position == before[other].position and after.fuel == before[other].fuel
     if other != id or before[id].phase is :cleared(_) { expect after == before[other] }
   }
+}
+
+// Checks that the plane goes on the bill at once, unless the order is refused.
+fn divert(edit day: Day, id: FlightId, refuge: Refuge) {
+  (before, cost) = (copy day.traffic.flights, day.report().total_cost())
+  day.divert(id, refuge) catch _ {
+    expect day.traffic.flights == before
+    return
+  }
+
+  expect day.report().total_cost() - cost == if refuge is :home { 5000 } else { 8000 }
 }
 
 // Checks that a plane has flown this minute by its order, unless the news says that it gave up.
@@ -64,11 +75,20 @@ fn check_order(id: FlightId, before: Flight, day: Day) {
   }
 }
 
+fn is_sent_back(flight: Flight) -> Bool {
+  flight.phase is :diverting(:on_order(:home)) | :diverted(:on_order(:home))
+}
+
 // Checks what one minute has done to one flight.
 fn check_minute(before: Flight, after: Flight, day: Day) {
   expect before.position.minutes_to(after.position) <= 1
   if before.phase.is_airborne() { expect after.fuel < before.fuel }
-  expect after.fuel >= after.position.minutes_to(after.plan.alternate.position) + 30
+  goal = if is_sent_back(after) { after.plan.home.position } else { after.plan.alternate.position }
+  expect after.fuel >= after.position.minutes_to(goal) + 30
+  if is_sent_back(before) {
+    expect is_sent_back(after) and after.position == before.position.step_toward(goal)
+    expect after.fuel_burned_holding == before.fuel_burned_holding
+  }
 
   match (before.phase, after.phase) {
     (:at_home, :inbound) => expect day.now >= before.leaves and not day.policy.is_ground_stopped
@@ -104,18 +124,17 @@ fn check_advice(day: Day) {
 // Checks that the news counts the planes that have just turned away, and names the first six in the
 // order of the evening's list.
 fn check_news(before: [Flight], day: Day) {
-  var lost = List<Text>()
+  var lost = List<Flight>()
   for id, after in day.traffic.flights {
     had_turned = before[id].phase is :diverting(_) | :diverted(_)
-    if not had_turned and after.phase is :diverting(_) | :diverted(_) {
-      lost.push(after.plan.callsign)
-    }
+    if not had_turned and after.phase is :diverting(_) | :diverted(_) { lost.push(after) }
   }
 
   if lost.is_empty() { return }
   (news, _) = outlook.headline(day, day.events.last() else panic("a diversion is an event"))
-  expect news.contains(lost.first_items(6).join(", "))
-  expect news.contains(if lost.size == 1 { " diverts to " } else { " {lost.size} planes divert: " })
+  expect news.contains(lost.first_items(6).map(flight => flight.plan.callsign).join(", "))
+  action = if is_sent_back(lost[0]) { " turns back to " } else { " diverts to " }
+  expect news.contains(if lost.size == 1 { action } else { " {lost.size} planes divert: " })
 }
 
 fn check_evening(day: Day) {
@@ -123,6 +142,11 @@ fn check_evening(day: Day) {
   expect report.landed + report.diverted + report.canceled == 80
   expect day.events.count(event => event.news is :diverted(_, _)) == report.diverted
   expect day.events.count(event => event.news is :canceled(_)) == report.canceled
+  expect report.diversion_cost() == day.events.sum(event => match event.news {
+    :diverted(_, :on_order(:home)) => 5000
+    :diverted(_, _) => 8000
+    else => 0
+  })
 
   landings =
     day.traffic.flights.filter_map(flight => flight.phase.slot()).sorted_by(slot => slot.time)
@@ -134,7 +158,13 @@ fn check_evening(day: Day) {
 
 // Plays a day with a player who keeps meddling and giving orders with these chances, and checks
 // each minute.
-fn check_day(number: u32, player_seed: u32, busyness: F64, order_chance: F64? = none) {
+fn check_day(
+  number: u32,
+  player_seed: u32,
+  busyness: F64,
+  order_chance: F64? = none,
+  sends_back: Bool = false,
+) {
   var day = Day.generate(number), rng = random.new(player_seed)
   while not day.is_over() {
     while rng.chance(busyness) { meddle(edit day, edit rng) }
@@ -146,7 +176,10 @@ fn check_day(number: u32, player_seed: u32, busyness: F64, order_chance: F64? = 
       check_order(id, before[id], day)
     }
 
-    while order_chance is some(chance) and rng.chance(chance) { give_order(edit day, edit rng) }
+    while order_chance is some(chance) and rng.chance(chance) {
+      give_order(edit day, edit rng, sends_back)
+    }
+
     check_news(before, day)
 
     holds = day.traffic.flights.filter_map(flight => if flight.phase is :holding(hold) {
@@ -179,6 +212,7 @@ test "the rules hold on any day, whatever orders are given" (
   player_seed: u32,
   is_busy: Bool,
   gives_many: Bool,
+  sends_back: Bool,
 ) {
   set_time_limit(120s)
   check_day(
@@ -186,6 +220,7 @@ test "the rules hold on any day, whatever orders are given" (
     player_seed,
     if is_busy { 0.9 } else { 0.05 },
     if gives_many { 0.7 } else { 0.2 },
+    sends_back,
   )
 }
 
