@@ -168,12 +168,12 @@ pub fn Day.withdraw_order(edit self, id: FlightId) {
 pub fn Day.divert(edit self, id: FlightId, refuge: Refuge) {
   spec before = (old @traffic).flights[id]
   spec is_waiting = before.phase is :inbound | :holding(_)
-  spec can_get_home = before.fuel - before.position.minutes_to(before.plan.home.position) >= 30
 
   claim identical(self, Day { ..old self, traffic: @traffic, events: @events })
   claim is_only_ordered(old @traffic, @traffic, id)
   claim fails
-    == (before.phase is :cleared(_) or (is_waiting and refuge is :home and not can_get_home))
+    == (before.phase is :cleared(_)
+      or (is_waiting and refuge is :home and not before.can_get_home()))
   claim if succeeds and is_waiting {
     @flight(id).phase == :diverting(:on_order(refuge))
   } else {

@@ -172,7 +172,13 @@ pub spec fn Flight.can_land_by_way_of(self, fix: Point) -> Bool {
 // Returns whether it could fly straight home, and land with the reserve. Even from overhead, that
 // takes a minute.
 pub fn Flight.has_fuel_to_go_home(self) -> Bool {
+  claim result == @can_get_home()
+
   @fuel - max(@position.minutes_to(@plan.home.position), 1) >= reserve
+}
+
+pub spec fn Flight.can_get_home(self) -> Bool {
+  @fuel > 30 and @fuel - @position.minutes_to(@plan.home.position) >= 30
 }
 
 // Returns when it lands if it leaves at `leaves`, and doesn't have to hold.
@@ -237,7 +243,7 @@ pub fn Flight.land(edit self, now: Minute) {
 
 pub fn Flight.divert(edit self, reason: DiversionReason) {
   require @phase.is_arriving()
-  require reason is not :on_order(:home) or @has_fuel_to_go_home()
+  proved require reason is not :on_order(:home) or @can_get_home()
 
   @phase = :diverting(reason)
   @order = none

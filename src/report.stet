@@ -147,6 +147,9 @@ pub fn Report.of(flights: [Flight], history: [Sample]) -> Report {
   )
   claim result.canceled == flights.count(flight => flight.phase is :canceled)
 
+  // **Sending back.** Each plane that has diverted is on the bill once, at one price.
+  claim result.diversion_cost() == flights.sum(flight => charge_for_diverting(flight))
+
   // **Mistakes.** It totals all the fuel that was burned waiting, and every idle minute.
   claim result.minutes_held == flights.sum(flight => flight.minutes_held)
   claim result.fuel_kg == flights.sum(flight => kg_burned_holding(flight))
@@ -169,6 +172,14 @@ pub fn Report.of(flights: [Flight], history: [Sample]) -> Report {
     fuel_kg: flights.sum(flight => flight.fuel_burned_holding * flight.plan.weight.kg_a_minute),
     starved_minutes: history.count(sample => sample.runway is :starved),
     out_of_reach_minutes: history.count(sample => sample.runway is :out_of_reach),
+  }
+}
+
+spec fn charge_for_diverting(flight: Flight) -> Int {
+  match flight.phase {
+    :diverting(:on_order(:home)) | :diverted(:on_order(:home)) => 5000
+    :diverting(_) | :diverted(_) => 8000
+    else => 0
   }
 }
 

@@ -19,7 +19,7 @@ pub type Traffic { pub readonly flights: List<Flight> }
     every j in 0..@flights.size { i == j or are_spaced(@flights[i], @flights[j]) }
   }
   // **Accounts.** No flight is added, dropped or swapped, and each can end only once. Only one
-  // that's at home can be canceled.
+  // that's at home can be canceled, and a diversion never changes its reason, and so its price.
   claim every method { @follows(old self) }
 
 pub spec fn Traffic.follows(self, earlier: Traffic) -> Bool {
@@ -45,6 +45,12 @@ spec fn can_follow(before: Flight, after: Flight) -> Bool {
     and (before.phase is :at_home
       or (after.phase is not :at_home and after.leaves == before.leaves))
     and (after.phase is not :canceled or before.phase is :at_home | :canceled)
+    and keeps_its_diversion(before, after)
+}
+
+spec fn keeps_its_diversion(before: Flight, after: Flight) -> Bool {
+  :diverting(reason) = before.phase else return true
+  after.phase == :diverting(reason) or after.phase == :diverted(reason)
 }
 
 pub fn Traffic.new(timetable: [Plan]) -> Traffic {
@@ -103,6 +109,8 @@ pub fn Traffic.send_to(edit self, id: FlightId, stack: Stack) { @flights[id].sen
 pub fn Traffic.drop_order(edit self, id: FlightId) { @flights[id].drop_order() }
 
 pub fn Traffic.divert_on_order(edit self, id: FlightId, refuge: Refuge) {
+  proved require refuge is not :home or @flights[id].can_get_home()
+
   @flights[id].divert(:on_order(refuge))
 }
 
