@@ -3,9 +3,9 @@
 A management game for the terminal. Thunderstorms drift across the approaches to your airport, and
 80 flights are due between noon and seven. A controller lands the planes, and you set the policy:
 where they hold, which way the runway faces and who stays at home. You can also send a plane to
-another stack, or divert it. Hold too many in the air and they waste fuel, or divert. Hold too few
-and the runway stands idle when the sky clears. The evening report prices both mistakes, and
-compares your day with the same day left alone.
+another stack, divert it or send it back home. Hold too many in the air and they waste fuel, or
+divert. Hold too few and the runway stands idle when the sky clears. The evening report prices both
+mistakes, and compares your day with the same day left alone.
 
 ```text
  13:12 >        Runway 09 CLOSED by storm                  Wind → 10 kt   Day 7
@@ -53,6 +53,7 @@ briefing that explains the screen, the orders and the prices.
 | `d`, `u` | At home: delay it 10 minutes, or undo its delays |
 | `s`, `u` | In the air: send it to the picked stack, or withdraw that order |
 | `x`, then `y` or `n` | In the air: divert it now |
+| `h`, then `y` or `n` | In the air: send it back home, which costs less, if it has the fuel |
 | Space, `f` | Pause, or change the speed |
 | `?`, `q` | Show the briefing, or quit |
 | `l`, `p`, `n` | In the evening: list every flight, play the day again or go on to the next |
@@ -73,7 +74,8 @@ but they don't rule out a crash.
    nearer gate and still divert. One diverts for fuel only if a minute's flying toward its stack
    would leave it with less, and then flies straight to its alternate. For an inbound plane, the
    proof doesn't say which stack that is. A plane that reaches a stack is turned away only if the
-   top level of every stack is taken.
+   top level of every stack is taken. For a plane that you've sent back, its home takes the place of
+   its alternate: it flies straight there, and lands with at least 30 minutes left.
 3. **Accounts.** A day starts with one flight for each line of its timetable, and is over exactly
    when each has landed, diverted or been canceled. No flight is added, dropped or swapped, and one
    that has finished never changes again. The report has each flight in exactly one count, and it's
@@ -98,14 +100,18 @@ but they don't rule out a crash.
 8. **Flying by an order.** An order lapses if its stack is full or too far just before the plane
    flies. Otherwise the plane doesn't divert that minute: it flies straight toward the stack,
    wherever that now is, and keeps the order until it gets there.
-9. **Giving an order.** Sending a plane, withdrawing its order or diverting it changes no other
-   flight, and none that's cleared. It doesn't change the plane's position, its fuel or its place in
-   the queue. An order is refused exactly when NOTES.md says, and then changes nothing.
+9. **Giving an order.** Sending a plane, withdrawing its order, diverting it or sending it back
+   changes no other flight, and none that's cleared. It doesn't change the plane's position, its
+   fuel or its place in the queue. An order is refused exactly when NOTES.md says, and then changes
+   nothing.
+10. **Sending back.** The bill has $5,000 for each plane that you've sent back, and $8,000 for each
+    other one that has diverted, once each. A diversion never changes from one kind to the other.
 
 It's also proved that the controller clears a plane only if it would reach the runway with its
 diversion fuel, and never past one that's ahead of it in its own stack and could make an approach.
 A new clearance is for the way that the runway faces, and the passing of time never changes the
-player's policy. The stacks' centers stay on the radar, apart and off the final approaches.
+player's policy or sends a plane back. The stacks' centers stay on the radar, apart and off the
+final approaches.
 
 ## What's checked as it runs
 The game panics if a plane isn't on the runway when its slot comes, or if a flight is told to do
@@ -120,6 +126,7 @@ what its phase doesn't allow, such as to take off twice.
   and that a plane still has its place in the queue when it joins a stack again.
 - That an order goes to the plane that's highlighted, and which reason is given when it's refused or
   lapses.
+- That a day with no plane sent back plays and costs as it did before you could send one (rule 11).
 - The controller's order between stacks, that no plane delays one that's ahead of it in the queue,
   and that it clears each plane as soon as it can. One that cleared nobody would pass the proofs.
 - That the report is given the whole day, and that the screen shows its numbers.
