@@ -64,24 +64,27 @@ spare minutes are forecast to run out before either end of the runway opens.
 
 ## What's proved
 The numbers are those of the rules in NOTES.md. The proofs hold for any timetable, weather and play,
-but they don't rule out a crash.
+but they don't rule out a crash. A plane that's *cleared* has been given a minute to land in, which
+is its *slot*. It flies to a *gate*, four squares from the runway, and then down the final approach.
 
 1. **Levels.** No two planes are ever assigned the same level of one stack. In every stack, a plane
    comes down when the level below it is empty, one level a minute.
-2. **Fuel.** Wherever a plane is, it has the fuel to reach its alternate with 30 minutes left. Each
-   minute, every plane in the air moves one square at most and burns one minute's fuel, or two if it
-   holds in a storm. No plane stays inbound or holding without the fuel to reach the runway by the
-   nearer gate and still divert. One diverts for fuel only if a minute's flying toward its stack
-   would leave it with less, and then flies straight to its alternate. For an inbound plane, the
-   proof doesn't say which stack that is. A plane that reaches a stack is turned away only if the
-   top level of every stack is taken. For a plane that you've sent back, its home takes the place of
-   its alternate: it flies straight there, and lands with at least 30 minutes left.
+2. **Fuel.** A plane always has the fuel to reach its alternate with 30 minutes left, or its home
+   once you've sent it back. A plane that diverts flies straight there.
+   - Each minute, a plane in the air moves one square at most and burns one minute's fuel, or two if
+     it holds in a storm.
+   - No plane stays inbound or holding without the fuel to land here. That's enough to reach the
+     runway by the nearer gate, and still divert from there.
+   - A holding plane diverts for fuel only if another minute would leave it with less than that. An
+     inbound one does so only if a minute's flying toward one of the stacks would, even if it could
+     have gone by another.
+   - A plane that reaches a stack is turned away only if the top level of every stack is taken.
 3. **Accounts.** A day starts with one flight for each line of its timetable, and is over exactly
    when each has landed, diverted or been canceled. No flight is added, dropped or swapped, and one
    that has finished never changes again. The report has each flight in exactly one count, and it's
    the right one.
-4. **Gaps.** Any two landings are as far apart as NOTES.md says for their weights, the tailwind at
-   clearance and a turn of the runway. A plane lands only in the minute of its slot.
+4. **Gaps.** Any two landings are at least as far apart as NOTES.md says for their weights, the
+   tailwind at clearance and a turn of the runway. A plane lands only in the minute of its slot.
 5. **Weather.** No plane lands, or stays cleared to land, while there's a storm on its final
    approach or more than 10 knots of wind behind it, and a cleared plane does fly down that
    approach. No minute ends with a cleared plane inside a storm. A plane goes around only if its
@@ -89,29 +92,32 @@ but they don't rule out a crash.
 6. **Delays.** A delay changes only the chosen flight, and only if it's at home. No flight leaves
    before its time in the timetable, before its delay is over or in a ground stop. With no limit on
    the flow, nothing else keeps it. It's canceled exactly if it's still at home at 20:00.
-7. **Mistakes.** Each minute that a plane spends in a stack, between stacks, or inbound after its
-   trip should have ended, is charged exactly once, and no other minute is. A plane is between
-   stacks from when you send it out of one until it joins one or diverts, whatever becomes of the
-   order, and never burns double there. The report totals the fuel that the charged minutes
-   burned, including a storm's extra burn, by each plane's weight. Each of the runway's minutes is
-   recorded once, and is idle exactly when the weather allows a landing, a light plane could follow
-   the last one in the same direction and a flight is late. It's blamed as NOTES.md says.
-   The total cost is the fuel, the idle time and the lost flights, at the prices in NOTES.md.
+7. **Mistakes.** The total cost is the fuel burned in waiting, the idle runway and the lost flights,
+   at the prices in NOTES.md.
+   - A plane waits when it's in a stack, between stacks, or inbound after its trip should have
+     ended. Each such minute is charged exactly once, for the fuel that it burned, and no other is.
+   - A plane is between stacks from when you send it out of one until it joins one or diverts,
+     whatever becomes of the order. It never burns double there.
+   - Each of the runway's minutes is recorded once. It's idle exactly when the weather allows a
+     landing, the longest gap behind the last one has passed and a flight is late. It's put down to
+     "holding too few" or "out of position" as NOTES.md says.
 8. **Flying by an order.** An order lapses if its stack is full or too far just before the plane
    flies. Otherwise the plane doesn't divert that minute: it flies straight toward the stack,
    wherever that now is, and keeps the order until it gets there.
 9. **Giving an order.** Sending a plane, withdrawing its order, diverting it or sending it back
    changes no other flight, and none that's cleared. It doesn't change the plane's position, its
    fuel or its place in the queue. An order is refused exactly when NOTES.md says, and then changes
-   nothing.
+   nothing. The screen makes the same check before `x` or `h` asks its question, and there it's only
+   tested.
 10. **Sending back.** The bill has $5,000 for each plane that you've sent back, and $8,000 for each
     other one that has diverted, once each. A diversion never changes from one kind to the other.
 
 It's also proved that the controller clears a plane only if it would reach the runway with its
-diversion fuel, and never past one that's ahead of it in its own stack and could make an approach.
-A new clearance is for the way that the runway faces, and the passing of time never changes the
-player's policy or sends a plane back. The stacks' centers stay on the radar, apart and off the
-final approaches.
+diversion fuel. Within one stack, it never passes over a plane that's ahead in the queue and could
+make an approach. Planes that are short of fuel lead that queue, and the rest follow in the order
+that they came, whatever their levels. A new clearance is for the way that the runway faces, and the
+passing of time never changes the player's policy or sends a plane back. The stacks' centers stay on
+the radar, apart and off the final approaches.
 
 ## What's checked as it runs
 The game panics if a plane isn't on the runway when its slot comes, or if a flight is told to do
@@ -124,8 +130,8 @@ what its phase doesn't allow, such as to take off twice.
   charged, and how much fuel it has for holding.
 - Which stack a plane with no order heads for, that a holding plane follows a stack that's moved,
   and that a plane still has its place in the queue when it joins a stack again.
-- That an order goes to the plane that's highlighted, and which reason is given when it's refused or
-  lapses.
+- That each key gives the right order to the plane that's highlighted, and which reason is given
+  when an order is refused or lapses.
 - That a day with no plane sent back plays and costs as it did before you could send one (rule 11).
 - The controller's order between stacks, that no plane delays one that's ahead of it in the queue,
   and that it clears each plane as soon as it can. One that cleared nobody would pass the proofs.
