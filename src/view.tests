@@ -334,6 +334,77 @@ fn Player.evening(edit self) -> Text {
   @screen()
 }
 
+// Returns a player who pressed these keys at noon on day 1, and has paused it at `time`.
+fn Player.after_pressing(keys: Str, time: Minute) -> Player {
+  var player = Player.new()
+  _ = player.press("{keys} ")
+  player.app.day.run_until(time)
+  player
+}
+
+fn Player.press_on(edit self, callsign: Str, keys: Str) {
+  @pick(callsign)
+  _ = @press(keys)
+}
+
+// Returns the leaving times that AT HOME shows for these flights, which it scrolls to in turn.
+fn Player.leaving(edit self, callsigns: Str) -> Text {
+  var times = List<Text>()
+  for callsign in callsigns.words() {
+    @pick(callsign)
+    row = @picked_row()
+    cells = row.words().list()
+    times.push(if row.ends_with("past curfew") { "past curfew" } else { cells[cells.size - 2] })
+  }
+
+  times.join(" ")
+}
+
+test "on day 1 at 6 an hour, each d moves NV401 back one turn, and u undoes them" {
+  var player = Player.after_pressing("----", 16 * 60)
+  expect player.leaving("NV401 BR419 BR411") == "16:09 16:19 16:29"
+  player.press_on("NV401", "d")
+  expect player.leaving("NV401 BR419 BR411") == "16:19 16:09 16:29"
+  player.press_on("NV401", "d")
+  expect player.leaving("NV401 BR419 BR411") == "16:29 16:09 16:19"
+  player.press_on("NV401", "u")
+  expect player.leaving("NV401 BR419 BR411") == "16:09 16:19 16:29"
+
+  (keys, leaves, cost) = each(("d", "16:19", 648_370), ("", "16:09", 647_250))
+  player.press_on("NV401", keys)
+  expect player.time_when("NV401", phase => phase is :inbound) == leaves
+  expect shows_cost(player.evening(), "Total", cost)
+}
+
+test "on day 1, WE427's delay outlasts the flow, and d does nothing past the curfew" {
+  var player = Player.after_pressing("----", 16 * 60)
+  expect player.leaving("WE427 WE444 TQ612") == "16:39 16:49 past curfew"
+  player.press_on("WE427", "d")
+  expect player.leaving("WE427 WE444 TQ612") == "16:49 16:39 past curfew"
+  before = copy player.app.day
+  player.press_on("TQ612", "d")
+  expect player.app.day == before
+
+  _ = player.press("++++")
+  expect player.leaving("WE427 WE444 TQ612") == "16:49 16:01 16:12"
+  player.press_on("WE427", "u")
+  expect player.leaving("WE427") == "16:01"
+}
+
+test "on day 1 at 10 an hour, KS520 takes the first turn after its delay" {
+  var player = Player.after_pressing("---", 16 * 60)
+  expect player.leaving("KS520 TQ524 WE534 WE579") == "16:02 16:08 16:14 16:20"
+  player.press_on("KS520", "d")
+  expect player.leaving("KS520 TQ524 WE534 WE579") == "16:14 16:02 16:08 16:20"
+}
+
+test "on day 1 in a ground stop, d adds 10 minutes to the time that TQ173 shows" {
+  var player = Player.after_pressing("g", 13 * 60)
+  expect player.leaving("TQ173 WE223") == "13:01 13:01"
+  player.press_on("TQ173", "d")
+  expect player.leaving("TQ173 WE223") == "13:11 13:01"
+}
+
 test "on day 1, s sends WE734 from Birch to Alder, and it lands" {
   var player = Player.picking(1, 18 * 60 + 8, "WE734")
   expect player.picked_row().contains("Birch 1") and player.screen().lines()[7].contains("WE734 M")
