@@ -239,6 +239,9 @@ pub fn Day.advance(edit self) {
     minute.leaves_on_time(before[id], after, @policy, @now)
   }
 
+  // Once a flight is ready, none that's later in the timetable leaves before it.
+  claim minute.leave_in_turn(before, @traffic.flights, @now)
+
   // **Weather.** No plane lands through a storm, or with too much wind behind it.
   claim every id, after in @traffic.flights { minute.lands_safely(before[id], after, @sky(), @now) }
 
@@ -424,6 +427,8 @@ fn Day.send_departures(edit self) {
   claim every id, after in @traffic.flights {
     minute.is_only_sent_off(before[id], after, @policy, @now)
   }
+
+  claim minute.leave_in_turn(before, @traffic.flights, @now)
 
   queue = @departure_queue()
   for done, id in queue {

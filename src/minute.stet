@@ -189,6 +189,16 @@ pub spec fn leaves_on_time(before: Flight, after: Flight, policy: Policy, now: M
   }
 }
 
+// When a flight leaves, each one ahead of it in the timetable has gone too, or isn't ready.
+pub spec fn leave_in_turn(before: [Flight], after: [Flight], now: Minute) -> Bool {
+  before.size == after.size and every id in 0..after.size {
+    every ahead in 0..id {
+      has_left = before[id].phase is :at_home and after[id].phase is :inbound
+      not (has_left and after[ahead].phase is :at_home and after[ahead].leaves <= now)
+    }
+  }
+}
+
 // The rest say what the other stages of a minute leave alone.
 
 pub spec fn is_only_sent_around(before: Flight, after: Flight, sky: Sky, now: Minute) -> Bool {
