@@ -17,7 +17,9 @@
 5. No plane is ever inside a storm while it's cleared to land. None lands with too much wind behind
    it, or with a storm on its final approach, which is the runway and the four squares from the
    gate.
-6. Only a flight that's still at home can be delayed, and none leaves before its time.
+6. Only a flight that's still at home can be delayed, and none leaves before its time. Unless it's
+   past curfew, `d` puts its leaving time back at least 10 minutes. Once it's ready, no flight that's
+   later in the timetable leaves before it.
 7. The evening report charges for both mistakes: the fuel burned in holding, and the idle runway.
    Every minute of waiting is charged exactly once: in a stack, between stacks after the player has
    sent the plane out of one, or inbound after its trip should have ended.
@@ -26,6 +28,7 @@
    touches one that's cleared.
 10. A plane that's sent back is charged $5,000 exactly once, and never the $8,000 as well.
 11. A day in which no plane is sent back plays and costs as it would if there were no such order.
+12. A day in which `d` is never pressed plays and costs as it would if there were no such key.
 
 ## Other rules
 - Play starts at noon with the first flights under way, so the bill may not start at zero.
@@ -85,9 +88,12 @@
   gives up its slot, flies that minute inbound and keeps its place in the queue. If both reasons
   apply, the news gives the approach.
 - When the player turns the runway, cleared planes still land the old way.
-- Flights can be delayed one at a time, or all together by the flow or a ground stop. A delay counts
-  from the flight's time in the timetable and its earlier delays, or from now if that's later.
-  Flights that are still at home at 20:00 are canceled.
+- Flights can be delayed one at a time, or all together by the flow or a ground stop. Whenever one
+  may leave, it's the first in the timetable whose time has come and whose delay is over. Flights
+  that are still at home at 20:00 are canceled.
+- `d` keeps a flight at home until 10 minutes after the leaving time that the board shows, in a
+  ground stop too. That time stands if the flow changes, until `u`. `d` does nothing to a flight that
+  shows "past curfew".
 - The forecast has the weather moving up to 15% too fast or too slowly. During a ground stop, the
   board and the forecast show what would happen if it ended now.
 - An empty runway is idle only if an end is usable and a flight is late, which is more than 10

@@ -92,19 +92,24 @@ pub fn Day.is_over(self) -> Bool {
 
 pub fn Day.report(self) -> Report { Report.of(@traffic.flights, @history) }
 
-// Keeps a flight at home for longer. One that has left is beyond reach.
+// Keeps a flight at home until 10 minutes after it would have left. That does nothing to one that
+// has left, or that would miss the curfew anyway.
 pub fn Day.delay(edit self, id: FlightId) {
-  claim identical(self, Day { ..old self, traffic: @traffic })
-  claim is_only_rescheduled(
-    old @traffic,
-    @traffic,
-    id,
-    max((old @traffic).flights[id].leaves, @now) + 10,
-  )
+  spec shown = (old self).leaving_times()[id]
 
-  if @flight(id).phase is :at_home {
-    @traffic.reschedule(id, max(@flight(id).leaves, @now) + delay_minutes)
+  claim identical(self, Day { ..old self, traffic: @traffic })
+  claim if shown < 20 * 60 {
+    is_only_rescheduled(old @traffic, @traffic, id, shown + 10)
+  } else {
+    identical(self, old self)
   }
+
+  // Whatever the flow, the player's delay is never lost in one that the flight already had.
+  claim if @flight(id).phase is :at_home and shown < 20 * 60 { @leaving_times()[id] >= shown + 10 }
+
+  if @flight(id).phase is not :at_home { return }
+  leaves = @leaving_times()[id]
+  if leaves < curfew { @traffic.reschedule(id, leaves + delay_minutes) }
 }
 
 // Takes back all of a flight's delays. It's still subject to the flow and to a ground stop.
@@ -203,15 +208,36 @@ spec fn Day.is_hindered(self, flight: Flight, stack: Stack) -> Bool {
   @traffic.is_taken(stack, 6) or not flight.can_land_by_way_of(@policy.fix(stack))
 }
 
-// Returns the flights that are at home, in the order that they'll leave.
+// Returns the flights that are at home, in the timetable's order. A delay doesn't change a flight's
+// place, though others can pass it until the delay is over.
 pub fn Day.departure_queue(self) -> List<FlightId> {
   claim every id in result { id < @traffic.flights.size }
   claim every id, flight in @traffic.flights { result.has(id) == (flight.phase is :at_home) }
   claim every i in 0..result.size {
-    every j in 0..i { result[j] != result[i] }
+    every j in 0..i { result[j] < result[i] }
   }
 
-  @traffic.ids_where(flight => flight.phase is :at_home).sorted_by(id => @flight(id).leaves)
+  @traffic.ids_where(flight => flight.phase is :at_home)
+}
+
+// Returns when each flight left, or will leave under the present flow if there's no curfew. A
+// ground stop is taken to end now, since that's what the player needs to weigh.
+pub fn Day.leaving_times(self) -> List<Minute> {
+  claim result.size == @traffic.flights.size
+  claim every id, flight in @traffic.flights { result[id] >= flight.leaves }
+
+  gap = @policy.flow.gap
+  var times = @traffic.flights.map(flight => flight.leaves), waiting = @departure_queue()
+  var next_turn = if @last_departure is some(last) { max(last + gap, @now + 1) } else { @now + 1 }
+
+  // Of the flights that can go soonest, this finds the first in the queue.
+  while waiting.find_min_by(id => max(times[id], next_turn)) is some(place) {
+    id = waiting.remove(place)
+    times[id] = max(times[id], next_turn)
+    next_turn = times[id] + gap
+  }
+
+  times
 }
 
 pub fn Day.advance(edit self) {
@@ -443,6 +469,13 @@ fn Day.send_departures(edit self) {
     invariant every place in 0..done {
       minute.is_only_sent_off(before[queue[place]], @traffic.flights[queue[place]], @policy, @now)
     }
+
+    // Once the policy has kept one flight that's ready, it keeps all the rest.
+    invariant not @policy.allows_departure(@now, @last_departure) or every place in 0..done {
+      @traffic.flights[queue[place]].phase is not :at_home or before[queue[place]].leaves > @now
+    }
+
+    invariant minute.leave_in_turn(before, @traffic.flights, @now)
 
     if @now >= curfew {
       @traffic.cancel(id)

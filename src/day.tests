@@ -81,17 +81,17 @@ test "a delay keeps one flight at home, until it's taken back" {
   var day = closed_day(List.filled(3, sample_plan(departs: 700)))
   for id in [0, 0, 1] { day.delay(id) }
   day.release(1)
-  expect day.departure_queue() == [1, 2, 0]
+  expect day.departure_queue() == [0, 1, 2]
   expect departure_times(day) == [720, 700, 700]
 }
 
-test "a delay counts from now if the flight is already overdue" {
+test "a delay counts from the next minute if a ground stop has made the flight overdue" {
   var day = closed_day([sample_plan()])
   day.policy.is_ground_stopped = true
   day.run_until(700)
   day.delay(0)
   day.policy.is_ground_stopped = false
-  expect departure_times(day) == [710]
+  expect departure_times(day) == [711]
 }
 
 test "a flight that has left can't be delayed or released" {

@@ -26,19 +26,14 @@ pub data Departure { id: FlightId, leaves: Minute, arrives: Minute }
 
 pub fn Departure.misses_curfew(self) -> Bool { @leaves >= curfew }
 
-// Returns when each flight that's at home will leave under the present flow, in the timetable's
-// order. A ground stop is taken to end now, since that's what the player needs to weigh.
+// Returns when each flight that's at home will leave and arrive, in the timetable's order.
 pub fn departures(day: Day) -> List<Departure> {
-  var projected = List<Departure>(), last = day.last_departure
-  for id in day.departure_queue() {
-    flight = day.flight(id)
-    ready = max(flight.leaves, day.now + 1)
-    leaves = if last is some(time) { max(ready, time + day.policy.flow.gap) } else { ready }
-    projected.push(Departure { id, leaves, arrives: leaves + flight.plan.trip_minutes() })
-    last = leaves
-  }
-
-  projected.sorted_by(departure => departure.id)
+  times = day.leaving_times()
+  day.departure_queue().map(id => Departure {
+    id,
+    leaves: times[id],
+    arrives: times[id] + day.flight(id).plan.trip_minutes(),
+  })
 }
 
 // Returns when each flight that's still to come will want the runway. One that's late wants it now.
