@@ -229,6 +229,21 @@ test "the news counts a plane that's diverted in the minute that it takes off" {
   check_day(0, 70, 0.9, 0.7)
 }
 
+test "days with no delay cost what they always have, under any flow or ground stop" {
+  costs = List.filled_by(6, number => {
+    var day = Day.generate(u32(number)), rng = random.new(u32(number))
+    while not day.is_over() {
+      day.policy.flow = Flow.all[rng.below(Flow.all.size)]
+      day.policy.is_ground_stopped = rng.chance(0.3)
+      day.run_until(day.now + rng.between(1, 30))
+    }
+
+    day.report().total_cost()
+  })
+
+  expect costs == [413_490, 362_240, 419_120, 498_150, 472_560, 303_630]
+}
+
 // All but `hands_off` look after the runway and the stacks. They differ in what they keep at home.
 type Strategy = hands_off | never_delay | stop_for_every_storm | delay_just_enough
 
