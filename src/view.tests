@@ -235,6 +235,21 @@ test "a ! marks a holding plane only if no end opens from now to its last spare 
   expect player.rows() == [row]
 }
 
+test "on day 3, a ! marks the planes that a storm will drain before either end opens" {
+  var player = Player.picking(3, 15 * 60 + 46, "WE492")
+  for row in [
+    "WE492 H Cedar 1 35!",
+    "TQ508 M Cedar 2 43!",
+    "WE481 M Alder 3 29!",
+    "KS499 L Alder 1 52",
+  ] {
+    player.pick(row[..5])
+    expect player.picked_row() == row
+  }
+
+  expect shows_cost(player.evening(), "Total", 510_250)
+}
+
 test "an inbound plane has no !, and one that's diverting isn't listed" {
   var player = Player.new()
   player.app.day = Day.new([sample_plan()], storm_over(0, 0, 0, 1440))
