@@ -1,10 +1,11 @@
+import math { tau }
 import ./clock { Minute }
 import ./day { Day }
 import ./flight { Phase, Plan }
 import ./forecast
 import ./samples { flight_named, id_named, sample_plan, storm_over }
 import ./stacks { Hold }
-import ./weather { Weather }
+import ./weather { Weather, Wind }
 
 // A Session runs the view with no terminal.
 
@@ -248,6 +249,31 @@ test "on day 3, a ! marks the planes that a storm will drain before either end o
   }
 
   expect shows_cost(player.evening(), "Total", 510_250)
+}
+
+test "if the forecast is right, a ! marks exactly a plane that diverts before either end opens" {
+  // The plane joins Alder at 676, with 31 minutes to spare. The storm there is past, passing or
+  // still to come.
+  (now, start) = (each(683, 684), each(677, 683, 690))
+  storms = storm_over(-7, -3, start, start + each(2, 8, 60)).storms
+
+  // At this phase, the forecast has no error.
+  wind = Wind { phase: -F64(now) / 200.0 * tau }
+  var player = Player.new()
+  _ = player.press("v")
+  for opens in 688..=710 {
+    edit day = player.app.day
+    closure = storm_over(0, 0, opens - 100, opens).storms
+    day = Day.new([sample_plan()], Weather { storms: storms + closure, wind })
+    day.run_until(now)
+
+    var future = copy day
+    while future.flight(0).phase is :holding(_) and not future.sky().is_flyable() {
+      future.advance()
+    }
+
+    expect player.rows()[0].ends_with("!") == (future.flight(0).phase is :diverting(_))
+  }
 }
 
 test "an inbound plane has no !, and one that's diverting isn't listed" {
