@@ -64,8 +64,9 @@
 - Sending a plane back is refused, before the question, for the first of these that applies: it's
   cleared, or flying straight home, which takes at least a minute, would use any of its reserve.
 - IN THE AIR lists the inbound, holding and cleared planes in the order of the evening's list. A "!"
-  marks a holding plane if the forecast has both ends closed in every minute from now to now plus
-  its spare minutes, inclusive.
+  marks a holding plane if the forecast has both ends closed now, and in each whole minute that its
+  spare fuel would last. From the next minute on, one costs two if the forecast has a storm then on
+  the square that the plane is in now.
 - Each day starts on AT HOME, and each board keeps its own pick. The pick stays on a flight until
   that leaves the board, and then passes to the next, or else to the last. The flow and the ground
   stop can be set from either board, so IN THE AIR shows whichever is keeping flights at home.

@@ -34,7 +34,7 @@ pub fn draw_stacks(edit frame: Frame, day: Day, selected: Stack) {
   }
 }
 
-// Shows a plane's callsign, its weight and the minutes of fuel that it has before it must divert.
+// Shows a plane's callsign, its weight and its spare minutes of fuel.
 fn draw_level(edit frame: Frame, column: Int, day: Day, hold: Hold) {
   row = 1 + top_level - hold.level
   id = day.traffic.occupant(hold)
@@ -127,7 +127,7 @@ fn draw_plane(edit frame: Frame, row: Int, day: Day, flight: Flight, is_selected
   spare = flight.spare_fuel()
   style = Style { ..look.fuel_style(spare), reverse: is_selected }
   frame.put(1 + text.size, row, "{spare}".pad_start(5), style)
-  if flight.phase is :holding(_) and forecast.stays_closed(day, spare) {
+  if flight.phase is :holding(_) and forecast.stays_closed(day, forecast.endurance(day, flight)) {
     frame.append("!", Style { ..look.danger, reverse: is_selected })
   }
 }

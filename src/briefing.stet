@@ -23,8 +23,8 @@ const airport_topics: List<(Text, Text)> = [
   (
     "Stacks",
     "a, b or c picks one, and the arrows move it. Keep them near the approach in use. "
-      + "A storm in a stack doubles its fuel burn, and one on its way down cuts it off. "
-      + "The board shows each plane's weight (L, M, H) and its minutes left before it diverts.",
+      + "The board shows each plane's weight (L, M, H) and its spare minutes of fuel, "
+      + "which go twice as fast in a storm. A storm on a stack's way down cuts it off.",
   ),
   (
     "Runway",
@@ -51,8 +51,9 @@ const order_topics: List<(Text, Text)> = [
   (
     "Boards",
     "v switches between AT HOME and IN THE AIR, where j and k pick a plane. "
-      + "Each row has a plane's place and its spare minutes. A ! marks a holding plane "
-      + "that's forecast to run out of them before either end opens.",
+      + "Each row has a plane's place and its spare minutes of fuel. A ! marks a holding plane "
+      + "that's forecast to run out of them before either end opens, "
+      + "allowing for storms where it is now.",
   ),
   (
     "Send",

@@ -2,6 +2,7 @@
 import math { tau }
 import ./clock { Minute }
 import ./day { Day, curfew }
+import ./flight { Flight }
 import ./traffic { FlightId }
 import ./weather { Sky }
 
@@ -20,6 +21,17 @@ pub fn sky_at(day: Day, time: Minute) -> Sky {
 // Returns whether both ends are forecast to be closed now, and in each of the next `minutes`.
 pub fn stays_closed(day: Day, minutes: Int) -> Bool {
   every time in day.now..=day.now + minutes { not sky_at(day, time).is_flyable() }
+}
+
+// Returns how many whole minutes a holding plane's spare fuel should last, from the next minute on,
+// if it stays on its square.
+pub fn endurance(day: Day, flight: Flight) -> Int {
+  var minutes = 0, spare = flight.spare_fuel()
+  loop {
+    spare -= if sky_at(day, day.now + minutes + 1).has_storm_at(flight.position) { 2 } else { 1 }
+    if spare < 0 { return minutes }
+    minutes += 1
+  }
 }
 
 pub data Departure { id: FlightId, leaves: Minute, arrives: Minute }

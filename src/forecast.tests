@@ -1,5 +1,6 @@
+import ./map { Point }
 import ./policy { Flow }
-import ./samples { sample_plan, storm_over }
+import ./samples { flight_named, sample_plan, storm_over }
 
 test "each flight leaves when it was projected to, if the player changes nothing" {
   var day = Day.generate(1)
@@ -45,4 +46,16 @@ test "the forecast is right about now, and within ten minutes for an hour ahead"
   }
 
   expect errors.all(error => error.abs() <= 10) and errors.size > 1
+}
+
+test "on day 3, a storm over Cedar halves the time that its planes can last" {
+  var day = Day.generate(3)
+  day.run_until(15 * 60 + 46)
+  expect ["WE492", "TQ508"].map(callsign => endurance(day, flight_named(day, callsign))) == [17, 21]
+  expect stays_closed(day, 29) and not stays_closed(day, 30)
+
+  // It's the plane's own square that counts, and not its stack's.
+  for _ in 0..8 { day.policy.nudge_stack(:cedar, Point { x: -1, y: 0 }) }
+  expect not day.sky().has_storm_at(day.policy.fix(:cedar))
+  expect endurance(day, flight_named(day, "WE492")) == 17
 }

@@ -958,6 +958,10 @@ test "? shows all of the briefing, and the clock waits for it" {
   expect player.screen().contains("? help  q quit")
   screen = player.press("?")
   expect screen.contains("f changes the speed.") and not screen.contains("…")
+  expect screen.words()
+    .list()
+    .join(" ")
+    .contains("spare minutes of fuel, which go twice as fast in a storm")
   _ = player.wait(2s)
   second = player.press(each(" ", "\r"))
   expect not second.contains("…")
