@@ -29,6 +29,8 @@ fn Player.screen(edit self) -> Text { @frame().text() }
 
 fn Player.news(edit self) -> Text { @screen().lines()[21].trim() }
 
+fn Player.upper_key_line(edit self) -> Text { @screen().lines()[22].trim() }
+
 // Returns the text on the screen after these keys are typed.
 fn Player.press(edit self, keys: Str) -> Text {
   @session.send_keys(keys)
@@ -482,6 +484,36 @@ test "on day 7, an order that's refused says why, and changes nothing" {
   expect player.news() == refusal and player.app.day == before
   player.app.day.run_to_end()
   expect player.app.day.report().total_cost() == 293_380
+}
+
+const left_arrow = "\x1b[D"
+const off_radar = "A stack has to stay on the radar."
+
+test "on day 1, a refusal covers the upper key line for three seconds, and the news goes on" {
+  var player = Player.watching(1, 13 * 60 + 36), news = List<Text>()
+  keys = player.upper_key_line()
+  _ = player.press("f {left_arrow.repeat(5)} ")
+  for _ in 0..60 {
+    news.push_unique(player.news())
+    expect player.upper_key_line() == off_radar
+    _ = player.wait(50ms)
+  }
+
+  expect player.upper_key_line() == keys
+  expect news[1..3] == [
+    "13:38 NV215 diverts to Saltings: short of fuel.",
+    "13:42 NV186 diverts to Saltings: short of fuel.",
+  ]
+}
+
+test "a refusal that's repeated in the same words gets its own three seconds" {
+  var player = Player.watching(1, 13 * 60 + 36)
+  keys = player.upper_key_line()
+  _ = player.press(" {left_arrow.repeat(5)}")
+  _ = player.wait(2800ms)
+  _ = player.press(left_arrow)
+  expect player.wait(2s).contains(off_radar)
+  expect not player.wait(2s).contains(off_radar) and player.upper_key_line() == keys
 }
 
 test "an order that's taken clears an earlier refusal" {
