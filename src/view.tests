@@ -516,6 +516,52 @@ test "a refusal that's repeated in the same words gets its own three seconds" {
   expect not player.wait(2s).contains(off_radar) and player.upper_key_line() == keys
 }
 
+type Action = be_refused | move_stack | pause | switch_board | toggle_briefing | wait(u8)
+
+test "a refused key changes only the upper key line, and for just three seconds" (
+  actions: [Action; 24],
+) {
+  // Alder is at the radar's edge, and the twin presses only the keys that aren't refused.
+  var player = Player.watching(1, 13 * 60 + 36), twin = Player.watching(1, 13 * 60 + 36)
+  _ = player.press("f{left_arrow.repeat(5)}")
+  _ = twin.press("f{left_arrow.repeat(4)}")
+  var time_left = 3s
+  for action in actions {
+    keys: Str = match action {
+      :be_refused | :wait(_) => ""
+      :move_stack => "\x1b[C\x1b[D"
+      :pause => " "
+      :switch_board => "v"
+      :toggle_briefing => "?"
+    }
+
+    _ = player.press(if action is :be_refused { left_arrow } else { keys })
+    _ = twin.press(keys)
+    is_in_tower = twin.app.briefing_page is none and not twin.app.day.is_over()
+    if is_in_tower and action is :be_refused { time_left = 3s }
+    if is_in_tower and action is :move_stack { time_left = 0s }
+    if action is :wait(count) {
+      time = 500ms * (1 + count % 6)
+      player.session.advance(time)
+      twin.session.advance(time)
+      time_left -= time
+    }
+
+    var expected = twin.screen().lines().map(line => "{line}")
+    if is_in_tower and time_left > 0s { expected[22] = " {off_radar}" }
+    expect player.screen().lines().map(line => "{line}") == expected
+  }
+}
+
+test "a refusal's time runs on behind the briefing, or a window that's too small" {
+  var player = Player.new()
+  _ = player.press(left_arrow.repeat(5))
+  if each(false, true) { player.session.resize((79, 24)) } else { _ = player.press("?") }
+  _ = player.wait(2s)
+  player.session.resize((80, 24))
+  expect player.press("\x1b").contains(off_radar) and not player.wait(1s).contains(off_radar)
+}
+
 test "an order that's taken clears an earlier refusal" {
   var player = Player.picking(1, 13 * 60 + 13, "BR195")
   expect player.press("cs").contains("is already in")
