@@ -29,6 +29,7 @@
 10. A plane that's sent back is charged $5,000 exactly once, and never the $8,000 as well.
 11. A day in which no plane is sent back plays and costs as it would if there were no such order.
 12. A day in which `d` is never pressed plays and costs as it would if there were no such key.
+13. A refused key never hides any news.
 
 ## Other rules
 - Play starts at noon with the first flights under way, so the bill may not start at zero.
@@ -111,6 +112,9 @@
   cancellation $12,000.
 - The news shows the latest event for five minutes, but diversions outrank the rest of their minute.
   Several are counted, and the first six are named in the order of the evening's list.
+- A refusal takes the place of the upper key line, for three seconds from the latest refused key,
+  even if the briefing or a small window hides it meanwhile. It goes sooner if a stack is moved, a
+  plane is sent to one, or `x` or `h` asks its question.
 - Space or Enter turns the briefing's page, and leaves from the last. Escape or `?` leaves at once.
 - The clock stops during the briefing, until the question about a diversion is answered, and while
   the window is too small. Nothing is saved.

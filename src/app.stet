@@ -35,6 +35,8 @@ pub data App {
   pending_diversion: Diversion? = none,
   // Why the last key did nothing.
   refusal: Text = "",
+  // This tells one refusal from the next, even if their words are the same.
+  refusal_count: Size = 0,
   briefing_page: Page? = none,
   is_listing_flights: Bool = false,
 }
@@ -55,7 +57,7 @@ pub fn App.next_speed(edit self) { @speed = Speed.all[(Int(@speed) + 1) % Speed.
 
 pub fn App.move_stack(edit self, step: Point) {
   @refusal.clear()
-  @day.policy.nudge_stack(@selected_stack, step) catch obstacle { @refusal = obstacle.message }
+  @day.policy.nudge_stack(@selected_stack, step) catch obstacle { @refuse(obstacle.message) }
 }
 
 pub fn App.turn_runway(edit self) { @day.policy.direction = @day.policy.direction.opposite() }
@@ -133,5 +135,10 @@ pub fn App.confirm_diversion(edit self) {
 }
 
 fn App.refuse_order(edit self, id: FlightId, refusal: Refusal) {
-  @refusal = refusal.message(@day.flight(id).plan.callsign)
+  @refuse(refusal.message(@day.flight(id).plan.callsign))
+}
+
+fn App.refuse(edit self, take message: Text) {
+  @refusal = message
+  @refusal_count += 1
 }

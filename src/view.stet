@@ -5,6 +5,7 @@ import ./app { App, Board, Diversion }
 import ./boards
 import ./briefing { Page }
 import ./clock { time_text }
+import ./day { Day }
 import ./evening
 import ./look
 import ./map { Point }
@@ -48,7 +49,14 @@ pub fn show(edit app: App) {
     }
   })
 
+  expire_refusal(edit app)
   if ui.is_pressed(:char('q')) { ui.quit() }
+}
+
+// This runs on every screen, or the timer would start again after the briefing.
+fn expire_refusal(edit app: App) {
+  if app.refusal.is_empty() { return }
+  if ui.after("refusal {app.refusal_count}", refusal_time) { app.refusal.clear() }
 }
 
 fn briefing_page(edit app: App, page: Page) {
@@ -124,8 +132,8 @@ fn diversion_question(edit app: App, diversion: Diversion) {
 }
 
 fn controls(edit app: App) {
-  status_line(edit app)
-  key_lines(app.board)
+  news_line(app.day)
+  key_lines(app.board, app.refusal)
 
   policy_keys(edit app)
   departure_keys(edit app)
@@ -215,27 +223,30 @@ fn wind_text(knots: Int) -> Text {
   "Wind {if knots > 0 { "→" } else { "←" }} {knots.abs()} kt"
 }
 
-// Shows the most pressing of a refused key, fresh news and advice.
-fn status_line(edit app: App) {
-  if not app.refusal.is_empty() {
-    ui.label(" {app.refusal}", style: look.caution)
-    if ui.after(app.refusal, refusal_time) { app.refusal.clear() }
-  } else if app.day.events.last() is some(event) and app.day.now - event.time < news_minutes {
-    (text, style) = outlook.headline(app.day, event)
+// Shows fresh news, or else any advice.
+fn news_line(day: Day) {
+  if day.events.last() is some(event) and day.now - event.time < news_minutes {
+    (text, style) = outlook.headline(day, event)
     ui.label(" {text}", style: style)
   } else {
-    ui.label(" {outlook.advice(app.day) else ""}", style: look.caution)
+    ui.label(" {outlook.advice(day) else ""}", style: look.caution)
   }
 }
 
-fn key_lines(board: Board) {
+// A refusal takes the place of the upper line.
+fn key_lines(board: Board, refusal: Str) {
   (other_board, flight_keys): (Str, List<(Str, Str)>) = match board {
     :at_home => ("in the air", [("j k", "flight"), ("d", "delay it"), ("u", "undo")])
     :in_the_air =>
       ("at home", [("j k", "row"), ("s", "send"), ("u", "undo"), ("x", "divert"), ("h", "home")])
   }
 
-  key_line(airport_keys + [("v", other_board)])
+  if refusal.is_empty() {
+    key_line(airport_keys + [("v", other_board)])
+  } else {
+    ui.label(" {refusal}", style: look.caution)
+  }
+
   key_line(flight_keys + game_keys)
 }
 

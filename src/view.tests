@@ -1,6 +1,5 @@
 import math { tau }
 import ./clock { Minute }
-import ./day { Day }
 import ./flight { Phase, Plan }
 import ./forecast
 import ./samples { flight_named, id_named, sample_plan, storm_over }
@@ -479,9 +478,9 @@ test "on day 7, an order that's refused says why, and changes nothing" {
     (33, "WE512", "hy", "WE512 is cleared to land."),
   )
   var player = Player.picking(7, 16 * 60 + minute, callsign)
-  before = copy player.app.day
+  (before, news) = (copy player.app.day, player.news())
   _ = player.press(keys)
-  expect player.news() == refusal and player.app.day == before
+  expect player.upper_key_line() == refusal and player.news() == news and player.app.day == before
   player.app.day.run_to_end()
   expect player.app.day.report().total_cost() == 293_380
 }
@@ -507,13 +506,14 @@ test "on day 1, a refusal covers the upper key line for three seconds, and the n
 }
 
 test "a refusal that's repeated in the same words gets its own three seconds" {
-  var player = Player.watching(1, 13 * 60 + 36)
+  (key, refusal) = each((left_arrow, off_radar), ("h", "NV186 hasn't the fuel"))
+  var player = Player.picking(1, 13 * 60 + 36, "NV186")
   keys = player.upper_key_line()
-  _ = player.press(" {left_arrow.repeat(5)}")
+  _ = player.press(key.repeat(5))
   _ = player.wait(2800ms)
-  _ = player.press(left_arrow)
-  expect player.wait(2s).contains(off_radar)
-  expect not player.wait(2s).contains(off_radar) and player.upper_key_line() == keys
+  _ = player.press(key)
+  expect player.wait(2s).contains(refusal)
+  expect not player.wait(2s).contains(refusal) and player.upper_key_line() == keys
 }
 
 type Action = be_refused | move_stack | pause | switch_board | toggle_briefing | wait(u8)
@@ -745,7 +745,7 @@ test "a plane that can't get home with its reserve isn't asked about, but can be
   var player = Player.picking(number, time, callsign)
   before = copy player.app.day
   _ = player.press(each("h", "hy"))
-  expect player.news() == "{callsign} hasn't the fuel to go back to Halcyon."
+  expect player.upper_key_line() == "{callsign} hasn't the fuel to go back to Halcyon."
   expect player.app.day == before
   _ = player.press("xy")
   expect flight_named(player.app.day, callsign).phase == :diverting(:on_order(:alternate))
