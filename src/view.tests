@@ -311,6 +311,18 @@ test "a plane that takes off doesn't take the pick from the one that has it" {
   expect player.rows().size == 2 and player.picked_row().starts_with("KS200")
 }
 
+test "on day 1, NV186's pick passes to WE223 whether or not IN THE AIR is showing" {
+  var player = Player.new()
+  _ = player.press("d".repeat(10))
+  expect player.leaving("TQ173") == "13:46"
+  _ = player.press("v")
+  switch = each("", "v")
+  player.press_on("NV186", switch)
+  while player.app.day.now < 13 * 60 + 48 { player.app.advance() }
+  _ = player.press(switch)
+  expect player.picked_row().starts_with("WE223")
+}
+
 test "d and u leave the flights at home alone while the planes in the air are showing" {
   var player = Player.new()
   _ = player.press("d")
