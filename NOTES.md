@@ -69,8 +69,9 @@
   spare fuel would last. From the next minute on, one costs two if the forecast has a storm then on
   the square that the plane is in now.
 - Each day starts on AT HOME, and each board keeps its own pick. The pick stays on a flight until
-  that leaves the board, and then passes to the next, or else to the last. The flow and the ground
-  stop can be set from either board, so IN THE AIR shows whichever is keeping flights at home.
+  that leaves the board, and then passes to the next, or else to the last, whether or not that board
+  is showing. The flow and the ground stop can be set from either board, so IN THE AIR shows
+  whichever is keeping flights at home.
 - A stack stays on the radar, three squares from the others and two from the final approaches. It
   jumps over what's in its way, and its planes fly after it, still holding. At the radar's edge,
   part of its circuit may be out of sight.

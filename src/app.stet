@@ -65,32 +65,38 @@ pub fn App.turn_runway(edit self) { @day.policy.direction = @day.policy.directio
 pub fn App.is_clock_running(self) -> Bool { not @is_paused and @pending_diversion is none }
 
 pub fn App.advance(edit self) {
-  @keep_selection()
+  @keep_picks()
   @day.advance()
 }
 
 pub fn App.switch_board(edit self) {
-  @keep_selection()
   @board = if @board is :at_home { :in_the_air } else { :at_home }
 }
 
-pub fn App.flights_on_board(self) -> List<FlightId> {
-  @day.traffic.ids_where(flight => match @board {
+fn App.flights_on(self, board: Board) -> List<FlightId> {
+  @day.traffic.ids_where(flight => match board {
     :at_home => flight.phase is :at_home
     :in_the_air => flight.phase.is_arriving()
   })
 }
 
-// When the picked flight has left the board, the selection passes to the next in the timetable, or
-// else to the last.
-pub fn App.selected_flight(self) -> FlightId? {
-  listed = @flights_on_board()
-  listed.first_where(id => id >= @picks[Int(@board)]) else listed.last()
+pub fn App.flights_on_board(self) -> List<FlightId> { @flights_on(@board) }
+
+// When the picked flight has left the board, the pick passes to the next in the timetable, or else
+// to the last.
+fn App.picked_on(self, board: Board) -> FlightId? {
+  listed = @flights_on(board)
+  listed.first_where(id => id >= @picks[Int(board)]) else listed.last()
 }
 
-// Stops a plane that takes off later from taking the selection away from the one that has it.
-fn App.keep_selection(edit self) {
-  if @selected_flight() is some(id) { @picks[Int(@board)] = id }
+pub fn App.selected_flight(self) -> FlightId? { @picked_on(@board) }
+
+// Stops a plane that takes off later from taking a pick away from the one that has it. This comes
+// before anything that puts a flight on a board or takes one off.
+fn App.keep_picks(edit self) {
+  for board in Board.all {
+    if @picked_on(board) is some(id) { @picks[Int(board)] = id }
+  }
 }
 
 // Moves the selection up or down the board, and stops at either end.
@@ -131,6 +137,7 @@ pub fn App.ask_to_divert(edit self, refuge: Refuge) {
 
 pub fn App.confirm_diversion(edit self) {
   Diversion { plane, refuge } = @pending_diversion.take() else return
+  @keep_picks()
   @day.divert(plane, refuge) catch refusal { @refuse_order(plane, refusal) }
 }
 
