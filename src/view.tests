@@ -997,6 +997,17 @@ test "each line of the evening report shows its own count and cost" {
   )
 }
 
+test "on day 7, the evening's chart marks 20:00 only where it fits" {
+  (size, marks) = each(
+    ((80, 24), "╵12:00 ╵14:00 ╵16:00 ╵18:00"),
+    ((100, 30), "╵12:00 ╵14:00 ╵16:00 ╵18:00 ╵20:00"),
+  )
+  var player = Player.watching(7, 12 * 60)
+  _ = player.press("g")
+  player.session.resize(size)
+  expect line_from(player.evening(), "╵").words().list().join(" ") == marks
+}
+
 test "the evening's list has every flight once" {
   var player = Player.new()
   player.app.day.policy.flow = :six_an_hour
