@@ -48,3 +48,25 @@ test "a bar's height is the share of the 18 levels that's taken" {
       .join("")
     == bar
 }
+
+test "at any width, each even hour has a whole mark if that fits, and otherwise none" {
+  (columns, minutes) = (each(80..=140), 8 * 60 + each(1, 20, 35, 50, 121))
+
+  // Planes hold only on those hours, so the bars show where the marks belong.
+  history = List.filled_by(minutes, minute => Sample {
+    time: noon + minute,
+    runway: :quiet,
+    holding: if minute % 120 == 0 { 1 } else { 0 },
+  })
+
+  var frame = Frame.new((columns, 5)), expected = "", hour = 12
+  draw_chart(edit frame, history)
+  lines = frame.text().lines().map(line => "{line}")
+  for column, bar in lines[0].char_list() {
+    if column < label_width or bar == ' ' { continue }
+    if column + 6 <= columns { expected = expected.pad_end(column) + "╵{hour}:00" }
+    hour += 2
+  }
+
+  expect lines[2] == expected
+}
