@@ -116,6 +116,7 @@
 - A refusal takes the place of the upper key line, for three seconds from the latest refused key,
   even if the briefing or a small window hides it meanwhile. It goes sooner if a stack is moved, a
   plane is sent to one, or `x` or `h` asks its question.
+- The evening's chart marks each even hour, and leaves out a mark whose time doesn't fit whole.
 - Space or Enter turns the briefing's page, and leaves from the last. Escape or `?` leaves at once.
 - The clock stops during the briefing, until the question about a diversion is answered, and while
   the window is too small. Nothing is saved.

@@ -133,7 +133,10 @@ fn draw_chart(edit frame: Frame, history: [Sample]) {
     (mark, style) = commonest else panic("a column has a minute or more")
     frame.put(column, height, mark, style)
     if samples.first_where(sample => sample.time % 120 == 0) is some(sample) {
-      frame.put(column, height + 1, "╵{time_text(sample.time)}", look.faint)
+      label = "╵{time_text(sample.time)}"
+      if column + label.char_count() <= frame.columns {
+        frame.put(column, height + 1, label, look.faint)
+      }
     }
   }
 }
