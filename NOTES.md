@@ -1,11 +1,7 @@
 # Notes
 
 ## Open questions
-- Is it right to refuse `h` for a plane that can't get home with its reserve? The ticket refuses
-  only a cleared plane, but rule 2 outranks it. On day 1 at 13:41, NV186 would reach Halcyon with 9
-  minutes of fuel, and on day 6 at 18:10, TQ703 would have none. So the game says "NV186 hasn't the
-  fuel to go back to Halcyon.", and `x` still works. A plane that is sent back needn't have the fuel
-  to go on from home to its old alternate.
+None.
 
 ## Rules that must always hold
 1. No two planes are assigned the same level of one stack.
@@ -63,7 +59,8 @@
 - A plane that's sent back is a diversion on the player's order everywhere, except that it flies to
   its home, costs less, and "turns back" in the news and the list. It doesn't set out again.
 - Sending a plane back is refused, before the question, for the first of these that applies: it's
-  cleared, or flying straight home, which takes at least a minute, would use any of its reserve.
+  cleared, or flying straight home, which takes at least a minute, would use any of its reserve. It
+  needn't be able to reach its old alternate.
 - IN THE AIR lists the inbound, holding and cleared planes in the order of the evening's list. A "!"
   marks a holding plane if the forecast has both ends closed now, and in each whole minute that its
   spare fuel would last. From the next minute on, one costs two if the forecast has a storm then on

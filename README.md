@@ -60,7 +60,16 @@ briefing that explains the screen, the orders and the prices.
 
 A trip takes half an hour or more, so go by the forecast and not the radar: stop flights before the
 storm comes, and let them go while it's still overhead. In the air, a `!` marks a holding plane whose
-spare minutes are forecast to run out before either end of the runway opens.
+spare minutes of fuel are forecast to run out before either end of the runway opens. They go twice as
+fast in a storm, and the `!` allows for the storms that are forecast where the plane is now.
+
+`d` keeps a flight at home until 10 minutes after the leaving time on the board. It keeps its place,
+so under a flow it takes the first turn from then on that no earlier flight is ready for.
+
+The controller has two limits, which your orders can make up for:
+- A plane with no order chooses its stack without regard to fuel. It may divert on the way, though
+  it could have gone by another.
+- A plane that can't last until its turn keeps its place. It may hold up one that could have landed.
 
 ## What's proved
 The numbers are those of the rules in NOTES.md. The proofs hold for any timetable, weather and play,
@@ -92,6 +101,11 @@ is its *slot*. It flies to a *gate*, four squares from the runway, and then down
 6. **Delays.** A delay changes only the chosen flight, and only if it's at home. No flight leaves
    before its time in the timetable, before its delay is over or in a ground stop. With no limit on
    the flow, nothing else keeps it. It's canceled exactly if it's still at home at 20:00.
+   - A delay lasts until 10 minutes after the flight's forecast leaving time, and so puts that time
+     back by 10 minutes or more. If the time was already past the curfew, nothing changes. That the
+     board shows this time, and that it comes true, are only tested.
+   - Once a flight's time has come and its delay is over, none that's later in the timetable leaves
+     before it.
 7. **Mistakes.** The total cost is the fuel burned in waiting, the idle runway and the lost flights,
    at the prices in NOTES.md.
    - A plane waits when it's in a stack, between stacks, or inbound after its trip should have
@@ -132,16 +146,19 @@ what its phase doesn't allow, such as to take off twice.
   and that a plane still has its place in the queue when it joins a stack again.
 - That each key gives the right order to the plane that's highlighted, and which reason is given
   when an order is refused or lapses.
-- That a day with no plane sent back plays and costs as it did before you could send one (rule 11).
+- That a day with no plane sent back plays and costs as it did before you could send one (rule 11),
+  and that one with no delay keeps its cost under any flow or ground stop (rule 12).
+- That a refused key hides no news (rule 13), and that a pick moves in the same way whether or not
+  its board is showing.
 - The controller's order between stacks, that no plane delays one that's ahead of it in the queue,
   and that it clears each plane as soon as it can. One that cleared nobody would pass the proofs.
 - That the report is given the whole day, and that the screen shows its numbers.
-- The limits on the flow, the timetable, the forecast, the news, the advice, the keys and the rest
-  of the screen.
+- The limits on the flow, the timetable, the forecast, the `!`, the news, the advice, the keys and
+  the rest of the screen.
 
 The tests play whole days at random and check the rules each minute, and they compare the controller
-with a slow, plain one. They also play simple strategies, to check that holding too many and holding
-too few both lose to good timing.
+and the departures with slow, plain versions. They also play simple strategies, to check that holding
+too many and holding too few both lose to good timing.
 
 ## The code
 src/day.stet runs a minute of the game, and is the place to start. src/minute.stet spells out what
