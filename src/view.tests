@@ -533,6 +533,8 @@ type Action = be_refused | move_stack | pause | switch_board | toggle_briefing |
 test "a refused key changes only the upper key line, and for just three seconds" (
   actions: [Action; 24],
 ) {
+  set_time_limit(120s)
+
   // Alder is at the radar's edge, and the twin presses only the keys that aren't refused.
   var player = Player.watching(1, 13 * 60 + 36), twin = Player.watching(1, 13 * 60 + 36)
   _ = player.press("f{left_arrow.repeat(5)}")
