@@ -146,9 +146,9 @@ what its phase doesn't allow, such as to take off twice.
   and that a plane still has its place in the queue when it joins a stack again.
 - That each key gives the right order to the plane that's highlighted, and which reason is given
   when an order is refused or lapses.
-- That a day with no plane sent back plays and costs as it did before you could send one (rule 11),
-  and that one with no delay keeps its cost under any flow or ground stop (rule 12).
-- That a refused key hides no news (rule 13), and that a pick moves in the same way whether or not
+- That a day with no plane sent back plays and costs as it did before you could send one,
+  and that one with no delay keeps its cost under any flow or ground stop.
+- That a refused key hides no news (rule 11), and that a pick moves in the same way whether or not
   its board is showing.
 - The controller's order between stacks, that no plane delays one that's ahead of it in the queue,
   and that it clears each plane as soon as it can. One that cleared nobody would pass the proofs.
