@@ -41,8 +41,9 @@ pub data App {
   is_listing_flights: Bool = false,
 }
 
-pub fn App.new(day_number: u32) -> App {
-  day = Day.generate(day_number)
+pub fn App.new(day_number: u32) -> App { App.for_day(day_number, Day.generate(day_number)) }
+
+pub fn App.for_day(day_number: u32, take day: Day) -> App {
   var unattended = copy day
   unattended.run_to_end()
   App { day_number, day, left_alone: unattended.report() }

@@ -2,52 +2,13 @@ import math { tau }
 import ./clock { Minute }
 import ./flight { Phase, Plan }
 import ./forecast
+import ./player { Player, end_key, enter, escape, left, line_from, right, shows_cost, up }
 import ./samples { flight_named, id_named, sample_plan, storm_over }
 import ./stacks { Hold }
 import ./weather { Weather, Wind }
 
-// A Session runs the view with no terminal.
-
-type Player { app: App, session: ui.Session }
-
-fn Player.new() -> Player { Player.watching(1, 12 * 60) }
-
-// Returns a player who has left this day alone until `time`.
-fn Player.watching(number: u32, time: Minute) -> Player {
-  var player = Player { app: App.new(number), session: ui.Session.new((80, 24)) }
-  player.app.day.run_until(time)
-  player
-}
-
-fn Player.frame(edit self) -> tui.Frame {
-  edit app = @app
-  @session.render((edit provider) => with ui.View = edit provider { show(edit app) })
-}
-
-fn Player.screen(edit self) -> Text { @frame().text() }
-
-fn Player.news(edit self) -> Text { @screen().lines()[21].trim() }
-
-fn Player.upper_key_line(edit self) -> Text { @screen().lines()[22].trim() }
-
-// Returns the text on the screen after these keys are typed.
-fn Player.press(edit self, keys: Str) -> Text {
-  @session.send_keys(keys)
-  @screen()
-}
-
-// Returns the text on the screen after this much real time.
-fn Player.wait(edit self, time: Duration) -> Text {
-  for _ in 0..time.ms() / 50 {
-    @session.advance(50ms)
-    _ = @screen()
-  }
-
-  @screen()
-}
-
 test "the clock runs until it's paused" {
-  var player = Player.new()
+  var player = Player.on_day(1)
   expect player.screen().contains("12:00")
   expect player.wait(2s).contains("12:04")
   _ = player.press(" ")
@@ -55,7 +16,7 @@ test "the clock runs until it's paused" {
 }
 
 test "f changes the speed" {
-  var player = Player.new()
+  var player = Player.on_day(1)
   _ = player.press("f")
   expect player.wait(3s).contains("12:20 >>> ")
   _ = player.press("f")
@@ -64,44 +25,37 @@ test "f changes the speed" {
 
 test "r turns the runway around" {
   // This day has no plane on the final to hide its chevrons.
-  var player = Player.new()
-  player.app.day = Day.new([sample_plan()], Weather {})
+  var player = Player.new(Day.new([sample_plan()], Weather {}))
   expect player.screen().contains("Runway 09") and player.screen().contains(">>═══")
   expect player.press("r").contains("Runway 27") and player.screen().contains("═══<<")
 }
 
 test "the arrows move the chosen stack, and the screen says when they can't" {
-  var player = Player.new()
-  expect player.press("b\x1b[A\x1b[C\x1b[C").contains("┃ B ┃")
+  var player = Player.on_day(1)
+  expect player.press("b{up}{right}{right}").contains("┃ B ┃")
   expect player.app.day.policy.fix(:birch) == Point { x: 9, y: 2 }
-  expect player.press("\x1b[C".repeat(3)).contains("has to stay on the radar")
+  expect player.press(right.repeat(3)).contains("has to stay on the radar")
   expect not player.wait(4s).contains("has to stay on the radar")
 }
 
 test "the radar shows a storm that closes the runway" {
-  var player = Player.new()
-  while player.app.day.sky().is_flyable() { player.app.day.advance() }
+  var player = Player.on_day(1)
+  while player.app.day.sky().is_flyable() { player.advance() }
   expect player.screen().contains("CLOSED") and player.screen().contains("▓▓")
 }
 
 test "the game waits while the window is too small" {
-  var player = Player.new()
+  var player = Player.on_day(1)
   player.session.resize(each((79, 24), (80, 23), (1, 1), (0, 0)))
   _ = player.wait(2s)
   player.session.resize((200, 60))
   expect player.screen().contains("12:00")
 }
 
-// Returns the screen's line that has this text, from that text on.
-fn line_from(screen: Str, text: Str) -> Text {
-  (_, some(rest)) = screen.cut_text(text) else panic("the screen doesn't show {text}")
-  text + rest.cut('\n').0
-}
-
 test "the stack board shows each holding plane at its level, with its spare fuel" {
-  var player = Player.new()
+  var player = Player.on_day(1)
   while player.app.day.traffic.flights.count(flight => flight.phase is :holding(_)) < 7 {
-    player.app.day.advance()
+    player.advance()
   }
 
   lines = player.screen().lines().map(line => line.char_list())
@@ -114,14 +68,14 @@ test "the stack board shows each holding plane at its level, with its spare fuel
 }
 
 test "on day 1, the board counts BR195 down to the last minute that it could land" {
-  var player = Player.watching(1, 13 * 60 + 13)
+  var player = Player.on_day(1, 13 * 60 + 13)
   expect player.screen().contains("BR195 M 10")
-  player.app.day.run_until(13 * 60 + 23)
+  player.run_until(13 * 60 + 23)
   expect player.screen().contains("BR195 M  0")
-  player.app.day.advance()
+  player.advance()
   expect flight_named(player.app.day, "BR195").phase == :diverting(:short_of_fuel)
 
-  while flight_named(player.app.day, "BR195").phase.is_airborne() { player.app.day.advance() }
+  while flight_named(player.app.day, "BR195").phase.is_airborne() { player.advance() }
   flight = flight_named(player.app.day, "BR195")
   expect time_text(player.app.day.now) == "13:43"
   expect flight.plan.alternate == :westmoor and flight.fuel == 41
@@ -130,9 +84,8 @@ test "on day 1, the board counts BR195 down to the last minute that it could lan
 test "a plane's color on the board and the radar goes by the minutes until it can't land" {
   // Its last minute in the stack is 707.
   (spare, style) = each((20, look.plain), (19, look.caution), (10, look.caution), (9, look.danger))
-  var player = Player.new()
-  player.app.day = Day.new([sample_plan()], storm_over(0, 0, 0, 1440))
-  player.app.day.run_until(707 - spare)
+  var player = Player.new(Day.new([sample_plan()], storm_over(0, 0, 0, 1440)))
+  player.run_until(707 - spare)
   runs = player.frame().runs().flat_map(row => row)
   for mark in ["KS100 M", "●"] {
     expect runs.filter(run => run.text.contains(mark)).map(run => run.style) == [style]
@@ -140,7 +93,7 @@ test "a plane's color on the board and the radar goes by the minutes until it ca
 }
 
 test "d delays the selected flight, and u takes that back" {
-  var player = Player.new()
+  var player = Player.on_day(1)
   second = player.app.day.departure_queue()[1]
   plan = copy player.app.day.flight(second).plan
   expect line_from(player.press("jjkdd"), plan.callsign)
@@ -150,14 +103,14 @@ test "d delays the selected flight, and u takes that back" {
 }
 
 test "the departures scroll as far as the last, which can be delayed past the curfew" {
-  var player = Player.new()
+  var player = Player.on_day(1)
   last = copy player.app.day.flight(79).plan.callsign
   expect player.press("j".repeat(100)).contains(last)
   expect line_from(player.press("d".repeat(20)), last).contains("past curfew")
 }
 
 test "g stops departures, and - and + set their flow" {
-  var player = Player.new()
+  var player = Player.on_day(1)
   at_home = player.app.day.report().at_home
   expect player.press("g---+").contains("flow 15 an hour STOPPED")
   _ = player.wait(10s)
@@ -168,33 +121,13 @@ test "g stops departures, and - and + set their flow" {
 }
 
 test "the flight keys do nothing once every flight has left" {
-  var player = Player.new()
-  player.app.day.run_until(18 * 60 + 30)
+  var player = Player.on_day(1)
+  player.run_until(18 * 60 + 30)
   expect player.press("jkdu").contains("No flights are left.")
 }
 
-// Returns the rows of the lower board, with single spaces.
-fn Player.rows(edit self) -> List<Text> {
-  rows = @screen().lines()[11..17].map(line => {
-    var row = ""
-    for char in line.pad_end(80).char_list()[48..] { row.push_char(char) }
-    row.words().list().join(" ")
-  })
-
-  rows.filter(row => not row.is_empty())
-}
-
-// Returns the one that's highlighted. The radar highlights only single cells.
-fn Player.picked_row(edit self) -> Text {
-  row = @frame()
-    .runs()[11..17]
-    .find_where(runs => runs.any(run => run.style.reverse and run.text.contains(" ")))
-
-  @rows()[row else panic("no row is highlighted")]
-}
-
 test "on day 1, v lists the 13 planes in the air, and j and k scroll through them" {
-  var player = Player.watching(1, 13 * 60 + 13)
+  var player = Player.on_day(1, 13 * 60 + 13)
   screen = player.press("v")
   expect screen.contains("IN THE AIR") and not screen.contains("AT HOME")
   first_six: List<Text> = [
@@ -216,7 +149,7 @@ test "on day 1, v lists the 13 planes in the air, and j and k scroll through the
 }
 
 test "on day 7, a cleared plane's row says when it lands" {
-  var player = Player.watching(7, 16 * 60 + 33)
+  var player = Player.on_day(7, 16 * 60 + 33)
   _ = player.press("v")
   expect player.rows()[0] == "WE512 M lands 16:38"
 }
@@ -229,16 +162,16 @@ test "a ! marks a holding plane only if no end opens from now to its last spare 
     ([(0, 601, 705), (0, 705, 801)], "KS100 M Alder 1 3"),
     ([(-4, 600, 800), (0, 704, 800)], "KS100 M Alder 1 3"),
   )
-  var player = Player.new()
   storms = closures.flat_map(((x, start, end)) => storm_over(x, 0, start, end).storms)
-  player.app.day = Day.new([sample_plan()], Weather { storms })
-  player.app.day.run_until(704)
+  var player = Player.new(Day.new([sample_plan()], Weather { storms }))
+  player.run_until(704)
   _ = player.press("v")
   expect player.rows() == [row]
 }
 
 test "on day 3, a ! marks the planes that a storm will drain before either end opens" {
-  var player = Player.picking(3, 15 * 60 + 46, "WE492")
+  var player = Player.on_day(3, 15 * 60 + 46)
+  player.pause_and_pick("WE492")
   for row in [
     "WE492 H Cedar 1 35!",
     "TQ508 M Cedar 2 43!",
@@ -260,15 +193,13 @@ test "if the forecast is right, a ! marks exactly a plane that diverts before ei
 
   // At this phase, the forecast has no error.
   wind = Wind { phase: -F64(now) / 200.0 * tau }
-  var player = Player.new()
-  _ = player.press("v")
   for opens in 688..=710 {
-    edit day = player.app.day
     closure = storm_over(0, 0, opens - 100, opens).storms
-    day = Day.new([sample_plan()], Weather { storms: storms + closure, wind })
-    day.run_until(now)
+    var player = Player.new(Day.new([sample_plan()], Weather { storms: storms + closure, wind }))
+    _ = player.press("v")
+    player.run_until(now)
 
-    var future = copy day
+    var future = copy player.app.day
     while future.flight(0).phase is :holding(_) and not future.sky().is_flyable() {
       future.advance()
     }
@@ -278,33 +209,32 @@ test "if the forecast is right, a ! marks exactly a plane that diverts before ei
 }
 
 test "an inbound plane has no !, and one that's diverting isn't listed" {
-  var player = Player.new()
-  player.app.day = Day.new([sample_plan()], storm_over(0, 0, 0, 1440))
-  player.app.day.run_until(670)
+  var player = Player.new(Day.new([sample_plan()], storm_over(0, 0, 0, 1440)))
+  player.run_until(670)
   _ = player.press("v")
   expect player.rows() == ["KS100 M to Alder 30"]
-  player.app.day.run_until(708)
+  player.run_until(708)
   expect player.screen().contains("No planes are on their way.")
 }
 
 test "each board keeps its own pick" {
-  var player = Player.watching(1, 13 * 60 + 13)
+  var player = Player.on_day(1, 13 * 60 + 13)
   _ = player.press("jvjjjv")
   expect player.picked_row() == player.rows()[1]
   _ = player.press("v")
   expect player.picked_row() == "BR195 M Cedar 1 10!"
 
   // BR195 diverts, and the pick passes to the next.
-  player.app.day.run_until(13 * 60 + 24)
+  player.run_until(13 * 60 + 24)
   expect player.picked_row().starts_with("NV215")
 }
 
 test "a plane that takes off doesn't take the pick from the one that has it" {
   (before, after) = each(("v", ""), ("vv", "v"))
-  var player = Player.new()
-  player.app.day = Day.new([sample_plan(), Plan { ..sample_plan(), callsign: "KS200" }], Weather {})
-  player.app.day.delay(0)
-  player.app.day.run_until(669)
+  var player =
+    Player.new(Day.new([sample_plan(), Plan { ..sample_plan(), callsign: "KS200" }], Weather {}))
+  _ = player.press("d")
+  player.run_until(669)
   _ = player.press(before)
   _ = player.wait(1s)
   _ = player.press(after)
@@ -312,19 +242,19 @@ test "a plane that takes off doesn't take the pick from the one that has it" {
 }
 
 test "on day 1, NV186's pick passes to WE223 whether or not IN THE AIR is showing" {
-  var player = Player.new()
+  var player = Player.on_day(1)
   _ = player.press("d".repeat(10))
   expect player.leaving("TQ173") == "13:46"
   _ = player.press("v")
   switch = each("", "v")
   player.press_on("NV186", switch)
-  while player.app.day.now < 13 * 60 + 48 { player.app.advance() }
+  while player.app.day.now < 13 * 60 + 48 { player.advance() }
   _ = player.press(switch)
   expect player.picked_row().starts_with("WE223")
 }
 
 test "d and u leave the flights at home alone while the planes in the air are showing" {
-  var player = Player.new()
+  var player = Player.on_day(1)
   _ = player.press("d")
   before = copy player.app.day.traffic
   _ = player.press(each("vd", "vu"))
@@ -332,13 +262,13 @@ test "d and u leave the flights at home alone while the planes in the air are sh
 }
 
 test "the flow and a ground stop can be set and seen with the planes in the air" {
-  var player = Player.new()
+  var player = Player.on_day(1)
   expect player.press("v-").contains("IN THE AIR flow 20 an hour")
   expect player.press("g").contains("IN THE AIR departures STOPPED")
 }
 
 test "the key lines follow the board" {
-  var player = Player.new()
+  var player = Player.on_day(1)
   expect player.screen().lines()[22..].map(line => line.trim()) == [
     "a b c stack  ←↑↓→ move it  r runway  g ground stop  - + flow  v in the air",
     "j k flight  d delay it  u undo  space pause  f speed  ? help  q quit",
@@ -350,72 +280,16 @@ test "the key lines follow the board" {
 }
 
 test "each day starts with the flights at home" {
-  var player = Player.new()
+  var player = Player.on_day(1)
   _ = player.press("v")
-  player.app.day.run_to_end()
-  _ = player.screen()
+  _ = player.evening()
   expect player.press(each("p", "n")).contains("AT HOME")
 }
 
-// Returns a player who has left this day alone until `time`, paused it and picked a plane.
-fn Player.picking(number: u32, time: Minute, callsign: Str) -> Player {
-  var player = Player.watching(number, time)
-  _ = player.press(" v")
-  player.pick(callsign)
-  player
-}
-
-fn Player.pick(edit self, callsign: Str) {
-  planes = @app.flights_on_board()
-  row = planes.find(id_named(@app.day, callsign)) else panic("{callsign} isn't on the board")
-  _ = @press("k".repeat(planes.size) + "j".repeat(row))
-  expect @picked_row().starts_with(callsign)
-}
-
-// Runs the day until a flight's phase passes a test, and returns the time.
-fn Player.time_when(edit self, callsign: Str, passes: fn(Phase) -> Bool) -> Text {
-  while not passes(flight_named(@app.day, callsign).phase) {
-    expect not @app.day.is_over()
-    @app.advance()
-  }
-
-  time_text(@app.day.now)
-}
-
-// Leaves the rest of the day alone, and returns the text of the report.
-fn Player.evening(edit self) -> Text {
-  @app.day.run_to_end()
-  @screen()
-}
-
-// Returns a player who pressed these keys at noon on day 1, and has paused it at `time`.
-fn Player.after_pressing(keys: Str, time: Minute) -> Player {
-  var player = Player.new()
-  _ = player.press("{keys} ")
-  player.app.day.run_until(time)
-  player
-}
-
-fn Player.press_on(edit self, callsign: Str, keys: Str) {
-  @pick(callsign)
-  _ = @press(keys)
-}
-
-// Returns the leaving times that AT HOME shows for these flights, which it scrolls to in turn.
-fn Player.leaving(edit self, callsigns: Str) -> Text {
-  var times = List<Text>()
-  for callsign in callsigns.words() {
-    @pick(callsign)
-    row = @picked_row()
-    cells = row.words().list()
-    times.push(if row.ends_with("past curfew") { "past curfew" } else { cells[cells.size - 2] })
-  }
-
-  times.join(" ")
-}
-
 test "on day 1 at 6 an hour, each d moves NV401 back one turn, and u undoes them" {
-  var player = Player.after_pressing("----", 16 * 60)
+  var player = Player.on_day(1)
+  _ = player.press("---- ")
+  player.run_until(16 * 60)
   expect player.leaving("NV401 BR419 BR411") == "16:09 16:19 16:29"
   player.press_on("NV401", "d")
   expect player.leaving("NV401 BR419 BR411") == "16:19 16:09 16:29"
@@ -431,7 +305,9 @@ test "on day 1 at 6 an hour, each d moves NV401 back one turn, and u undoes them
 }
 
 test "on day 1, WE427's delay outlasts the flow, and d does nothing past the curfew" {
-  var player = Player.after_pressing("----", 16 * 60)
+  var player = Player.on_day(1)
+  _ = player.press("---- ")
+  player.run_until(16 * 60)
   expect player.leaving("WE427 WE444 TQ612") == "16:39 16:49 past curfew"
   player.press_on("WE427", "d")
   expect player.leaving("WE427 WE444 TQ612") == "16:49 16:39 past curfew"
@@ -446,21 +322,26 @@ test "on day 1, WE427's delay outlasts the flow, and d does nothing past the cur
 }
 
 test "on day 1 at 10 an hour, KS520 takes the first turn after its delay" {
-  var player = Player.after_pressing("---", 16 * 60)
+  var player = Player.on_day(1)
+  _ = player.press("--- ")
+  player.run_until(16 * 60)
   expect player.leaving("KS520 TQ524 WE534 WE579") == "16:02 16:08 16:14 16:20"
   player.press_on("KS520", "d")
   expect player.leaving("KS520 TQ524 WE534 WE579") == "16:14 16:02 16:08 16:20"
 }
 
 test "on day 1 in a ground stop, d adds 10 minutes to the time that TQ173 shows" {
-  var player = Player.after_pressing("g", 13 * 60)
+  var player = Player.on_day(1)
+  _ = player.press("g ")
+  player.run_until(13 * 60)
   expect player.leaving("TQ173 WE223") == "13:01 13:01"
   player.press_on("TQ173", "d")
   expect player.leaving("TQ173 WE223") == "13:11 13:01"
 }
 
 test "on day 1, s sends WE734 from Birch to Alder, and it lands" {
-  var player = Player.picking(1, 18 * 60 + 8, "WE734")
+  var player = Player.on_day(1, 18 * 60 + 8)
+  player.pause_and_pick("WE734")
   expect player.picked_row().contains("Birch 1") and player.screen().lines()[7].contains("WE734 M")
   expect not player.press("as").lines()[7].contains("WE734 M")
   expect player.app.day.traffic.occupant(Hold { stack: :birch, level: 1 }) is none
@@ -472,7 +353,7 @@ test "on day 1, s sends WE734 from Birch to Alder, and it lands" {
   expect player.time_when("WE734", phase => phase is :landed(_)) == "18:32"
   expect flight_named(player.app.day, "WE734").minutes_held == 43
 
-  player.app.day.run_to_end()
+  _ = player.evening()
   report = player.app.day.report()
   expect (report.landed, report.diverted) == (55, 25)
   expect (report.fuel_kg, report.minutes_held, report.total_cost()) == (77_290, 1595, 315_290)
@@ -489,21 +370,21 @@ test "on day 7, an order that's refused says why, and changes nothing" {
     (33, "WE512", "h", "WE512 is cleared to land."),
     (33, "WE512", "hy", "WE512 is cleared to land."),
   )
-  var player = Player.picking(7, 16 * 60 + minute, callsign)
+  var player = Player.on_day(7, 16 * 60 + minute)
+  player.pause_and_pick(callsign)
   (before, news) = (copy player.app.day, player.news())
   _ = player.press(keys)
   expect player.upper_key_line() == refusal and player.news() == news and player.app.day == before
-  player.app.day.run_to_end()
+  _ = player.evening()
   expect player.app.day.report().total_cost() == 293_380
 }
 
-const left_arrow = "\x1b[D"
 const off_radar = "A stack has to stay on the radar."
 
 test "on day 1, a refusal covers the upper key line for three seconds, and the news goes on" {
-  var player = Player.watching(1, 13 * 60 + 36), news = List<Text>()
+  var player = Player.on_day(1, 13 * 60 + 36), news = List<Text>()
   keys = player.upper_key_line()
-  _ = player.press("f {left_arrow.repeat(5)} ")
+  _ = player.press("f {left.repeat(5)} ")
   for _ in 0..60 {
     news.push_unique(player.news())
     expect player.upper_key_line() == off_radar
@@ -518,8 +399,9 @@ test "on day 1, a refusal covers the upper key line for three seconds, and the n
 }
 
 test "a refusal that's repeated in the same words gets its own three seconds" {
-  (key, refusal) = each((left_arrow, off_radar), ("h", "NV186 hasn't the fuel"))
-  var player = Player.picking(1, 13 * 60 + 36, "NV186")
+  (key, refusal) = each((left, off_radar), ("h", "NV186 hasn't the fuel"))
+  var player = Player.on_day(1, 13 * 60 + 36)
+  player.pause_and_pick("NV186")
   keys = player.upper_key_line()
   _ = player.press(key.repeat(5))
   _ = player.wait(2800ms)
@@ -536,20 +418,20 @@ test "a refused key changes only the upper key line, and for just three seconds"
   set_time_limit(120s)
 
   // Alder is at the radar's edge, and the twin presses only the keys that aren't refused.
-  var player = Player.watching(1, 13 * 60 + 36), twin = Player.watching(1, 13 * 60 + 36)
-  _ = player.press("f{left_arrow.repeat(5)}")
-  _ = twin.press("f{left_arrow.repeat(4)}")
+  var player = Player.on_day(1, 13 * 60 + 36), twin = Player.on_day(1, 13 * 60 + 36)
+  _ = player.press("f{left.repeat(5)}")
+  _ = twin.press("f{left.repeat(4)}")
   var time_left = 3s
   for action in actions {
     keys: Str = match action {
       :be_refused | :wait(_) => ""
-      :move_stack => "\x1b[C\x1b[D"
+      :move_stack => "{right}{left}"
       :pause => " "
       :switch_board => "v"
       :toggle_briefing => "?"
     }
 
-    _ = player.press(if action is :be_refused { left_arrow } else { keys })
+    _ = player.press(if action is :be_refused { left } else { keys })
     _ = twin.press(keys)
     is_in_tower = twin.app.briefing_page is none and not twin.app.day.is_over()
     if is_in_tower and action is :be_refused { time_left = 3s }
@@ -568,25 +450,27 @@ test "a refused key changes only the upper key line, and for just three seconds"
 }
 
 test "a refusal's time runs on behind the briefing, or a window that's too small" {
-  var player = Player.new()
-  _ = player.press(left_arrow.repeat(5))
+  var player = Player.on_day(1)
+  _ = player.press(left.repeat(5))
   if each(false, true) { player.session.resize((79, 24)) } else { _ = player.press("?") }
   _ = player.wait(2s)
   player.session.resize((80, 24))
-  expect player.press("\x1b").contains(off_radar) and not player.wait(1s).contains(off_radar)
+  expect player.press(escape).contains(off_radar) and not player.wait(1s).contains(off_radar)
 }
 
 test "an order that's taken clears an earlier refusal" {
-  var player = Player.picking(1, 13 * 60 + 13, "BR195")
+  var player = Player.on_day(1, 13 * 60 + 13)
+  player.pause_and_pick("BR195")
   expect player.press("cs").contains("is already in")
   expect not player.press("bs").contains("is already in")
 }
 
 test "on day 1, KS500 gives up on Alder when it fills, and lands from Cedar" {
-  var player = Player.picking(1, 15 * 60 + 58, "KS500")
+  var player = Player.on_day(1, 15 * 60 + 58)
+  player.pause_and_pick("KS500")
   expect player.picked_row().starts_with("KS500 M Birch")
   _ = player.press("as")
-  player.app.day.run_until(16 * 60)
+  player.run_until(16 * 60)
   expect player.news() == "16:00 KS500 gives up on Alder, which is full."
 
   expect player.time_when("KS500", phase => phase is not :inbound) == "16:07"
@@ -594,40 +478,42 @@ test "on day 1, KS500 gives up on Alder when it fills, and lands from Cedar" {
   expect player.picked_row() == "KS500 M lands 16:16"
   expect player.time_when("KS500", phase => phase is :landed(_)) == "16:16"
   expect flight_named(player.app.day, "KS500").minutes_held == 35
-  player.app.day.run_to_end()
+  _ = player.evening()
   expect player.app.day.report().total_cost() == 315_770
 }
 
 test "on day 1, BR195 gives up on Birch when it's moved two squares away" {
-  var player = Player.picking(1, 13 * 60 + 13, "BR195")
-  _ = player.press("bs\x1b[C\x1b[C")
-  player.app.advance()
+  var player = Player.on_day(1, 13 * 60 + 13)
+  player.pause_and_pick("BR195")
+  _ = player.press("bs{right}{right}")
+  player.advance()
   expect player.news() == "13:14 BR195 gives up on Birch, which is too far."
   expect player.picked_row() == "BR195 M Cedar 3 9!"
 }
 
 test "on day 1, BR195 follows Birch when it's moved one square away" {
-  var player = Player.picking(1, 13 * 60 + 13, "BR195")
-  _ = player.press("bs\x1b[C")
+  var player = Player.on_day(1, 13 * 60 + 13)
+  player.pause_and_pick("BR195")
+  _ = player.press("bs{right}")
   expect player.time_when("BR195", phase => phase is :holding(_)) == "13:23"
   expect flight_named(player.app.day, "BR195").phase == :holding(Hold { stack: :birch, level: 5 })
   expect flight_named(player.app.day, "BR195").spare_fuel() == 1
 }
 
 test "on day 1, u withdraws NV215's order, and it rejoins Birch at the top" {
-  var player = Player.picking(1, 13 * 60 + 13, "NV215")
+  var player = Player.on_day(1, 13 * 60 + 13)
+  player.pause_and_pick("NV215")
   _ = player.press("asu")
   expect player.picked_row() == "NV215 M to Birch 24"
-  player.app.advance()
+  player.advance()
   expect player.picked_row().starts_with("NV215 M Birch 4 ")
 }
 
 test "the radar points a plane at the stack that it's sent to" {
-  var player = Player.new()
-  player.app.day = Day.new([sample_plan()], storm_over(0, 0, 0, 1440))
-  player.app.day.run_until(680)
+  var player = Player.new(Day.new([sample_plan()], storm_over(0, 0, 0, 1440)))
+  player.run_until(680)
   _ = player.press("vcs")
-  player.app.day.run_until(684)
+  player.run_until(684)
   expect player.screen().contains("↓KS100") and player.press("u").contains("↖KS100")
 }
 
@@ -636,29 +522,31 @@ test "on day 1, x and h ask before they divert BR195, and n or Escape changes no
     ("x", "Divert BR195 to Westmoor for $8,000? y or n", "y divert it  n keep it  q quit"),
     ("h", "Send BR195 back to Ashford for $5,000? y or n", "y send it back  n keep it  q quit"),
   )
-  var player = Player.picking(1, 13 * 60 + 13, "BR195")
+  var player = Player.on_day(1, 13 * 60 + 13)
+  player.pause_and_pick("BR195")
   (screen, day) = (player.screen(), copy player.app.day)
   expect player.press(key).contains(keys) and player.news() == question
-  expect player.press(each("n", "\x1b")) == screen and player.app.day == day
+  expect player.press(each("n", escape)) == screen and player.app.day == day
   expect shows_cost(player.evening(), "Total", 324_050)
 }
 
 test "the clock and the other keys wait for the answer, and then the clock is as it was" {
   (pause, clock) = each(("", "13:17 >> "), (" ", "13:13 PAUSED"))
-  var player = Player.watching(1, 13 * 60 + 13)
+  var player = Player.on_day(1, 13 * 60 + 13)
   screen = player.press("{pause}v{each("x", "h")}")
   before = copy player.app
-  for key in "abcrg-+=vjkdsuxh f?lp\r\t".chars {
+  for key in "abcrg-+=vjkdsuxh f?lp{enter}\t".chars {
     expect player.press("{key}") == screen and player.app == before
   }
 
-  expect player.press("\x1b[A\x1b[C") == screen and player.wait(2s) == screen
-  _ = player.press(each("y", "n", "\x1b"))
+  expect player.press("{up}{right}") == screen and player.wait(2s) == screen
+  _ = player.press(each("y", "n", escape))
   expect player.wait(2s).contains(clock)
 }
 
 test "on day 1, BR195 and NV186 are diverted on the player's order" {
-  var player = Player.picking(1, 13 * 60 + 13, "BR195")
+  var player = Player.on_day(1, 13 * 60 + 13)
+  player.pause_and_pick("BR195")
   expect shows_cost(player.screen(), "Total", 13_160)
   _ = player.press("xy")
   expect player.news() == "13:13 BR195 diverts to Westmoor: on your order."
@@ -666,8 +554,7 @@ test "on day 1, BR195 and NV186 are diverted on the player's order" {
   expect shows_cost(player.press("xy"), "Total", 29_160)
   expect player.news() == "13:13 2 planes divert: NV186, BR195."
 
-  player.app.day.run_to_end()
-  screen = player.screen()
+  screen = player.evening()
   expect screen.contains("54 landed") and shows_cost(screen, "Total", 320_570)
   expect screen.contains("74,570 kg of fuel in 1,558 min of waiting")
   expect line_from(screen, "Diversions").contains(" 26 flights, 2 on your order ")
@@ -675,12 +562,13 @@ test "on day 1, BR195 and NV186 are diverted on the player's order" {
 }
 
 test "the report mentions orders only if a plane diverted on one" {
-  var player = Player.watching(1, 24 * 60)
+  var player = Player.on_day(1, 24 * 60)
   expect line_from(player.screen(), "Diversions").contains(" 26 flights  ")
 }
 
 test "on day 7, a diversion on order is counted with the others of its minute" {
-  var player = Player.picking(7, 16 * 60 + 23, "WE512")
+  var player = Player.on_day(7, 16 * 60 + 23)
+  player.pause_and_pick("WE512")
 
   // The s is refused, and that mustn't hide the news.
   _ = player.press(each("asxy", "ashy"))
@@ -688,7 +576,8 @@ test "on day 7, a diversion on order is counted with the others of its minute" {
 }
 
 test "on day 1, h sends BR195 back to Ashford" {
-  var player = Player.picking(1, 13 * 60 + 13, "BR195")
+  var player = Player.on_day(1, 13 * 60 + 13)
+  player.pause_and_pick("BR195")
   expect shows_cost(player.screen(), "Total", 13_160)
   expect player.screen().lines()[7].ends_with("BR195 M 10")
   tower = player.press("hy")
@@ -705,7 +594,8 @@ test "on day 1, h sends BR195 back to Ashford" {
 }
 
 test "on day 1, BR195 is sent back and NV186 diverted, each at its own price" {
-  var player = Player.picking(1, 13 * 60 + 13, "BR195")
+  var player = Player.on_day(1, 13 * 60 + 13)
+  player.pause_and_pick("BR195")
   _ = player.press("hy")
   player.pick("NV186")
   expect shows_cost(player.press("xy"), "Flights lost, 2 ", 13_000)
@@ -718,17 +608,18 @@ test "on day 1, BR195 is sent back and NV186 diverted, each at its own price" {
 }
 
 test "on day 1, KS323 is sent back as it takes off, and doesn't set out again" {
-  var player = Player.picking(1, 13 * 60 + 12, "KS323")
+  var player = Player.on_day(1, 13 * 60 + 12)
+  player.pause_and_pick("KS323")
   _ = player.press("hy")
   expect player.time_when("KS323", phase => phase is :diverted(_)) == "13:13"
   id = id_named(player.app.day, "KS323")
   while not player.app.day.is_over() {
     for _ in Board.all {
-      player.app.switch_board()
+      _ = player.press("v")
       expect not player.app.flights_on_board().has(id)
     }
 
-    player.app.advance()
+    player.advance()
   }
 
   expect shows_cost(player.screen(), "Total", 315_840)
@@ -738,9 +629,10 @@ test "on day 1, KS323 is sent back as it takes off, and doesn't set out again" {
 }
 
 test "on day 1, BR236 is sent back from between stacks, and its waiting stops there" {
-  var player = Player.picking(1, 13 * 60 + 13, "BR236")
+  var player = Player.on_day(1, 13 * 60 + 13)
+  player.pause_and_pick("BR236")
   _ = player.press("as")
-  player.app.day.run_until(13 * 60 + 17)
+  player.run_until(13 * 60 + 17)
   expect player.picked_row() == "BR236 M sent to Alder 50"
   _ = player.press("hy")
   expect player.time_when("BR236", phase => phase is :diverted(_)) == "13:36"
@@ -749,14 +641,16 @@ test "on day 1, BR236 is sent back from between stacks, and its waiting stops th
 }
 
 test "on day 1, the radar points BR260 at Brindle once it's sent back" {
-  var player = Player.picking(1, 13 * 60 + 13, "BR260")
+  var player = Player.on_day(1, 13 * 60 + 13)
+  player.pause_and_pick("BR260")
   expect player.screen().contains("↓BR260") and player.press("hy").contains("↗BR260")
 }
 
 test "a plane that can't get home with its reserve isn't asked about, but can be diverted" {
   // NV186 would get there with 29 minutes of fuel, and TQ703 with none.
   (number, time, callsign) = each((u32(1), 13 * 60 + 21, "NV186"), (u32(6), 18 * 60 + 10, "TQ703"))
-  var player = Player.picking(number, time, callsign)
+  var player = Player.on_day(number, time)
+  player.pause_and_pick(callsign)
   before = copy player.app.day
   _ = player.press(each("h", "hy"))
   expect player.upper_key_line() == "{callsign} hasn't the fuel to go back to Halcyon."
@@ -766,9 +660,9 @@ test "a plane that can't get home with its reserve isn't asked about, but can be
 }
 
 test "orders do nothing from the board at home, or with no plane in the air" {
-  var player = Player.watching(1, 13 * 60 + 13)
+  var player = Player.on_day(1, 13 * 60 + 13)
   if each(false, true) {
-    player.app.day = Day.new([sample_plan()], Weather {})
+    player = Player.new(Day.new([sample_plan()], Weather {}))
     _ = player.press("v")
   }
 
@@ -778,8 +672,7 @@ test "orders do nothing from the board at home, or with no plane in the air" {
 
 // Returns a player whose day has one flight, which can't land from the west.
 fn facing_a_storm() -> Player {
-  var player = Player.new()
-  player.app.day = Day.new([sample_plan()], storm_over(-4, 0, 600, 800))
+  var player = Player.new(Day.new([sample_plan()], storm_over(-4, 0, 600, 800)))
   player
 }
 
@@ -794,9 +687,8 @@ test "the forecast shows each direction, and when the flight is due" {
 }
 
 test "ten flights that are due together don't run into the next count" {
-  var player = Player.new()
   plans = List.filled(10, sample_plan()) + List.filled(3, sample_plan(departs: 665))
-  player.app.day = Day.new(plans, Weather {})
+  var player = Player.new(Day.new(plans, Weather {}))
   expect line_from(player.screen(), " due").starts_with(" due   " + "  ".repeat(6) + "+ 3 ")
 }
 
@@ -804,10 +696,9 @@ test "each count of flights due can be read by itself, however long the ground s
   number: u32,
   minutes: u8,
 ) {
-  var player = Player.new()
-  player.app.day = Day.generate(number)
-  player.app.day.policy.is_ground_stopped = true
-  player.app.day.run_until(12 * 60 + minutes)
+  var player = Player.on_day(number)
+  _ = player.press("g")
+  player.run_until(12 * 60 + minutes)
   (now, arrivals) = (player.app.day.now, forecast.arrivals(player.app.day))
   counts = List.filled_by(20, step => arrivals.count(time => (time - now) / 5 == step))
   shown = line_from(player.screen(), " due")[7..47].words().map(word => "{word}")
@@ -816,8 +707,8 @@ test "each count of flights due can be read by itself, however long the ground s
 }
 
 test "a ! marks the flight that would arrive in a storm, and not the one that would leave in it" {
-  var player = Player.new()
-  player.app.day = Day.new([sample_plan(), sample_plan(departs: 690)], storm_over(0, 0, 675, 705))
+  var player =
+    Player.new(Day.new([sample_plan(), sample_plan(departs: 690)], storm_over(0, 0, 675, 705)))
   screen = player.screen()
   expect screen.contains("11:00 11:29!")
   expect screen.contains("11:30 11:59") and not screen.contains("11:59!")
@@ -830,59 +721,57 @@ test "the screen advises turning the runway, until that's done" {
 }
 
 test "the screen warns of planes in a storm, and of a runway that's starved" {
-  var player = Player.new()
-  player.app.day = Day.new([sample_plan()], storm_over(0, 0, 600, 700))
-  player.app.day.policy.is_ground_stopped = true
-  player.app.day.run_until(705)
+  var player = Player.new(Day.new([sample_plan()], storm_over(0, 0, 600, 700)))
+  _ = player.press("g")
+  player.run_until(705)
   expect player.screen().contains("standing idle")
 
   var stormy = storm_over(0, 0, 600, 800)
   stormy.storms.append(storm_over(-7, -3, 680, 800).storms)
-  player.app.day = Day.new([sample_plan()], stormy)
-  player.app.day.run_until(685)
+  player = Player.new(Day.new([sample_plan()], stormy))
+  player.run_until(685)
   expect player.screen().contains("burning double") and player.screen().contains("IN STORM")
 }
 
 test "planes aren't said to burn double until they've followed their stack into the storm" {
-  var player = Player.new(), stormy = storm_over(0, 0, 600, 800)
+  var stormy = storm_over(0, 0, 600, 800)
   stormy.storms.append(storm_over(-7, -7, 600, 800).storms)
-  player.app.day = Day.new([sample_plan()], stormy)
-  player.app.day.run_until(685)
-  screen = player.press("\x1b[A".repeat(4))
+  var player = Player.new(Day.new([sample_plan()], stormy))
+  player.run_until(685)
+  screen = player.press(up.repeat(4))
   expect screen.contains("IN STORM") and not screen.contains("burning double")
   expect player.wait(2s).contains("burning double")
 }
 
 test "on day 2, BR442 goes around when a storm drifts into its way to the gate" {
-  var player = Player.watching(2, 15 * 60 + 6)
+  var player = Player.on_day(2, 15 * 60 + 6)
   for _ in 7..=9 {
-    player.app.day.advance()
+    player.advance()
     expect flight_named(player.app.day, "BR442").phase is :cleared(_)
   }
 
-  player.app.day.advance()
+  player.advance()
   expect flight_named(player.app.day, "BR442").phase == :inbound
   expect player.screen().contains("15:10 BR442 goes around, as a storm is in its way.")
 }
 
 test "the news blames the approach if it has closed, even with the storm in the plane's way" {
   // The plane would fly into this storm at 683, a square before the runway.
-  var player = Player.new()
-  player.app.day = Day.new([sample_plan()], storm_over(-1, 0, 682, 684))
-  player.app.day.run_until(683)
+  var player = Player.new(Day.new([sample_plan()], storm_over(-1, 0, 682, 684)))
+  player.run_until(683)
   expect player.screen().contains("11:23 KS100 goes around, as its approach has closed.")
 }
 
 test "a diversion is announced and charged at once" {
   var player = facing_a_storm()
-  while player.app.day.events.is_empty() { player.app.day.advance() }
+  while player.app.day.events.is_empty() { player.advance() }
   screen = player.screen()
   expect screen.contains("KS100 diverts to Northby: short of fuel.")
   expect line_from(screen, "Flights lost, 1").ends_with(" $8,000")
 }
 
 test "on day 7, the news names both planes that divert at 16:23" {
-  var player = Player.watching(7, 16 * 60 + 23)
+  var player = Player.on_day(7, 16 * 60 + 23)
   expect player.news() == "16:23 2 planes divert: TQ501, BR525."
 }
 
@@ -903,21 +792,20 @@ test "any number of diversions outranks the other news of its minute, for five m
   })
 
   too_late = Plan { ..sample_plan(departs: 20 * 60), callsign: "KS999" }
-  var player = Player.new()
-  player.app.day = Day.new(plans + [too_late], storm_over(0, 0, 0, 1440))
+  var player = Player.new(Day.new(plans + [too_late], storm_over(0, 0, 0, 1440)))
   for minute in 0..=5 {
-    player.app.day.run_until(20 * 60 + minute)
+    player.run_until(20 * 60 + minute)
     expect player.news() == if minute < 5 { "20:00 {news}" } else { "" }
   }
 }
 
 test "the evening report totals both mistakes" {
   // One plane circles for 23 minutes, and the other is kept at home until long after the storm.
-  var player = Player.new()
-  player.app.day = Day.new([sample_plan(), sample_plan(departs: 670)], storm_over(0, 0, 600, 700))
-  player.app.day.run_until(665)
+  var player =
+    Player.new(Day.new([sample_plan(), sample_plan(departs: 670)], storm_over(0, 0, 600, 700)))
+  player.run_until(665)
   _ = player.press("g")
-  player.app.day.run_until(720)
+  player.run_until(720)
   _ = player.press("g")
 
   screen = player.wait(15s)
@@ -932,13 +820,12 @@ test "the evening report totals both mistakes" {
 // Returns a player at the curfew of a day that has run up every kind of cost, with a plane still
 // up.
 fn after_every_mistake() -> Player {
-  var player = Player.new()
-  player.app.day.run_until(16 * 60)
-  player.app.day.policy.is_ground_stopped = true
-  player.app.day.run_until(20 * 60 - 2)
-  player.app.day.policy.is_ground_stopped = false
-  player.app.day.policy.flow = :six_an_hour
-  player.app.day.run_until(20 * 60)
+  var player = Player.on_day(1)
+  player.run_until(16 * 60)
+  _ = player.press("g")
+  player.run_until(20 * 60 - 2)
+  _ = player.press("g----")
+  player.run_until(20 * 60)
 
   report = player.app.day.report()
   counts = [
@@ -950,10 +837,6 @@ fn after_every_mistake() -> Player {
   ]
   expect counts.all(count => count > 0) and Set.of(counts).size == 5
   player
-}
-
-fn shows_cost(screen: Str, title: Str, dollars: Int) -> Bool {
-  line_from(screen, title).ends_with(" ${dollars.with_commas()}")
 }
 
 test "the running costs show every kind of cost, and a cancellation is announced" {
@@ -972,8 +855,7 @@ test "the running costs show every kind of cost, and a cancellation is announced
 
 test "each line of the evening report shows its own count and cost" {
   var player = after_every_mistake()
-  player.app.day.run_to_end()
-  (screen, report) = (player.screen(), player.app.day.report())
+  (screen, report) = (player.evening(), player.app.day.report())
   lines: List<(Text, Text, Int)> = [
     (
       "Holding too many",
@@ -1004,16 +886,16 @@ test "on day 7, the evening's chart marks 20:00 only where it fits" {
     ((80, 24), "╵12:00 ╵14:00 ╵16:00 ╵18:00"),
     ((100, 30), "╵12:00 ╵14:00 ╵16:00 ╵18:00 ╵20:00"),
   )
-  var player = Player.watching(7, 12 * 60)
+  var player = Player.on_day(7)
   _ = player.press("g")
   player.session.resize(size)
   expect line_from(player.evening(), "╵").words().list().join(" ") == marks
 }
 
 test "the evening's list has every flight once" {
-  var player = Player.new()
-  player.app.day.policy.flow = :six_an_hour
-  player.app.day.run_to_end()
+  var player = Player.on_day(1)
+  _ = player.press("----")
+  _ = player.evening()
   player.session.resize((80, 90))
   screen = player.press("l")
   for flight in player.app.day.traffic.flights { expect screen.count(flight.plan.callsign) == 1 }
@@ -1025,13 +907,13 @@ test "the evening's list has every flight once" {
 
   player.session.resize((80, 24))
   last = copy player.app.day.flight(79).plan.callsign
-  expect not player.screen().contains(last) and player.press("\x1b[F").contains(last)
+  expect not player.screen().contains(last) and player.press(end_key).contains(last)
 }
 
 test "the evening's list says when each flight left, how long it held and where it ended" {
   var player = facing_a_storm()
-  player.app.day.delay(0)
-  player.app.day.run_to_end()
+  _ = player.press("d")
+  _ = player.evening()
   expect line_from(player.press("l"), "KS100").trim()
     == "KS100 M  Ashford  11:10     10    {player.app.day.report().minutes_held}  diverted to Northby: short of fuel"
 }
@@ -1042,22 +924,21 @@ test "the list's Held column counts the minutes that a plane was late and inboun
     (u32(1), "BR195", " 36  diverted to Westmoor"),
     (u32(1), "TQ651", " 34  diverted"),
   )
-  var player = Player.watching(number, 24 * 60)
+  var player = Player.on_day(number, 24 * 60)
   player.session.resize((80, 90))
   expect line_from(player.press("l"), callsign).contains(line)
 }
 
 test "in the evening, p plays the same day again and n the next" {
   (key, title) = each(("p", "Day 1"), ("n", "Day 2"))
-  var player = Player.new()
-  player.app.day.run_to_end()
-  expect player.screen().contains("just as well without you")
+  var player = Player.on_day(1)
+  expect player.evening().contains("just as well without you")
   screen = player.press(key)
   expect screen.contains(title) and screen.contains("12:00")
 }
 
 test "? shows all of the briefing, and the clock waits for it" {
-  var player = Player.new()
+  var player = Player.on_day(1)
   expect player.screen().contains("? help  q quit")
   screen = player.press("?")
   expect screen.contains("f changes the speed.") and not screen.contains("…")
@@ -1066,7 +947,7 @@ test "? shows all of the briefing, and the clock waits for it" {
     .join(" ")
     .contains("spare minutes of fuel, which go twice as fast in a storm")
   _ = player.wait(2s)
-  second = player.press(each(" ", "\r"))
+  second = player.press(each(" ", enter))
   expect not second.contains("…")
   for text in [
     "v switches",
@@ -1084,13 +965,13 @@ test "? shows all of the briefing, and the clock waits for it" {
   }
 
   _ = player.wait(2s)
-  expect player.press(each(" ", "\r", "?")).contains("12:00 >>")
+  expect player.press(each(" ", enter, "?")).contains("12:00 >>")
 }
 
 test "Escape or ? leaves the briefing from its first page" {
-  var player = Player.new()
+  var player = Player.on_day(1)
   _ = player.press("?")
-  expect player.press(each("\x1b", "?")).contains("12:00 >>")
+  expect player.press(each(escape, "?")).contains("12:00 >>")
 }
 
 test "any keys leave a screen that can be drawn, at any size and hour" (
@@ -1099,9 +980,9 @@ test "any keys leave a screen that can be drawn, at any size and hour" (
   rows: u8,
   hour: u8,
 ) {
-  var player = Player.new()
+  var player = Player.on_day(1)
   player.session.resize((80 + columns % 60, 24 + rows % 20))
-  player.app.day.run_until((12 + hour % 10) * 60)
+  player.run_until((12 + hour % 10) * 60)
   _ = player.screen()
   for choice in choices.first_items(20) {
     events = player.session.active_events()
