@@ -4,7 +4,7 @@ import random
 import ./aircraft { Weight }
 import ./day { Day, Event }
 import ./places { Home }
-import ./samples { sample_plan, storm_over }
+import ./samples { compass, sample_plan, south, storm_over, together, west }
 import ./weather { Weather, Wind }
 
 // Returns when each flight lands, or 0 if it doesn't.
@@ -93,12 +93,11 @@ test "a plane goes around if a storm reaches its approach, and lands once it has
 }
 
 test "a plane that's cleared with nothing to spare lands, or diverts as soon as it goes around" {
-  var weather = storm_over(0, 0, 600, 700)
+  weather = storm_over(0, 0, 600, 700)
   plans = [sample_plan(extra_fuel: 18)]
   expect landing_times(Day.new(plans, weather)) == [707]
 
-  weather.storms.append(storm_over(0, 0, 705, 707).storms)
-  var day = Day.new(plans, weather)
+  var day = Day.new(plans, together([weather, storm_over(0, 0, 705, 707)]))
   day.run_until(706)
   expect day.flight(0).phase == :diverting(:short_of_fuel)
 }
@@ -106,9 +105,7 @@ test "a plane that's cleared with nothing to spare lands, or diverts as soon as 
 test "a storm on any square of the final sends a plane around, even in its last minute" {
   // The storm covers one square for one minute, and the plane would land at 684.
   (x, time) = (each(-4..=0), each(678..=684))
-  var weather = storm_over(x, 0, time - 1, time + 1)
-  weather.storms[0].radius = 0.5
-  var day = Day.new([sample_plan()], weather)
+  var day = Day.new([sample_plan()], storm_over(x, 0, time - 1, time + 1, radius: 0.5))
   day.run_until(684)
   expect day.events == [Event { time, news: :went_around(0, :approach_closed) }]
   expect day.flight(0).phase is not :landed(_)
@@ -127,9 +124,7 @@ test "a storm short of the gate sends a plane around only as it would fly into i
   // The storm covers one square for one minute. The plane is cleared from Alder at 677, and would
   // enter that square at `entry`.
   ((x, y, entry), time) = (each((-6, -2, 678), (-5, -1, 679)), each(678..=680))
-  var weather = storm_over(x, y, time - 1, time + 1)
-  weather.storms[0].radius = 0.5
-  var day = Day.new([sample_plan()], weather)
+  var day = Day.new([sample_plan()], storm_over(x, y, time - 1, time + 1, radius: 0.5))
   day.run_to_end()
   if time == entry {
     expect day.events == [Event { time, news: :went_around(0, :storm_in_the_way) }]
@@ -140,7 +135,7 @@ test "a storm short of the gate sends a plane around only as it would fly into i
 }
 
 test "the other direction gets around a storm on one approach" {
-  var day = Day.new([sample_plan()], storm_over(-4, 0, 0, 1440))
+  var day = Day.new([sample_plan()], storm_over(-4, 0))
   expect landing_times(day) == [0]
   day.policy.direction = :westward
 
@@ -160,14 +155,14 @@ test "planes that are cleared finish their approach when the runway is turned ar
 test "a stack that's cut off from the gate waits until it's moved" {
   var day = Day.new([sample_plan(extra_fuel: 90)], storm_over(0, 0, 600, 700))
   day.run_until(680)
-  for _ in 0..4 { day.policy.nudge_stack(:alder, Point { x: -1, y: 0 }) }
+  for _ in 0..4 { day.policy.nudge_stack(:alder, west) }
   day.run_until(690)
 
-  sky = storm_over(-8, -2, 0, 1440).at(100)
+  sky = storm_over(-8, -2).at(100)
   expect exposure(:alder, day.policy, sky) == :cut_off
   expect landing_queue(day.traffic, :eastward, sky).is_empty()
 
-  for _ in 0..7 { day.policy.nudge_stack(:alder, Point { x: 0, y: 1 }) }
+  for _ in 0..7 { day.policy.nudge_stack(:alder, south) }
   day.run_until(699)
   expect exposure(:alder, day.policy, sky) == :clear
   expect landing_queue(day.traffic, :eastward, sky) == [0]
@@ -218,9 +213,8 @@ fn times_for_queue(planes: [(Weight, Stack)], policy: Policy) -> List<Minute> {
 test "a plane lands just when it would have if none had come after it" (seed: u32) {
   var rng = random.new(seed), policy = Policy.new()
   policy.direction = Direction.all[rng.below(2)]
-  steps = [(1, 0), (-1, 0), (0, 1), (0, -1)].map(((x, y)) => Point { x, y })
   for _ in 0..60 {
-    policy.nudge_stack(Stack.all[rng.below(3)], steps[rng.below(4)]) catch _ {}
+    policy.nudge_stack(Stack.all[rng.below(3)], compass[rng.below(4)]) catch _ {}
   }
 
   // The gaps that a later plane could use are mostly near the front, so most queues are short.
@@ -237,9 +231,7 @@ test "a plane lands just when it would have if none had come after it" (seed: u3
 
 test "planes avoid a stack that's cut off from the gate" {
   // The storm lies between Alder and the gate, and covers neither.
-  var weather = storm_over(-5, -1, 0, 1440)
-  weather.storms[0].radius = 0.5
-  var day = Day.new([sample_plan()], weather)
+  var day = Day.new([sample_plan()], storm_over(-5, -1, radius: 0.5))
   expect exposure(:alder, day.policy, day.sky()) == :cut_off
   while day.flight(0).queued_at is none { day.advance() }
   expect day.flight(0).position == day.policy.fix(:cedar)

@@ -1,10 +1,7 @@
 import ./map { Point }
 import ./policy { Flow }
-import ./samples { sample_plan, storm_in_alder, storm_over }
+import ./samples { closed_day, north, sample_plan, storm_in_alder, storm_over }
 import ./stacks { Hold }
-
-// Returns a day on which these flights can never land.
-fn closed_day(plans: [Plan]) -> Day { Day.new(plans, storm_over(0, 0, 0, 1440)) }
 
 fn departure_times(take day: Day) -> List<Minute> {
   day.run_to_end()
@@ -49,7 +46,7 @@ test "the planes in every stack step down when the lowest leaves" {
 }
 
 test "planes avoid a stack that's in a storm" {
-  var day = Day.new([sample_plan()], storm_over(-7, -3, 0, 1440))
+  var day = Day.new([sample_plan()], storm_over(-7, -3))
   while day.flight(0).queued_at is none { day.advance() }
   expect day.flight(0).position == day.policy.fix(:cedar)
 }
@@ -69,7 +66,7 @@ test "a plane burns double for as long as a storm is over its stack" {
 test "planes follow a stack that's moved, and keep their levels" {
   var day = closed_day(List.filled(2, sample_plan()))
   day.run_until(680)
-  for _ in 0..3 { day.policy.nudge_stack(:alder, Point { x: 0, y: -1 }) }
+  for _ in 0..3 { day.policy.nudge_stack(:alder, north) }
   day.run_until(682)
   expect day.flight(1).position == Point { x: -7, y: -5 }
   day.run_until(685)

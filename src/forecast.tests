@@ -1,6 +1,5 @@
-import ./map { Point }
 import ./policy { Flow }
-import ./samples { flight_named, sample_plan, storm_over }
+import ./samples { closed_day, flight_named, sample_plan, storm_over, west }
 
 test "each flight leaves when it was projected to, if the player changes nothing" {
   var day = Day.generate(1)
@@ -17,14 +16,13 @@ test "each flight leaves when it was projected to, if the player changes nothing
 
 test "a flight that would leave at 20:00 is projected to miss the curfew" {
   plans = [sample_plan(departs: 20 * 60 - 1), sample_plan(departs: 20 * 60)]
-  day = Day.new(plans, storm_over(0, 0, 0, 1440))
+  day = closed_day(plans)
   expect departures(day).map(departure => departure.misses_curfew()) == [false, true]
   expect arrivals(day) == [20 * 60 - 1 + 29]
 }
 
 test "a ground stop is projected to end now" {
-  var day = Day.new([sample_plan(), sample_plan(departs: 670)], storm_over(0, 0, 0, 1440))
-  day.run_until(665)
+  var day = closed_day([sample_plan(), sample_plan(departs: 670)], 665)
   day.policy.is_ground_stopped = true
   day.run_until(675)
   expect arrivals(day) == [660 + 29, 676 + 29]
@@ -55,7 +53,7 @@ test "on day 3, a storm over Cedar halves the time that its planes can last" {
   expect stays_closed(day, 29) and not stays_closed(day, 30)
 
   // It's the plane's own square that counts, and not its stack's.
-  for _ in 0..8 { day.policy.nudge_stack(:cedar, Point { x: -1, y: 0 }) }
+  for _ in 0..8 { day.policy.nudge_stack(:cedar, west) }
   expect not day.sky().has_storm_at(day.policy.fix(:cedar))
   expect endurance(day, flight_named(day, "WE492")) == 17
 }

@@ -4,16 +4,10 @@ import ./day { Day, Event }
 import ./flight { Plan, Refuge }
 import ./map { Point }
 import ./report { Report }
-import ./samples { flight_named, id_named, sample_plan, storm_in_alder, storm_over }
-import ./stacks { Hold }
-
-// Returns a day on which these flights can never land, as it stands at `time`. A sample flight
-// joins Alder at 677, and its last minute there is 707.
-fn closed_day(plans: [Plan], time: Minute) -> Day {
-  var day = Day.new(plans, storm_over(0, 0, 0, 1440))
-  day.run_until(time)
-  day
+import ./samples {
+  closed_day, east, id_named, north, sample_plan, south, storm_in_alder, storm_over, west,
 }
+import ./stacks { Hold }
 
 test "on day 1, BR236 is charged once for each minute from Birch to Alder, through a storm" {
   var day = Day.generate(1), stormy_minutes = 0
@@ -56,7 +50,7 @@ test "a plane that's sent before it has held is charged only once it's overdue" 
 
 test "a plane between stacks counts as holding in the blame for an idle minute" {
   // It's kept at home until it's late, and reaches Alder at 717 with that approach closed.
-  var day = Day.new([sample_plan()], storm_over(-4, 0, 0, 1440))
+  var day = Day.new([sample_plan()], storm_over(-4, 0))
   for _ in 0..4 { day.delay(0) }
   day.run_until(716)
   expect day.history.last()?.runway == :starved
@@ -75,7 +69,7 @@ test "a new order replaces an old one, and the plane follows a stack that's move
   day.advance()
   day.send(0, :cedar)
   day.advance()
-  for _ in 0..2 { day.policy.nudge_stack(:cedar, Point { x: 0, y: 1 }) }
+  for _ in 0..2 { day.policy.nudge_stack(:cedar, south) }
   while day.flight(0).phase is :inbound { day.advance() }
   expect day.flight(0).phase == :holding(Hold { stack: :cedar, level: 1 })
   expect day.flight(0).position == Point { x: -2, y: 7 }
@@ -95,9 +89,9 @@ test "a plane can be sent with just the fuel to get there and land, but not a mi
 
 test "it takes a minute to go by a stack, even from overhead" {
   var day = closed_day([sample_plan()], 707)
-  for _ in 0..4 { day.policy.nudge_stack(:alder, Point { x: 0, y: -1 }) }
-  for _ in 0..5 { day.policy.nudge_stack(:cedar, Point { x: -1, y: 0 }) }
-  for _ in 0..8 { day.policy.nudge_stack(:cedar, Point { x: 0, y: -1 }) }
+  for _ in 0..4 { day.policy.nudge_stack(:alder, north) }
+  for _ in 0..5 { day.policy.nudge_stack(:cedar, west) }
+  for _ in 0..8 { day.policy.nudge_stack(:cedar, north) }
   expect day.policy.fix(:cedar) == day.flight(0).position and day.flight(0).spare_fuel() == 0
   expect day.send(0, :cedar) fails :hindered(:cedar, :too_far)
 }
@@ -122,11 +116,11 @@ test "a stack that's both full and too far is said to be full" {
   // The last plane is 10 minutes behind the six that fill Alder at 677.
   plans = List.filled(6, sample_plan()) + [sample_plan(departs: 670, extra_fuel: 0)]
   var day = closed_day(plans, 676)
-  for _ in 0..10 { day.policy.nudge_stack(:alder, Point { x: 1, y: 0 }) }
+  for _ in 0..10 { day.policy.nudge_stack(:alder, east) }
   expect day.send(6, :alder) fails :hindered(:alder, :too_far)
 
   day = closed_day(plans, 677)
-  for _ in 0..10 { day.policy.nudge_stack(:alder, Point { x: 1, y: 0 }) }
+  for _ in 0..10 { day.policy.nudge_stack(:alder, east) }
   expect day.send(6, :alder) fails :hindered(:alder, :full)
 }
 

@@ -7,15 +7,18 @@ import ./map { Point }
 import ./outlook
 import ./policy { Flow, Policy }
 import ./report { Report }
+import ./samples { compass }
 import ./stacks { Stack }
 import ./traffic { FlightId }
 
-const steps = [
-  Point { x: 1, y: 0 },
-  Point { x: -1, y: 0 },
-  Point { x: 0, y: 1 },
-  Point { x: 0, y: -1 },
-]
+// Each minute, this player meddles with the policy and the delays, and gives orders. `meddling` and
+// `ordering` are the chances of doing so once more.
+data RandomPlayer { seed: u32, meddling: F64, ordering: F64? = none, sends_back: Bool = false }
+
+const little_meddling = 0.05
+const much_meddling = 0.9
+const few_orders = 0.2
+const many_orders = 0.7
 
 fn meddle(edit day: Day, edit rng: Rng) {
   match rng.below(7) {
@@ -24,7 +27,7 @@ fn meddle(edit day: Day, edit rng: Rng) {
     2 => day.policy.is_ground_stopped = rng.chance(0.3)
     3 => day.delay(rng.below(day.traffic.flights.size))
     4 => day.release(rng.below(day.traffic.flights.size))
-    else => day.policy.nudge_stack(Stack.all[rng.below(3)], steps[rng.below(4)]) catch _ {}
+    else => day.policy.nudge_stack(Stack.all[rng.below(3)], compass[rng.below(4)]) catch _ {}
   }
 }
 
@@ -156,18 +159,11 @@ fn check_evening(day: Day) {
   }
 }
 
-// Plays a day with a player who keeps meddling and giving orders with these chances, and checks
-// each minute.
-fn check_day(
-  number: u32,
-  player_seed: u32,
-  busyness: F64,
-  order_chance: F64? = none,
-  sends_back: Bool = false,
-) {
-  var day = Day.generate(number), rng = random.new(player_seed)
+// Plays a day at random, and checks each minute.
+fn check_day(day_number: u32, player: RandomPlayer) {
+  var day = Day.generate(day_number), rng = random.new(player.seed)
   while not day.is_over() {
-    while rng.chance(busyness) { meddle(edit day, edit rng) }
+    while rng.chance(player.meddling) { meddle(edit day, edit rng) }
     check_advice(day)
     before = copy day.traffic.flights
     day.advance()
@@ -176,8 +172,8 @@ fn check_day(
       check_order(id, before[id], day)
     }
 
-    while order_chance is some(chance) and rng.chance(chance) {
-      give_order(edit day, edit rng, sends_back)
+    while player.ordering is some(chance) and rng.chance(chance) {
+      give_order(edit day, edit rng, player.sends_back)
     }
 
     check_news(before, day)
@@ -198,35 +194,35 @@ fn check_day(
 test "the rules hold all day whatever the player does, and the day ends before midnight" {
   set_time_limit(120s)
   number = u32(each(1..=20))
-  check_day(number, number, each(0.05, 0.9))
+  check_day(number, RandomPlayer { seed: number, meddling: each(little_meddling, much_meddling) })
 }
 
 // Unlike the test above, this one plays new days under `stet test --for`.
-test "the rules hold on any day" (number: u32, player_seed: u32, is_busy: Bool) {
+test "the rules hold on any day" (number: u32, seed: u32, is_busy: Bool) {
   set_time_limit(120s)
-  check_day(number, player_seed, if is_busy { 0.9 } else { 0.05 })
+  meddling = if is_busy { much_meddling } else { little_meddling }
+  check_day(number, RandomPlayer { seed, meddling })
 }
 
 test "the rules hold on any day, whatever orders are given" (
   number: u32,
-  player_seed: u32,
+  seed: u32,
   is_busy: Bool,
   gives_many: Bool,
   sends_back: Bool,
 ) {
   set_time_limit(120s)
-  check_day(
-    number,
-    player_seed,
-    if is_busy { 0.9 } else { 0.05 },
-    if gives_many { 0.7 } else { 0.2 },
+  check_day(number, RandomPlayer {
+    seed,
+    meddling: if is_busy { much_meddling } else { little_meddling },
+    ordering: if gives_many { many_orders } else { few_orders },
     sends_back,
-  )
+  })
 }
 
 test "the news counts a plane that's diverted in the minute that it takes off" {
-  // That's WE219, at 12:58.
-  check_day(0, 70, 0.9, 0.7)
+  // That's WE219, at 12:58 on day 0.
+  check_day(0, RandomPlayer { seed: 70, meddling: much_meddling, ordering: many_orders })
 }
 
 test "days with no delay cost what they always have, under any flow or ground stop" {
@@ -285,7 +281,7 @@ fn mind_the_stacks(edit day: Day) {
   sky = day.sky()
   for stack in Stack.all {
     var choices: List<Policy> = [day.policy]
-    for step in steps {
+    for step in compass {
       var moved = day.policy
       for _ in 0..4 {
         moved.nudge_stack(stack, step) catch _ { break }

@@ -1,7 +1,4 @@
-const east = Point { x: 1, y: 0 }
-const west = Point { x: -1, y: 0 }
-const north = Point { x: 0, y: -1 }
-const south = Point { x: 0, y: 1 }
+import ./samples { compass, east, north, west }
 
 test "a stack moves a square at a time, as far as the edge of the radar" {
   var policy = Policy.new()
@@ -34,7 +31,7 @@ test "however they're moved, stacks stay on the radar and apart" (moves: List<(S
   var policy = Policy.new()
   for (stack, way, count) in moves {
     for _ in 0..count % 16 {
-      policy.nudge_stack(stack, [east, west, north, south][way % 4]) catch _ { break }
+      policy.nudge_stack(stack, compass[way % 4]) catch _ { break }
       fix = policy.fix(stack)
       expect fix.x.abs() <= 11 and fix.y.abs() <= 7
       expect fix.x.abs() >= 6 or fix.y.abs() >= 2

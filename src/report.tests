@@ -1,8 +1,7 @@
 import ./aircraft { Weight }
 import ./clock { time_text }
 import ./day { Day }
-import ./map { Point }
-import ./samples { flight_named, sample_plan, storm_in_alder, storm_over }
+import ./samples { closed_day, east, flight_named, sample_plan, storm_in_alder, storm_over, west }
 import ./stacks { Stack }
 import ./weather { Weather }
 
@@ -34,12 +33,10 @@ test "a storm's extra burn is charged too" {
 
 test "a plane that's kept from the stacks is charged from when it was due, and never double" {
   // One storm covers the whole radar. The flight is delayed until 670, so it's due at 699.
-  var weather = storm_over(0, 0, 0, 1440)
-  weather.storms[0].radius = 20.0
-  var day = Day.new([sample_plan(extra_fuel: 90)], weather)
+  var day = Day.new([sample_plan(extra_fuel: 90)], storm_over(0, 0, radius: 20.0))
   day.delay(0)
   while day.now < 730 {
-    away = Point { x: if day.flight(0).position.x < 0 { 1 } else { -1 }, y: 0 }
+    away = if day.flight(0).position.x < 0 { east } else { west }
     for stack in Stack.all {
       loop {
         day.policy.nudge_stack(stack, away) catch _ { break }
@@ -108,7 +105,7 @@ test "a delay that's timed to the end of the storm burns no fuel" {
 
 test "choosing the closed end doesn't hide an idle runway" {
   // It's late from 700, and diverts at 708.
-  report = evening(Day.new([sample_plan()], storm_over(-4, 0, 0, 1440)))
+  report = evening(Day.new([sample_plan()], storm_over(-4, 0)))
   expect report.starved_minutes == 0 and report.out_of_reach_minutes == 8
   expect report.diverted == 1
   expect report.total_cost() == report.fuel_kg + report.out_of_reach_minutes * 1000 + 8000
@@ -132,7 +129,7 @@ test "on day 11, planes that only the runway's direction keeps holding are out o
 }
 
 test "a runway that the weather has closed isn't idle" {
-  var day = Day.new([sample_plan()], storm_over(0, 0, 0, 1440))
+  var day = closed_day([sample_plan()])
   day.policy.is_ground_stopped = true
   report = evening(day)
   expect report.idle_minutes() == 0 and report.canceled == 1 and report.total_cost() == 12000

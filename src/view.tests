@@ -3,7 +3,7 @@ import ./clock { Minute }
 import ./flight { Phase, Plan }
 import ./forecast
 import ./player { Player, end_key, enter, escape, left, line_from, right, shows_cost, up }
-import ./samples { flight_named, id_named, sample_plan, storm_over }
+import ./samples { closed_day, flight_named, id_named, sample_plan, storm_over, together }
 import ./stacks { Hold }
 import ./weather { Weather, Wind }
 
@@ -84,7 +84,7 @@ test "on day 1, the board counts BR195 down to the last minute that it could lan
 test "a plane's color on the board and the radar goes by the minutes until it can't land" {
   // Its last minute in the stack is 707.
   (spare, style) = each((20, look.plain), (19, look.caution), (10, look.caution), (9, look.danger))
-  var player = Player.new(Day.new([sample_plan()], storm_over(0, 0, 0, 1440)))
+  var player = Player.new(closed_day([sample_plan()]))
   player.run_until(707 - spare)
   runs = player.frame().runs().flat_map(row => row)
   for mark in ["KS100 M", "●"] {
@@ -162,8 +162,8 @@ test "a ! marks a holding plane only if no end opens from now to its last spare 
     ([(0, 601, 705), (0, 705, 801)], "KS100 M Alder 1 3"),
     ([(-4, 600, 800), (0, 704, 800)], "KS100 M Alder 1 3"),
   )
-  storms = closures.flat_map(((x, start, end)) => storm_over(x, 0, start, end).storms)
-  var player = Player.new(Day.new([sample_plan()], Weather { storms }))
+  weather = together(closures.map(((x, start, end)) => storm_over(x, 0, start, end)))
+  var player = Player.new(Day.new([sample_plan()], weather))
   player.run_until(704)
   _ = player.press("v")
   expect player.rows() == [row]
@@ -189,13 +189,13 @@ test "if the forecast is right, a ! marks exactly a plane that diverts before ei
   // The plane joins Alder at 676, with 31 minutes to spare. The storm there is past, passing or
   // still to come.
   (now, start) = (each(683, 684), each(677, 683, 690))
-  storms = storm_over(-7, -3, start, start + each(2, 8, 60)).storms
+  over_alder = storm_over(-7, -3, start, start + each(2, 8, 60))
 
   // At this phase, the forecast has no error.
   wind = Wind { phase: -F64(now) / 200.0 * tau }
   for opens in 688..=710 {
-    closure = storm_over(0, 0, opens - 100, opens).storms
-    var player = Player.new(Day.new([sample_plan()], Weather { storms: storms + closure, wind }))
+    weather = Weather { ..together([over_alder, storm_over(0, 0, opens - 100, opens)]), wind }
+    var player = Player.new(Day.new([sample_plan()], weather))
     _ = player.press("v")
     player.run_until(now)
 
@@ -209,7 +209,7 @@ test "if the forecast is right, a ! marks exactly a plane that diverts before ei
 }
 
 test "an inbound plane has no !, and one that's diverting isn't listed" {
-  var player = Player.new(Day.new([sample_plan()], storm_over(0, 0, 0, 1440)))
+  var player = Player.new(closed_day([sample_plan()]))
   player.run_until(670)
   _ = player.press("v")
   expect player.rows() == ["KS100 M to Alder 30"]
@@ -510,7 +510,7 @@ test "on day 1, u withdraws NV215's order, and it rejoins Birch at the top" {
 }
 
 test "the radar points a plane at the stack that it's sent to" {
-  var player = Player.new(Day.new([sample_plan()], storm_over(0, 0, 0, 1440)))
+  var player = Player.new(closed_day([sample_plan()]))
   player.run_until(680)
   _ = player.press("vcs")
   player.run_until(684)
@@ -726,16 +726,14 @@ test "the screen warns of planes in a storm, and of a runway that's starved" {
   player.run_until(705)
   expect player.screen().contains("standing idle")
 
-  var stormy = storm_over(0, 0, 600, 800)
-  stormy.storms.append(storm_over(-7, -3, 680, 800).storms)
+  stormy = together([storm_over(0, 0, 600, 800), storm_over(-7, -3, 680, 800)])
   player = Player.new(Day.new([sample_plan()], stormy))
   player.run_until(685)
   expect player.screen().contains("burning double") and player.screen().contains("IN STORM")
 }
 
 test "planes aren't said to burn double until they've followed their stack into the storm" {
-  var stormy = storm_over(0, 0, 600, 800)
-  stormy.storms.append(storm_over(-7, -7, 600, 800).storms)
+  stormy = together([storm_over(0, 0, 600, 800), storm_over(-7, -7, 600, 800)])
   var player = Player.new(Day.new([sample_plan()], stormy))
   player.run_until(685)
   screen = player.press(up.repeat(4))
@@ -792,7 +790,7 @@ test "any number of diversions outranks the other news of its minute, for five m
   })
 
   too_late = Plan { ..sample_plan(departs: 20 * 60), callsign: "KS999" }
-  var player = Player.new(Day.new(plans + [too_late], storm_over(0, 0, 0, 1440)))
+  var player = Player.new(closed_day(plans + [too_late]))
   for minute in 0..=5 {
     player.run_until(20 * 60 + minute)
     expect player.news() == if minute < 5 { "20:00 {news}" } else { "" }
