@@ -42,6 +42,9 @@ pub fn storm_in_alder() -> Weather {
   together([storm_over(0, 0, 600, 720), storm_over(-7, -3, 680, 690)])
 }
 
+// Returns weather that closes runway 09 from 600 until 800, and leaves runway 27 open.
+pub fn storm_in_the_west() -> Weather { storm_over(-4, 0, 600, 800) }
+
 // Returns a day on which these flights can never land, as it stands at `time` or else at its start.
 // A sample flight joins Alder at 677, and its last minute there is 707.
 pub fn closed_day(plans: [Plan], time: Minute? = none) -> Day {

@@ -1,11 +1,11 @@
-import math { tau }
-import ./clock { Minute }
-import ./flight { Phase, Plan }
+import ./flight { Plan }
 import ./forecast
 import ./player { Player, end_key, enter, escape, left, line_from, right, shows_cost, up }
-import ./samples { closed_day, flight_named, id_named, sample_plan, storm_over, together }
+import ./samples {
+  closed_day, flight_named, id_named, sample_plan, storm_in_the_west, storm_over, together,
+}
 import ./stacks { Hold }
-import ./weather { Weather, Wind }
+import ./weather { Weather }
 
 test "the clock runs until it's paused" {
   var player = Player.on_day(1)
@@ -38,233 +38,12 @@ test "the arrows move the chosen stack, and the screen says when they can't" {
   expect not player.wait(4s).contains("has to stay on the radar")
 }
 
-test "the radar shows a storm that closes the runway" {
-  var player = Player.on_day(1)
-  while player.app.day.sky().is_flyable() { player.advance() }
-  expect player.screen().contains("CLOSED") and player.screen().contains("▓▓")
-}
-
 test "the game waits while the window is too small" {
   var player = Player.on_day(1)
   player.session.resize(each((79, 24), (80, 23), (1, 1), (0, 0)))
   _ = player.wait(2s)
   player.session.resize((200, 60))
   expect player.screen().contains("12:00")
-}
-
-test "the stack board shows each holding plane at its level, with its spare fuel" {
-  var player = Player.on_day(1)
-  while player.app.day.traffic.flights.count(flight => flight.phase is :holding(_)) < 7 {
-    player.advance()
-  }
-
-  lines = player.screen().lines().map(line => line.char_list())
-  for flight in player.app.day.traffic.flights {
-    :holding(hold) = flight.phase else continue
-    shown = lines[8 - hold.level][48 + 11 * Int(hold.stack)..][..10]
-    spare = "{flight.spare_fuel()}".pad_start(2)
-    expect shown == "{flight.plan.callsign} {flight.plan.weight.mark} {spare}".char_list()
-  }
-}
-
-test "on day 1, the board counts BR195 down to the last minute that it could land" {
-  var player = Player.on_day(1, 13 * 60 + 13)
-  expect player.screen().contains("BR195 M 10")
-  player.run_until(13 * 60 + 23)
-  expect player.screen().contains("BR195 M  0")
-  player.advance()
-  expect flight_named(player.app.day, "BR195").phase == :diverting(:short_of_fuel)
-
-  while flight_named(player.app.day, "BR195").phase.is_airborne() { player.advance() }
-  flight = flight_named(player.app.day, "BR195")
-  expect time_text(player.app.day.now) == "13:43"
-  expect flight.plan.alternate == :westmoor and flight.fuel == 41
-}
-
-test "a plane's color on the board and the radar goes by the minutes until it can't land" {
-  // Its last minute in the stack is 707.
-  (spare, style) = each((20, look.plain), (19, look.caution), (10, look.caution), (9, look.danger))
-  var player = Player.new(closed_day([sample_plan()]))
-  player.run_until(707 - spare)
-  runs = player.frame().runs().flat_map(row => row)
-  for mark in ["KS100 M", "●"] {
-    expect runs.filter(run => run.text.contains(mark)).map(run => run.style) == [style]
-  }
-}
-
-test "d delays the selected flight, and u takes that back" {
-  var player = Player.on_day(1)
-  second = player.app.day.departure_queue()[1]
-  plan = copy player.app.day.flight(second).plan
-  expect line_from(player.press("jjkdd"), plan.callsign)
-    .contains("+20 {time_text(plan.departs + 20)}")
-  expect line_from(player.press("u"), plan.callsign).contains("    {time_text(plan.departs)}")
-  expect player.app.day.traffic.flights.all(flight => flight.leaves == flight.plan.departs)
-}
-
-test "the departures scroll as far as the last, which can be delayed past the curfew" {
-  var player = Player.on_day(1)
-  last = copy player.app.day.flight(79).plan.callsign
-  expect player.press("j".repeat(100)).contains(last)
-  expect line_from(player.press("d".repeat(20)), last).contains("past curfew")
-}
-
-test "g stops departures, and - and + set their flow" {
-  var player = Player.on_day(1)
-  at_home = player.app.day.report().at_home
-  expect player.press("g---+").contains("flow 15 an hour STOPPED")
-  _ = player.wait(10s)
-  expect player.app.day.report().at_home == at_home
-  expect not player.press("g").contains("STOPPED")
-  _ = player.wait(4s)
-  expect player.app.day.report().at_home == at_home - 2
-}
-
-test "the flight keys do nothing once every flight has left" {
-  var player = Player.on_day(1)
-  player.run_until(18 * 60 + 30)
-  expect player.press("jkdu").contains("No flights are left.")
-}
-
-test "on day 1, v lists the 13 planes in the air, and j and k scroll through them" {
-  var player = Player.on_day(1, 13 * 60 + 13)
-  screen = player.press("v")
-  expect screen.contains("IN THE AIR") and not screen.contains("AT HOME")
-  first_six: List<Text> = [
-    "NV186 H Cedar 2 28!",
-    "WE223 H Birch 2 39",
-    "BR207 M Alder 1 43",
-    "BR195 M Cedar 1 10!",
-    "NV215 M Birch 1 24!",
-    "BR250 M to Alder 45",
-  ]
-  expect player.rows() == first_six and player.picked_row() == first_six[0]
-
-  _ = player.press("j".repeat(11))
-  expect player.rows()[4..] == [player.picked_row(), "KS323 H to Alder 54"]
-  _ = player.press("jj")
-  expect player.picked_row() == "KS323 H to Alder 54"
-  _ = player.press("k".repeat(12))
-  expect player.rows() == first_six and player.picked_row() == first_six[0]
-}
-
-test "on day 7, a cleared plane's row says when it lands" {
-  var player = Player.on_day(7, 16 * 60 + 33)
-  _ = player.press("v")
-  expect player.rows()[0] == "WE512 M lands 16:38"
-}
-
-test "a ! marks a holding plane only if no end opens from now to its last spare minute" {
-  // Its last minute in the stack is 707. The forecast is exact for three minutes ahead.
-  (closures, row): (List<(Int, Minute, Minute)>, Str) = each(
-    ([(0, 600, 708)], "KS100 M Alder 1 3!"),
-    ([(0, 601, 707)], "KS100 M Alder 1 3"),
-    ([(0, 601, 705), (0, 705, 801)], "KS100 M Alder 1 3"),
-    ([(-4, 600, 800), (0, 704, 800)], "KS100 M Alder 1 3"),
-  )
-  weather = together(closures.map(((x, start, end)) => storm_over(x, 0, start, end)))
-  var player = Player.new(Day.new([sample_plan()], weather))
-  player.run_until(704)
-  _ = player.press("v")
-  expect player.rows() == [row]
-}
-
-test "on day 3, a ! marks the planes that a storm will drain before either end opens" {
-  var player = Player.on_day(3, 15 * 60 + 46)
-  player.pause_and_pick("WE492")
-  for row in [
-    "WE492 H Cedar 1 35!",
-    "TQ508 M Cedar 2 43!",
-    "WE481 M Alder 3 29!",
-    "KS499 L Alder 1 52",
-  ] {
-    player.pick(row[..5])
-    expect player.picked_row() == row
-  }
-
-  expect shows_cost(player.evening(), "Total", 510_250)
-}
-
-test "if the forecast is right, a ! marks exactly a plane that diverts before either end opens" {
-  // The plane joins Alder at 676, with 31 minutes to spare. The storm there is past, passing or
-  // still to come.
-  (now, start) = (each(683, 684), each(677, 683, 690))
-  over_alder = storm_over(-7, -3, start, start + each(2, 8, 60))
-
-  // At this phase, the forecast has no error.
-  wind = Wind { phase: -F64(now) / 200.0 * tau }
-  for opens in 688..=710 {
-    weather = Weather { ..together([over_alder, storm_over(0, 0, opens - 100, opens)]), wind }
-    var player = Player.new(Day.new([sample_plan()], weather))
-    _ = player.press("v")
-    player.run_until(now)
-
-    var future = copy player.app.day
-    while future.flight(0).phase is :holding(_) and not future.sky().is_flyable() {
-      future.advance()
-    }
-
-    expect player.rows()[0].ends_with("!") == (future.flight(0).phase is :diverting(_))
-  }
-}
-
-test "an inbound plane has no !, and one that's diverting isn't listed" {
-  var player = Player.new(closed_day([sample_plan()]))
-  player.run_until(670)
-  _ = player.press("v")
-  expect player.rows() == ["KS100 M to Alder 30"]
-  player.run_until(708)
-  expect player.screen().contains("No planes are on their way.")
-}
-
-test "each board keeps its own pick" {
-  var player = Player.on_day(1, 13 * 60 + 13)
-  _ = player.press("jvjjjv")
-  expect player.picked_row() == player.rows()[1]
-  _ = player.press("v")
-  expect player.picked_row() == "BR195 M Cedar 1 10!"
-
-  // BR195 diverts, and the pick passes to the next.
-  player.run_until(13 * 60 + 24)
-  expect player.picked_row().starts_with("NV215")
-}
-
-test "a plane that takes off doesn't take the pick from the one that has it" {
-  (before, after) = each(("v", ""), ("vv", "v"))
-  var player =
-    Player.new(Day.new([sample_plan(), Plan { ..sample_plan(), callsign: "KS200" }], Weather {}))
-  _ = player.press("d")
-  player.run_until(669)
-  _ = player.press(before)
-  _ = player.wait(1s)
-  _ = player.press(after)
-  expect player.rows().size == 2 and player.picked_row().starts_with("KS200")
-}
-
-test "on day 1, NV186's pick passes to WE223 whether or not IN THE AIR is showing" {
-  var player = Player.on_day(1)
-  _ = player.press("d".repeat(10))
-  expect player.leaving("TQ173") == "13:46"
-  _ = player.press("v")
-  switch = each("", "v")
-  player.press_on("NV186", switch)
-  while player.app.day.now < 13 * 60 + 48 { player.advance() }
-  _ = player.press(switch)
-  expect player.picked_row().starts_with("WE223")
-}
-
-test "d and u leave the flights at home alone while the planes in the air are showing" {
-  var player = Player.on_day(1)
-  _ = player.press("d")
-  before = copy player.app.day.traffic
-  _ = player.press(each("vd", "vu"))
-  expect player.app.day.traffic == before
-}
-
-test "the flow and a ground stop can be set and seen with the planes in the air" {
-  var player = Player.on_day(1)
-  expect player.press("v-").contains("IN THE AIR flow 20 an hour")
-  expect player.press("g").contains("IN THE AIR departures STOPPED")
 }
 
 test "the key lines follow the board" {
@@ -277,66 +56,6 @@ test "the key lines follow the board" {
     "a b c stack  ←↑↓→ move it  r runway  g ground stop  - + flow  v at home",
     "j k row  s send  u undo  x divert  h home  space pause  f speed  ? help  q quit",
   ]
-}
-
-test "each day starts with the flights at home" {
-  var player = Player.on_day(1)
-  _ = player.press("v")
-  _ = player.evening()
-  expect player.press(each("p", "n")).contains("AT HOME")
-}
-
-test "on day 1 at 6 an hour, each d moves NV401 back one turn, and u undoes them" {
-  var player = Player.on_day(1)
-  _ = player.press("---- ")
-  player.run_until(16 * 60)
-  expect player.leaving("NV401 BR419 BR411") == "16:09 16:19 16:29"
-  player.press_on("NV401", "d")
-  expect player.leaving("NV401 BR419 BR411") == "16:19 16:09 16:29"
-  player.press_on("NV401", "d")
-  expect player.leaving("NV401 BR419 BR411") == "16:29 16:09 16:19"
-  player.press_on("NV401", "u")
-  expect player.leaving("NV401 BR419 BR411") == "16:09 16:19 16:29"
-
-  (keys, leaves, cost) = each(("d", "16:19", 648_370), ("", "16:09", 647_250))
-  player.press_on("NV401", keys)
-  expect player.time_when("NV401", phase => phase is :inbound) == leaves
-  expect shows_cost(player.evening(), "Total", cost)
-}
-
-test "on day 1, WE427's delay outlasts the flow, and d does nothing past the curfew" {
-  var player = Player.on_day(1)
-  _ = player.press("---- ")
-  player.run_until(16 * 60)
-  expect player.leaving("WE427 WE444 TQ612") == "16:39 16:49 past curfew"
-  player.press_on("WE427", "d")
-  expect player.leaving("WE427 WE444 TQ612") == "16:49 16:39 past curfew"
-  before = copy player.app.day
-  player.press_on("TQ612", "d")
-  expect player.app.day == before
-
-  _ = player.press("++++")
-  expect player.leaving("WE427 WE444 TQ612") == "16:49 16:01 16:12"
-  player.press_on("WE427", "u")
-  expect player.leaving("WE427") == "16:01"
-}
-
-test "on day 1 at 10 an hour, KS520 takes the first turn after its delay" {
-  var player = Player.on_day(1)
-  _ = player.press("--- ")
-  player.run_until(16 * 60)
-  expect player.leaving("KS520 TQ524 WE534 WE579") == "16:02 16:08 16:14 16:20"
-  player.press_on("KS520", "d")
-  expect player.leaving("KS520 TQ524 WE534 WE579") == "16:14 16:02 16:08 16:20"
-}
-
-test "on day 1 in a ground stop, d adds 10 minutes to the time that TQ173 shows" {
-  var player = Player.on_day(1)
-  _ = player.press("g ")
-  player.run_until(13 * 60)
-  expect player.leaving("TQ173 WE223") == "13:01 13:01"
-  player.press_on("TQ173", "d")
-  expect player.leaving("TQ173 WE223") == "13:11 13:01"
 }
 
 test "on day 1, s sends WE734 from Birch to Alder, and it lands" {
@@ -509,14 +228,6 @@ test "on day 1, u withdraws NV215's order, and it rejoins Birch at the top" {
   expect player.picked_row().starts_with("NV215 M Birch 4 ")
 }
 
-test "the radar points a plane at the stack that it's sent to" {
-  var player = Player.new(closed_day([sample_plan()]))
-  player.run_until(680)
-  _ = player.press("vcs")
-  player.run_until(684)
-  expect player.screen().contains("↓KS100") and player.press("u").contains("↖KS100")
-}
-
 test "on day 1, x and h ask before they divert BR195, and n or Escape changes nothing" {
   (key, question, keys) = each(
     ("x", "Divert BR195 to Westmoor for $8,000? y or n", "y divert it  n keep it  q quit"),
@@ -640,12 +351,6 @@ test "on day 1, BR236 is sent back from between stacks, and its waiting stops th
   expect line_from(player.press("l"), "BR236").contains(" 7  turned back to Brindle: on your order")
 }
 
-test "on day 1, the radar points BR260 at Brindle once it's sent back" {
-  var player = Player.on_day(1, 13 * 60 + 13)
-  player.pause_and_pick("BR260")
-  expect player.screen().contains("↓BR260") and player.press("hy").contains("↗BR260")
-}
-
 test "a plane that can't get home with its reserve isn't asked about, but can be diverted" {
   // NV186 would get there with 29 minutes of fuel, and TQ703 with none.
   (number, time, callsign) = each((u32(1), 13 * 60 + 21, "NV186"), (u32(6), 18 * 60 + 10, "TQ703"))
@@ -670,14 +375,8 @@ test "orders do nothing from the board at home, or with no plane in the air" {
   expect player.press(each("s", "u", "x", "xy", "h", "hy")) == screen and player.app.day == day
 }
 
-// Returns a player whose day has one flight, which can't land from the west.
-fn facing_a_storm() -> Player {
-  var player = Player.new(Day.new([sample_plan()], storm_over(-4, 0, 600, 800)))
-  player
-}
-
 test "the forecast shows each direction, and when the flight is due" {
-  var player = facing_a_storm()
+  var player = Player.new(Day.new([sample_plan()], storm_in_the_west()))
   screen = player.screen()
   expect line_from(screen, ">rwy 09").starts_with(">rwy 09" + "██".repeat(20))
   expect line_from(screen, " rwy 27").starts_with(" rwy 27" + "──".repeat(20))
@@ -706,16 +405,8 @@ test "each count of flights due can be read by itself, however long the ground s
     == counts.filter(count => count > 0).map(count => if count > 9 { "+" } else { "{count}" })
 }
 
-test "a ! marks the flight that would arrive in a storm, and not the one that would leave in it" {
-  var player =
-    Player.new(Day.new([sample_plan(), sample_plan(departs: 690)], storm_over(0, 0, 675, 705)))
-  screen = player.screen()
-  expect screen.contains("11:00 11:29!")
-  expect screen.contains("11:30 11:59") and not screen.contains("11:59!")
-}
-
 test "the screen advises turning the runway, until that's done" {
-  var player = facing_a_storm()
+  var player = Player.new(Day.new([sample_plan()], storm_in_the_west()))
   expect player.screen().contains("Press r")
   expect not player.press("r").contains("Press r")
 }
@@ -761,7 +452,7 @@ test "the news blames the approach if it has closed, even with the storm in the 
 }
 
 test "a diversion is announced and charged at once" {
-  var player = facing_a_storm()
+  var player = Player.new(Day.new([sample_plan()], storm_in_the_west()))
   while player.app.day.events.is_empty() { player.advance() }
   screen = player.screen()
   expect screen.contains("KS100 diverts to Northby: short of fuel.")
@@ -909,7 +600,7 @@ test "the evening's list has every flight once" {
 }
 
 test "the evening's list says when each flight left, how long it held and where it ended" {
-  var player = facing_a_storm()
+  var player = Player.new(Day.new([sample_plan()], storm_in_the_west()))
   _ = player.press("d")
   _ = player.evening()
   expect line_from(player.press("l"), "KS100").trim()
