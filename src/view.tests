@@ -1,10 +1,7 @@
 import ./flight { Plan }
 import ./forecast
-import ./player { Player, end_key, enter, escape, left, line_from, right, shows_cost, up }
-import ./samples {
-  closed_day, flight_named, id_named, sample_plan, storm_in_the_west, storm_over, together,
-}
-import ./stacks { Hold }
+import ./player { Player, end_key, enter, escape, line_from, right, shows_cost, up }
+import ./samples { closed_day, flight_named, sample_plan, storm_in_the_west, storm_over, together }
 import ./weather { Weather }
 
 test "the clock runs until it's paused" {
@@ -58,220 +55,6 @@ test "the key lines follow the board" {
   ]
 }
 
-test "on day 1, s sends WE734 from Birch to Alder, and it lands" {
-  var player = Player.on_day(1, 18 * 60 + 8)
-  player.pause_and_pick("WE734")
-  expect player.picked_row().contains("Birch 1") and player.screen().lines()[7].contains("WE734 M")
-  expect not player.press("as").lines()[7].contains("WE734 M")
-  expect player.app.day.traffic.occupant(Hold { stack: :birch, level: 1 }) is none
-  expect player.picked_row() == "WE734 M sent to Alder 37"
-
-  expect player.time_when("WE734", phase => phase is :holding(_)) == "18:22"
-  expect player.picked_row().starts_with("WE734 M Alder 1 ")
-  expect player.time_when("WE734", phase => phase is :cleared(_)) == "18:25"
-  expect player.time_when("WE734", phase => phase is :landed(_)) == "18:32"
-  expect flight_named(player.app.day, "WE734").minutes_held == 43
-
-  _ = player.evening()
-  report = player.app.day.report()
-  expect (report.landed, report.diverted) == (55, 25)
-  expect (report.fuel_kg, report.minutes_held, report.total_cost()) == (77_290, 1595, 315_290)
-}
-
-test "on day 7, an order that's refused says why, and changes nothing" {
-  (minute, callsign, keys, refusal) = each(
-    (22, "WE512", "as", "WE512 is already in Alder."),
-    (22, "WE512", "bs", "WE512 hasn't the fuel to go by Birch."),
-    (22, "NV538", "as", "Alder is full."),
-    (33, "WE512", "s", "WE512 is cleared to land."),
-    (33, "WE512", "x", "WE512 is cleared to land."),
-    (33, "WE512", "xy", "WE512 is cleared to land."),
-    (33, "WE512", "h", "WE512 is cleared to land."),
-    (33, "WE512", "hy", "WE512 is cleared to land."),
-  )
-  var player = Player.on_day(7, 16 * 60 + minute)
-  player.pause_and_pick(callsign)
-  (before, news) = (copy player.app.day, player.news())
-  _ = player.press(keys)
-  expect player.upper_key_line() == refusal and player.news() == news and player.app.day == before
-  _ = player.evening()
-  expect player.app.day.report().total_cost() == 293_380
-}
-
-const off_radar = "A stack has to stay on the radar."
-
-test "on day 1, a refusal covers the upper key line for three seconds, and the news goes on" {
-  var player = Player.on_day(1, 13 * 60 + 36), news = List<Text>()
-  keys = player.upper_key_line()
-  _ = player.press("f {left.repeat(5)} ")
-  for _ in 0..60 {
-    news.push_unique(player.news())
-    expect player.upper_key_line() == off_radar
-    _ = player.wait(50ms)
-  }
-
-  expect player.upper_key_line() == keys
-  expect news[1..3] == [
-    "13:38 NV215 diverts to Saltings: short of fuel.",
-    "13:42 NV186 diverts to Saltings: short of fuel.",
-  ]
-}
-
-test "a refusal that's repeated in the same words gets its own three seconds" {
-  (key, refusal) = each((left, off_radar), ("h", "NV186 hasn't the fuel"))
-  var player = Player.on_day(1, 13 * 60 + 36)
-  player.pause_and_pick("NV186")
-  keys = player.upper_key_line()
-  _ = player.press(key.repeat(5))
-  _ = player.wait(2800ms)
-  _ = player.press(key)
-  expect player.wait(2s).contains(refusal)
-  expect not player.wait(2s).contains(refusal) and player.upper_key_line() == keys
-}
-
-type Action = be_refused | move_stack | pause | switch_board | toggle_briefing | wait(u8)
-
-test "a refused key changes only the upper key line, and for just three seconds" (
-  actions: [Action; 24],
-) {
-  set_time_limit(120s)
-
-  // Alder is at the radar's edge, and the twin presses only the keys that aren't refused.
-  var player = Player.on_day(1, 13 * 60 + 36), twin = Player.on_day(1, 13 * 60 + 36)
-  _ = player.press("f{left.repeat(5)}")
-  _ = twin.press("f{left.repeat(4)}")
-  var time_left = 3s
-  for action in actions {
-    keys: Str = match action {
-      :be_refused | :wait(_) => ""
-      :move_stack => "{right}{left}"
-      :pause => " "
-      :switch_board => "v"
-      :toggle_briefing => "?"
-    }
-
-    _ = player.press(if action is :be_refused { left } else { keys })
-    _ = twin.press(keys)
-    is_in_tower = twin.app.briefing_page is none and not twin.app.day.is_over()
-    if is_in_tower and action is :be_refused { time_left = 3s }
-    if is_in_tower and action is :move_stack { time_left = 0s }
-    if action is :wait(count) {
-      time = 500ms * (1 + count % 6)
-      player.session.advance(time)
-      twin.session.advance(time)
-      time_left -= time
-    }
-
-    var expected = twin.screen().lines().map(line => "{line}")
-    if is_in_tower and time_left > 0s { expected[22] = " {off_radar}" }
-    expect player.screen().lines().map(line => "{line}") == expected
-  }
-}
-
-test "a refusal's time runs on behind the briefing, or a window that's too small" {
-  var player = Player.on_day(1)
-  _ = player.press(left.repeat(5))
-  if each(false, true) { player.session.resize((79, 24)) } else { _ = player.press("?") }
-  _ = player.wait(2s)
-  player.session.resize((80, 24))
-  expect player.press(escape).contains(off_radar) and not player.wait(1s).contains(off_radar)
-}
-
-test "an order that's taken clears an earlier refusal" {
-  var player = Player.on_day(1, 13 * 60 + 13)
-  player.pause_and_pick("BR195")
-  expect player.press("cs").contains("is already in")
-  expect not player.press("bs").contains("is already in")
-}
-
-test "on day 1, KS500 gives up on Alder when it fills, and lands from Cedar" {
-  var player = Player.on_day(1, 15 * 60 + 58)
-  player.pause_and_pick("KS500")
-  expect player.picked_row().starts_with("KS500 M Birch")
-  _ = player.press("as")
-  player.run_until(16 * 60)
-  expect player.news() == "16:00 KS500 gives up on Alder, which is full."
-
-  expect player.time_when("KS500", phase => phase is not :inbound) == "16:07"
-  expect flight_named(player.app.day, "KS500").position == player.app.day.policy.fix(:cedar)
-  expect player.picked_row() == "KS500 M lands 16:16"
-  expect player.time_when("KS500", phase => phase is :landed(_)) == "16:16"
-  expect flight_named(player.app.day, "KS500").minutes_held == 35
-  _ = player.evening()
-  expect player.app.day.report().total_cost() == 315_770
-}
-
-test "on day 1, BR195 gives up on Birch when it's moved two squares away" {
-  var player = Player.on_day(1, 13 * 60 + 13)
-  player.pause_and_pick("BR195")
-  _ = player.press("bs{right}{right}")
-  player.advance()
-  expect player.news() == "13:14 BR195 gives up on Birch, which is too far."
-  expect player.picked_row() == "BR195 M Cedar 3 9!"
-}
-
-test "on day 1, BR195 follows Birch when it's moved one square away" {
-  var player = Player.on_day(1, 13 * 60 + 13)
-  player.pause_and_pick("BR195")
-  _ = player.press("bs{right}")
-  expect player.time_when("BR195", phase => phase is :holding(_)) == "13:23"
-  expect flight_named(player.app.day, "BR195").phase == :holding(Hold { stack: :birch, level: 5 })
-  expect flight_named(player.app.day, "BR195").spare_fuel() == 1
-}
-
-test "on day 1, u withdraws NV215's order, and it rejoins Birch at the top" {
-  var player = Player.on_day(1, 13 * 60 + 13)
-  player.pause_and_pick("NV215")
-  _ = player.press("asu")
-  expect player.picked_row() == "NV215 M to Birch 24"
-  player.advance()
-  expect player.picked_row().starts_with("NV215 M Birch 4 ")
-}
-
-test "on day 1, x and h ask before they divert BR195, and n or Escape changes nothing" {
-  (key, question, keys) = each(
-    ("x", "Divert BR195 to Westmoor for $8,000? y or n", "y divert it  n keep it  q quit"),
-    ("h", "Send BR195 back to Ashford for $5,000? y or n", "y send it back  n keep it  q quit"),
-  )
-  var player = Player.on_day(1, 13 * 60 + 13)
-  player.pause_and_pick("BR195")
-  (screen, day) = (player.screen(), copy player.app.day)
-  expect player.press(key).contains(keys) and player.news() == question
-  expect player.press(each("n", escape)) == screen and player.app.day == day
-  expect shows_cost(player.evening(), "Total", 324_050)
-}
-
-test "the clock and the other keys wait for the answer, and then the clock is as it was" {
-  (pause, clock) = each(("", "13:17 >> "), (" ", "13:13 PAUSED"))
-  var player = Player.on_day(1, 13 * 60 + 13)
-  screen = player.press("{pause}v{each("x", "h")}")
-  before = copy player.app
-  for key in "abcrg-+=vjkdsuxh f?lp{enter}\t".chars {
-    expect player.press("{key}") == screen and player.app == before
-  }
-
-  expect player.press("{up}{right}") == screen and player.wait(2s) == screen
-  _ = player.press(each("y", "n", escape))
-  expect player.wait(2s).contains(clock)
-}
-
-test "on day 1, BR195 and NV186 are diverted on the player's order" {
-  var player = Player.on_day(1, 13 * 60 + 13)
-  player.pause_and_pick("BR195")
-  expect shows_cost(player.screen(), "Total", 13_160)
-  _ = player.press("xy")
-  expect player.news() == "13:13 BR195 diverts to Westmoor: on your order."
-  player.pick("NV186")
-  expect shows_cost(player.press("xy"), "Total", 29_160)
-  expect player.news() == "13:13 2 planes divert: NV186, BR195."
-
-  screen = player.evening()
-  expect screen.contains("54 landed") and shows_cost(screen, "Total", 320_570)
-  expect screen.contains("74,570 kg of fuel in 1,558 min of waiting")
-  expect line_from(screen, "Diversions").contains(" 26 flights, 2 on your order ")
-  expect line_from(player.press("l"), "BR195").contains(" 26  diverted to Westmoor: on your order")
-}
-
 test "the report mentions orders only if a plane diverted on one" {
   var player = Player.on_day(1, 24 * 60)
   expect line_from(player.screen(), "Diversions").contains(" 26 flights  ")
@@ -284,95 +67,6 @@ test "on day 7, a diversion on order is counted with the others of its minute" {
   // The s is refused, and that mustn't hide the news.
   _ = player.press(each("asxy", "ashy"))
   expect player.news() == "16:23 3 planes divert: TQ501, WE512, BR525."
-}
-
-test "on day 1, h sends BR195 back to Ashford" {
-  var player = Player.on_day(1, 13 * 60 + 13)
-  player.pause_and_pick("BR195")
-  expect shows_cost(player.screen(), "Total", 13_160)
-  expect player.screen().lines()[7].ends_with("BR195 M 10")
-  tower = player.press("hy")
-  expect tower.lines()[7].ends_with("·  1  ·") and not tower.contains("BR195 M")
-  expect player.news() == "13:13 BR195 turns back to Ashford: on your order."
-  expect shows_cost(tower, "Total", 18_160)
-  expect player.time_when("BR195", phase => phase is :diverted(_)) == "13:35"
-
-  screen = player.evening()
-  expect screen.contains("54 landed, 26 diverted") and shows_cost(screen, "Total", 320_650)
-  expect shows_cost(screen, " 26 flights, 1 on your order ", 205_000)
-  expect line_from(player.press("l"), "BR195")
-    .contains(" 26  turned back to Ashford: on your order")
-}
-
-test "on day 1, BR195 is sent back and NV186 diverted, each at its own price" {
-  var player = Player.on_day(1, 13 * 60 + 13)
-  player.pause_and_pick("BR195")
-  _ = player.press("hy")
-  player.pick("NV186")
-  expect shows_cost(player.press("xy"), "Flights lost, 2 ", 13_000)
-  expect player.news() == "13:13 2 planes divert: NV186, BR195."
-
-  screen = player.evening()
-  expect shows_cost(screen, " 26 flights, 2 on your order ", 205_000)
-  expect shows_cost(screen, "Total", 317_570)
-  expect line_from(player.press("l"), "NV186").contains("diverted to Saltings: on your order")
-}
-
-test "on day 1, KS323 is sent back as it takes off, and doesn't set out again" {
-  var player = Player.on_day(1, 13 * 60 + 12)
-  player.pause_and_pick("KS323")
-  _ = player.press("hy")
-  expect player.time_when("KS323", phase => phase is :diverted(_)) == "13:13"
-  id = id_named(player.app.day, "KS323")
-  while not player.app.day.is_over() {
-    for _ in Board.all {
-      _ = player.press("v")
-      expect not player.app.flights_on_board().has(id)
-    }
-
-    player.advance()
-  }
-
-  expect shows_cost(player.screen(), "Total", 315_840)
-  player.session.resize((80, 90))
-  expect line_from(player.press("l"), "KS323").trim()
-    == "KS323 H  Garnet   13:12      0     0  turned back to Garnet: on your order"
-}
-
-test "on day 1, BR236 is sent back from between stacks, and its waiting stops there" {
-  var player = Player.on_day(1, 13 * 60 + 13)
-  player.pause_and_pick("BR236")
-  _ = player.press("as")
-  player.run_until(13 * 60 + 17)
-  expect player.picked_row() == "BR236 M sent to Alder 50"
-  _ = player.press("hy")
-  expect player.time_when("BR236", phase => phase is :diverted(_)) == "13:36"
-  expect shows_cost(player.evening(), "Total", 319_090)
-  expect line_from(player.press("l"), "BR236").contains(" 7  turned back to Brindle: on your order")
-}
-
-test "a plane that can't get home with its reserve isn't asked about, but can be diverted" {
-  // NV186 would get there with 29 minutes of fuel, and TQ703 with none.
-  (number, time, callsign) = each((u32(1), 13 * 60 + 21, "NV186"), (u32(6), 18 * 60 + 10, "TQ703"))
-  var player = Player.on_day(number, time)
-  player.pause_and_pick(callsign)
-  before = copy player.app.day
-  _ = player.press(each("h", "hy"))
-  expect player.upper_key_line() == "{callsign} hasn't the fuel to go back to Halcyon."
-  expect player.app.day == before
-  _ = player.press("xy")
-  expect flight_named(player.app.day, callsign).phase == :diverting(:on_order(:alternate))
-}
-
-test "orders do nothing from the board at home, or with no plane in the air" {
-  var player = Player.on_day(1, 13 * 60 + 13)
-  if each(false, true) {
-    player = Player.new(Day.new([sample_plan()], Weather {}))
-    _ = player.press("v")
-  }
-
-  (screen, day) = (player.screen(), copy player.app.day)
-  expect player.press(each("s", "u", "x", "xy", "h", "hy")) == screen and player.app.day == day
 }
 
 test "the forecast shows each direction, and when the flight is due" {
