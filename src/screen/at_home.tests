@@ -1,8 +1,8 @@
 // The board AT HOME, and the keys that keep flights there.
 import /src/clock { time_text }
 import /src/day { Day }
-import /src/player { Player, line_from, shows_cost }
 import /src/samples { sample_plan, storm_over }
+import ./player { Player, line_from, shows_cost }
 
 test "d delays the selected flight, and u takes that back" {
   var player = Player.on_day(1)

@@ -1,9 +1,9 @@
 // Diverting a plane with x, and sending it back with h.
 import /src/app { Board }
 import /src/day { Day }
-import /src/player { Player, enter, escape, line_from, right, shows_cost, up }
 import /src/samples { flight_named, id_named, sample_plan }
 import /src/weather { Weather }
+import ./player { Player, enter, escape, line_from, right, shows_cost, up }
 
 test "on day 1, x and h ask before they divert BR195, and n or Escape changes nothing" {
   (key, question, keys) = each(

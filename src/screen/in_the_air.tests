@@ -2,9 +2,9 @@
 import math { tau }
 import /src/clock { Minute }
 import /src/day { Day }
-import /src/player { Player, shows_cost }
 import /src/samples { closed_day, sample_plan, storm_over, together }
 import /src/weather { Weather, Wind }
+import ./player { Player, shows_cost }
 
 test "on day 1, v lists the 13 planes in the air, and j and k scroll through them" {
   var player = Player.on_day(1, 13 * 60 + 13)

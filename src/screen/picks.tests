@@ -1,9 +1,9 @@
 // Which board is showing, and which flight is picked on each.
 import /src/day { Day }
 import /src/flight { Plan }
-import /src/player { Player }
 import /src/samples { sample_plan }
 import /src/weather { Weather }
+import ./player { Player }
 
 test "each day starts with the flights at home" {
   var player = Player.on_day(1)

@@ -1,6 +1,6 @@
 // The radar: its storms, and the way that its planes point.
-import /src/player { Player }
 import /src/samples { closed_day, sample_plan }
+import ./player { Player }
 
 test "the radar shows a storm that closes the runway" {
   var player = Player.on_day(1)

@@ -1,5 +1,5 @@
 // What the screen says when a key is refused, and for how long.
-import /src/player { Player, escape, left, right }
+import ./player { Player, escape, left, right }
 
 const off_radar = "A stack has to stay on the radar."
 

@@ -1,7 +1,7 @@
 // Sending a plane to a stack with s, and withdrawing the order with u.
-import /src/player { Player, right }
 import /src/samples { flight_named }
 import /src/stacks { Hold }
+import ./player { Player, right }
 
 test "on day 1, s sends WE734 from Birch to Alder, and it lands" {
   var player = Player.on_day(1, 18 * 60 + 8)

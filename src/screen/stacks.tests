@@ -1,8 +1,8 @@
 // The board of the three stacks.
 import /src/clock { time_text }
 import /src/look
-import /src/player { Player }
 import /src/samples { closed_day, flight_named, sample_plan }
+import ./player { Player }
 
 test "the stack board shows each holding plane at its level, with its spare fuel" {
   var player = Player.on_day(1)

@@ -1,13 +1,13 @@
 // A player for the tests of the screen, who presses keys, lets time pass and reads what's shown.
 import extra/term_ui as ui
 import extra/tui
-import ./app { App }
-import ./clock { Minute, time_text }
-import ./day { Day }
-import ./flight { Phase }
-import ./samples { flight_named, id_named }
-import ./timetable { noon }
-import ./view
+import /src/app { App }
+import /src/clock { Minute, time_text }
+import /src/day { Day }
+import /src/flight { Phase }
+import /src/samples { flight_named, id_named }
+import /src/timetable { noon }
+import /src/view
 
 // What a terminal sends for these keys. Escape has to come last in a `press`.
 pub const up = "\x1b[A"
