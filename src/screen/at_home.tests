@@ -32,6 +32,14 @@ test "g stops departures, and - and + set their flow" {
   expect player.app.day.report().at_home == at_home - 2
 }
 
+test "= loosens the flow, as + does" {
+  var player = Player.on_day(1)
+  looser = each("=", "+")
+  expect player.press(" --").contains("AT HOME flow 15 an hour")
+  expect player.press(looser).contains("AT HOME flow 20 an hour")
+  expect player.press(looser.repeat(2)).contains("AT HOME flow no limit")
+}
+
 test "the flight keys do nothing once every flight has left" {
   var player = Player.on_day(1)
   player.run_until(18 * 60 + 30)

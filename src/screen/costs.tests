@@ -85,6 +85,23 @@ test "each line of the evening report shows its own count and cost" {
   )
 }
 
+test "on day 1, three ground stops save 24%" {
+  var player = Player.on_day(1)
+  for (hour, minute) in [(12, 25), (13, 30), (14, 40), (15, 30), (16, 40), (17, 30)] {
+    player.run_until(hour * 60 + minute)
+    _ = player.press("g")
+  }
+
+  screen = player.evening()
+  expect screen.contains("64 landed, 16 diverted and 0 canceled.")
+  expect line_from(screen, "Holding too many")
+    .contains(" 67,150 kg of fuel in 1,241 min of waiting")
+  expect line_from(screen, "Holding too few").contains(" 0 min of idle runway")
+  expect line_from(screen, "Out of position").contains(" 50 min of idle runway")
+  expect shows_cost(screen, "against $324,050 if left alone", 245_150)
+  expect screen.contains("You saved 24%. A fair day, with room to do better.")
+}
+
 test "the report mentions orders only if a plane diverted on one" {
   var player = Player.on_day(1, 24 * 60)
   expect line_from(player.screen(), "Diversions").contains(" 26 flights  ")

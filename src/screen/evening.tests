@@ -1,7 +1,7 @@
 // The evening's chart, its list of flights and its keys.
 import /src/day { Day }
 import /src/samples { sample_plan, storm_in_the_west }
-import ./player { Player, end_key, line_from }
+import ./player { Player, end_key, left, line_from }
 
 test "on day 7, the evening's chart marks 20:00 only where it fits" {
   (size, marks) = each(
@@ -57,4 +57,23 @@ test "in the evening, p plays the same day again and n the next" {
   expect player.evening().contains("just as well without you")
   screen = player.press(key)
   expect screen.contains(title) and screen.contains("12:00")
+}
+
+test "p keeps nothing of the last play's speed, policy or picked stack" {
+  var player = Player.on_day(1)
+  at_first = player.screen()
+  _ = player.press("{each("", " ")}fr-gb{left}")
+  _ = player.evening()
+  screen = player.press("p")
+  expect screen.contains("12:00 >> ") and screen.contains("Runway 09")
+  expect screen.contains("flow no limit") and not screen.contains("STOPPED")
+  expect screen.contains("┃ A ┃") and player.stack_notes()[1] == "15 min out"
+  expect screen == at_first and player.wait(2s).contains("12:04 >> ")
+}
+
+test "after the last day, n starts day 0" {
+  var player = Player.on_day(4_294_967_295)
+  expect player.evening().contains("Evening report, day 4294967295")
+  screen = player.press("n")
+  expect screen.starts_with(" 12:00 ") and screen.lines()[0].ends_with("Day 0")
 }

@@ -15,6 +15,18 @@ test "the forecast shows each direction, and when the flight is due" {
   expect line_from(screen, " due").starts_with(" due   " + "  ".repeat(6) + "1 ")
 }
 
+test "on day 24, r moves the > to the other direction, and changes neither forecast" {
+  eastward = "rwy 09" + "─".repeat(24) + "█".repeat(16)
+  westward = "rwy 27" + "×".repeat(24) + "~".repeat(6) + "█".repeat(10)
+  var player = Player.on_day(24)
+  before = player.press(" ")
+  expect before.lines()[18].starts_with(">{eastward} ")
+  expect before.lines()[19].starts_with(" {westward} ")
+  after = player.press("r")
+  expect after.lines()[18].starts_with(" {eastward} ")
+  expect after.lines()[19].starts_with(">{westward} ")
+}
+
 test "ten flights that are due together don't run into the next count" {
   plans = List.filled(10, sample_plan()) + List.filled(3, sample_plan(departs: 665))
   var player = Player.new(Day.new(plans, Weather {}))

@@ -109,14 +109,15 @@ pub fn Player.news(edit self) -> Text { @screen().lines()[21].trim() }
 
 pub fn Player.upper_key_line(edit self) -> Text { @screen().lines()[22].trim() }
 
+// Returns what's written under Alder, Birch and Cedar.
+pub fn Player.stack_notes(edit self) -> List<Text> {
+  screen = @screen()
+  [48, 59, 70].map(start => text_at(screen.lines()[8], start, 10))
+}
+
 // Returns the rows of the lower board, with single spaces.
 pub fn Player.rows(edit self) -> List<Text> {
-  rows = @screen().lines()[11..17].map(line => {
-    var row = ""
-    for char in line.pad_end(80).char_list()[48..] { row.push_char(char) }
-    row.words().list().join(" ")
-  })
-
+  rows = @screen().lines()[11..17].map(line => text_at(line, 48, 32))
   rows.filter(row => not row.is_empty())
 }
 
@@ -150,4 +151,11 @@ pub fn line_from(screen: Str, text: Str) -> Text {
 
 pub fn shows_cost(screen: Str, title: Str, dollars: Int) -> Bool {
   line_from(screen, title).ends_with(" ${dollars.with_commas()}")
+}
+
+// Returns the words in these columns of a line, with single spaces.
+fn text_at(line: Str, start: Int, width: Int) -> Text {
+  var text = ""
+  for char in line.pad_end(80).char_list()[start..][..width] { text.push_char(char) }
+  text.words().list().join(" ")
 }

@@ -1,8 +1,8 @@
-// The board of the three stacks.
+// The board of the three stacks: their planes, and their ways to the runway.
 import /src/clock { time_text }
 import /src/look
 import /src/samples { closed_day, flight_named, sample_plan }
-import ./player { Player }
+import ./player { Player, down, right, up }
 
 test "the stack board shows each holding plane at its level, with its spare fuel" {
   var player = Player.on_day(1)
@@ -42,4 +42,39 @@ test "a plane's color on the board and the radar goes by the minutes until it ca
   for mark in ["KS100 M", "●"] {
     expect runs.filter(run => run.text.contains(mark)).map(run => run.style) == [style]
   }
+}
+
+test "on day 24, each stack's time is to the end of the runway that's in use" {
+  var player = Player.on_day(24)
+  _ = player.press(" ")
+  expect player.stack_notes() == ["7 min out", "15 min out", "9 min out"]
+  _ = player.press("r")
+  expect player.stack_notes() == ["15 min out", "7 min out", "10 min out"]
+}
+
+test "on day 7, a storm cuts Birch off at 13:12" {
+  var player = Player.on_day(7, 13 * 60 + 12)
+  _ = player.press(" ")
+  expect player.stack_notes() == ["7 min out", "cut off", "9 min out"]
+}
+
+test "a stack that can't jump clear says what's in its way, and its time follows its moves" {
+  var player = Player.on_day(1)
+  _ = player.press(" ")
+  keys = player.upper_key_line()
+  moves = [("b", 1), (up, 3), ("c", 1), (right, 13), (up, 5), ("a", 1), (down, 3), (right, 1)]
+  for (key, count) in moves {
+    for _ in 0..count {
+      _ = player.press(key)
+      expect player.upper_key_line() == keys
+    }
+  }
+
+  _ = player.press(right)
+  expect player.upper_key_line() == "A stack has to keep clear of the final approaches."
+  _ = player.press("b{right}")
+  expect player.upper_key_line() == keys
+  _ = player.press(right)
+  expect player.upper_key_line() == "A stack has to keep clear of the other stacks."
+  expect player.stack_notes() == ["6 min out", "16 min out", "19 min out"]
 }

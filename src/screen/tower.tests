@@ -21,6 +21,18 @@ test "f changes the speed" {
   expect player.wait(3s).contains("12:23 > ")
 }
 
+test "the top line has the state of the runway in use, and the wind" {
+  (number, keys, runway, wind) = each(
+    (u32(7), "", "Runway 09 slowed by tailwind", "Wind → 8 kt"),
+    (u32(14), "", "Runway 09 open", "No wind"),
+    (u32(24), "", "Runway 09 open", "Wind ← 13 kt"),
+    (u32(24), "r", "Runway 27 CLOSED by tailwind", "Wind ← 13 kt"),
+  )
+  var player = Player.on_day(number)
+  screen = player.press(" {keys}")
+  expect screen.lines()[0].contains(runway) and screen.lines()[0].contains(wind)
+}
+
 test "r turns the runway around" {
   // This day has no plane on the final to hide its chevrons.
   var player = Player.new(Day.new([sample_plan()], Weather {}))
