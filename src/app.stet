@@ -27,7 +27,7 @@ pub data App {
   left_alone: Report,
   speed: Speed = :normal,
   is_paused: Bool = false,
-  selected_stack: Stack = :alder,
+  picked_stack: Stack = :alder,
   board: Board = :at_home,
   // The flight that was last picked on each board, which may have left it since.
   picks: [FlightId; 2] = [0, 0],
@@ -58,7 +58,7 @@ pub fn App.next_speed(edit self) { @speed = Speed.all[(Int(@speed) + 1) % Speed.
 
 pub fn App.move_stack(edit self, step: Point) {
   @refusal.clear()
-  @day.policy.nudge_stack(@selected_stack, step) catch obstacle { @refuse(obstacle.message) }
+  @day.policy.nudge_stack(@picked_stack, step) catch obstacle { @refuse(obstacle.message) }
 }
 
 pub fn App.turn_runway(edit self) { @day.policy.direction = @day.policy.direction.opposite() }
@@ -90,7 +90,7 @@ fn App.picked_on(self, board: Board) -> FlightId? {
   listed.first_where(id => id >= @picks[Int(board)]) else listed.last()
 }
 
-pub fn App.selected_flight(self) -> FlightId? { @picked_on(@board) }
+pub fn App.picked_flight(self) -> FlightId? { @picked_on(@board) }
 
 // Stops a plane that takes off later from taking a pick away from the one that has it. This comes
 // before anything that puts a flight on a board or takes one off.
@@ -100,34 +100,34 @@ fn App.keep_picks(edit self) {
   }
 }
 
-// Moves the selection up or down the board, and stops at either end.
-pub fn App.move_selection(edit self, rows: Int) {
-  selected = @selected_flight() else return
+// Moves the pick up or down the board, and stops at either end.
+pub fn App.move_pick(edit self, rows: Int) {
+  picked = @picked_flight() else return
   listed = @flights_on_board()
-  position = listed.find(selected) else panic("the selected flight is on the board")
+  position = listed.find(picked) else panic("the picked flight is on the board")
   if listed.get(position + rows) is some(id) { @picks[Int(@board)] = id }
 }
 
-pub fn App.delay_selected(edit self) {
-  if @selected_flight() is some(id) { @day.delay(id) }
+pub fn App.delay_picked(edit self) {
+  if @picked_flight() is some(id) { @day.delay(id) }
 }
 
-pub fn App.release_selected(edit self) {
-  if @selected_flight() is some(id) { @day.release(id) }
+pub fn App.release_picked(edit self) {
+  if @picked_flight() is some(id) { @day.release(id) }
 }
 
-pub fn App.send_selected(edit self) {
-  id = @selected_flight() else return
+pub fn App.send_picked(edit self) {
+  id = @picked_flight() else return
   @refusal.clear()
-  @day.send(id, @selected_stack) catch refusal { @refuse_order(id, refusal) }
+  @day.send(id, @picked_stack) catch refusal { @refuse_order(id, refusal) }
 }
 
-pub fn App.withdraw_selected(edit self) {
-  if @selected_flight() is some(id) { @day.withdraw_order(id) }
+pub fn App.withdraw_picked(edit self) {
+  if @picked_flight() is some(id) { @day.withdraw_order(id) }
 }
 
 pub fn App.ask_to_divert(edit self, refuge: Refuge) {
-  id = @selected_flight() else return
+  id = @picked_flight() else return
   if orders.refusal_to_divert(@day.flight(id), refuge) is some(refusal) {
     return @refuse_order(id, refusal)
   }

@@ -12,7 +12,7 @@ fn check_picks(app: App, edit picks: [FlightId; 2]) {
     last = listed.last() else continue
     pick = picks[index]
     if not listed.has(pick) { picks[index] = listed.first_where(id => id > pick) else last }
-    expect showing.selected_flight() == picks[index]
+    expect showing.picked_flight() == picks[index]
   }
 }
 
@@ -23,10 +23,10 @@ fn check_steps(flight_count: Size, steps: [Step]) {
     match step {
       :switch_board => app.switch_board()
       :down | :up => {
-        app.move_selection(if step is :down { 1 } else { -1 })
-        if app.selected_flight() is some(id) { picks[Int(app.board)] = id }
+        app.move_pick(if step is :down { 1 } else { -1 })
+        if app.picked_flight() is some(id) { picks[Int(app.board)] = id }
       }
-      :delay_or_divert if app.board is :at_home => app.delay_selected()
+      :delay_or_divert if app.board is :at_home => app.delay_picked()
       :delay_or_divert => {
         app.ask_to_divert(:alternate)
         app.confirm_diversion()

@@ -41,7 +41,7 @@ fn Scale.place(self, column: Int, row: Int) -> Vector {
   }
 }
 
-pub fn draw(edit frame: Frame, day: Day, selected: Stack) {
+pub fn draw(edit frame: Frame, day: Day, picked: Stack) {
   scale = Scale.fitting(frame)
   sky = day.sky()
   draw_grid(edit frame, scale)
@@ -52,7 +52,7 @@ pub fn draw(edit frame: Frame, day: Day, selected: Stack) {
   for flight in day.traffic.flights { draw_callsign(edit frame, scale, flight) }
   draw_runway(edit frame, scale, day.policy.direction, sky)
   for stack in Stack.all {
-    draw_stack(edit frame, scale.cell(day.policy.fix(stack)), stack, stack == selected)
+    draw_stack(edit frame, scale.cell(day.policy.fix(stack)), stack, stack == picked)
   }
 
   for flight in day.traffic.flights { draw_plane(edit frame, scale, flight, day, sky) }
@@ -131,12 +131,12 @@ const circuit = [
   (-2, 0),
 ]
 
-fn draw_stack(edit frame: Frame, fix: (Int, Int), stack: Stack, is_selected: Bool) {
+fn draw_stack(edit frame: Frame, fix: (Int, Int), stack: Stack, is_picked: Bool) {
   (column, row) = fix
-  style = Style { ..look.stack_style(stack), bold: is_selected }
-  outline = if is_selected { ["┏━━━┓", "┃   ┃", "┗━━━┛"] } else { ["╭───╮", "│   │", "╰───╯"] }
+  style = Style { ..look.stack_style(stack), bold: is_picked }
+  outline = if is_picked { ["┏━━━┓", "┃   ┃", "┗━━━┛"] } else { ["╭───╮", "│   │", "╰───╯"] }
   for index, line in outline { frame.put(column - 2, row - 1 + index, line, style) }
-  frame.put(column, row, stack.title.first_bytes(1), Style { ..style, reverse: is_selected })
+  frame.put(column, row, stack.title.first_bytes(1), Style { ..style, reverse: is_picked })
 }
 
 fn draw_callsign(edit frame: Frame, scale: Scale, flight: Flight) {

@@ -95,7 +95,7 @@ fn evening_report(edit app: App) {
 fn tower(edit app: App) {
   header(app)
   ui.row(() => {
-    ui.canvas((edit frame) => radar.draw(edit frame, app.day, app.selected_stack))
+    ui.canvas((edit frame) => radar.draw(edit frame, app.day, app.picked_stack))
     ui.column(width: :fixed(boards.width), () => side_boards(app))
   })
 
@@ -147,18 +147,18 @@ fn controls(edit app: App) {
 fn side_boards(app: App) {
   ui.canvas(
     height: :fixed(boards.stacks_height),
-    (edit frame) => boards.draw_stacks(edit frame, app.day, app.selected_stack),
+    (edit frame) => boards.draw_stacks(edit frame, app.day, app.picked_stack),
   )
   ui.canvas((edit frame) => match app.board {
-    :at_home => boards.draw_departures(edit frame, app.day, app.selected_flight())
+    :at_home => boards.draw_departures(edit frame, app.day, app.picked_flight())
     :in_the_air =>
-      boards.draw_planes(edit frame, app.day, app.flights_on_board(), app.selected_flight())
+      boards.draw_planes(edit frame, app.day, app.flights_on_board(), app.picked_flight())
   })
 }
 
 fn policy_keys(edit app: App) {
   for stack in Stack.all {
-    if ui.is_pressed(:char(stack.letter)) { app.selected_stack = stack }
+    if ui.is_pressed(:char(stack.letter)) { app.picked_stack = stack }
   }
 
   if ui.is_pressed(:left) { app.move_stack(Point { x: -1, y: 0 }) }
@@ -177,16 +177,16 @@ fn departure_keys(edit app: App) {
 
 fn board_keys(edit app: App) {
   if ui.is_pressed(:char('v')) { app.switch_board() }
-  if ui.is_pressed(:char('j')) { app.move_selection(1) }
-  if ui.is_pressed(:char('k')) { app.move_selection(-1) }
+  if ui.is_pressed(:char('j')) { app.move_pick(1) }
+  if ui.is_pressed(:char('k')) { app.move_pick(-1) }
   match app.board {
     :at_home => {
-      if ui.is_pressed(:char('d')) { app.delay_selected() }
-      if ui.is_pressed(:char('u')) { app.release_selected() }
+      if ui.is_pressed(:char('d')) { app.delay_picked() }
+      if ui.is_pressed(:char('u')) { app.release_picked() }
     }
     :in_the_air => {
-      if ui.is_pressed(:char('s')) { app.send_selected() }
-      if ui.is_pressed(:char('u')) { app.withdraw_selected() }
+      if ui.is_pressed(:char('s')) { app.send_picked() }
+      if ui.is_pressed(:char('u')) { app.withdraw_picked() }
       if ui.is_pressed(:char('x')) { app.ask_to_divert(:alternate) }
       if ui.is_pressed(:char('h')) { app.ask_to_divert(:home) }
     }

@@ -4,7 +4,7 @@ import /src/day { Day }
 import /src/samples { sample_plan, storm_over }
 import ./player { Player, line_from, shows_cost }
 
-test "d delays the selected flight, and u takes that back" {
+test "d delays the picked flight, and u takes that back" {
   var player = Player.on_day(1)
   second = player.app.day.departure_queue()[1]
   plan = copy player.app.day.flight(second).plan
