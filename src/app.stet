@@ -63,6 +63,14 @@ pub fn App.move_stack(edit self, step: Point) {
 
 pub fn App.turn_runway(edit self) { @day.policy.direction = @day.policy.direction.opposite() }
 
+pub fn App.toggle_ground_stop(edit self) {
+  @day.policy.is_ground_stopped = not @day.policy.is_ground_stopped
+}
+
+pub fn App.tighten_flow(edit self) { @day.policy.flow = @day.policy.flow.tighter() }
+
+pub fn App.loosen_flow(edit self) { @day.policy.flow = @day.policy.flow.looser() }
+
 pub fn App.is_clock_running(self) -> Bool { not @is_paused and @pending_diversion is none }
 
 pub fn App.advance(edit self) {

@@ -136,7 +136,6 @@ fn controls(edit app: App) {
   key_lines(app.board, app.refusal)
 
   policy_keys(edit app)
-  departure_keys(edit app)
   board_keys(edit app)
   if ui.is_pressed(:char(' ')) { app.is_paused = not app.is_paused }
   if ui.is_pressed(:char('?')) { app.briefing_page = :airport }
@@ -166,13 +165,9 @@ fn policy_keys(edit app: App) {
   if ui.is_pressed(:up) { app.move_stack(Point { x: 0, y: -1 }) }
   if ui.is_pressed(:down) { app.move_stack(Point { x: 0, y: 1 }) }
   if ui.is_pressed(:char('r')) { app.turn_runway() }
-}
-
-fn departure_keys(edit app: App) {
-  edit policy = app.day.policy
-  if ui.is_pressed(:char('g')) { policy.is_ground_stopped = not policy.is_ground_stopped }
-  if ui.is_pressed(:char('-')) { policy.flow = policy.flow.tighter() }
-  if ui.is_pressed(:char('+')) or ui.is_pressed(:char('=')) { policy.flow = policy.flow.looser() }
+  if ui.is_pressed(:char('g')) { app.toggle_ground_stop() }
+  if ui.is_pressed(:char('-')) { app.tighten_flow() }
+  if ui.is_pressed(:char('+')) or ui.is_pressed(:char('=')) { app.loosen_flow() }
 }
 
 fn board_keys(edit app: App) {
