@@ -20,6 +20,10 @@ pub type Board = at_home | in_the_air
 
 pub data Diversion { plane: FlightId, refuge: Refuge }
 
+// What the screen says about a key that was refused. `serial` tells a notice from the one that it
+// replaces, even if their words are the same.
+pub data Notice { text: Text, serial: Size }
+
 pub data App {
   day_number: u32,
   day: Day,
@@ -33,10 +37,7 @@ pub data App {
   picks: [FlightId; 2] = [0, 0],
   // What the player is being asked about. The clock waits for their answer.
   pending_diversion: Diversion? = none,
-  // Why the last key did nothing.
-  refusal: Text = "",
-  // This tells one refusal from the next, even if their words are the same.
-  refusal_count: Size = 0,
+  notice: Notice? = none,
   briefing_page: Page? = none,
   is_listing_flights: Bool = false,
 }
@@ -57,8 +58,11 @@ pub fn App.start_next_day(edit self) { self = App.new(@day_number +% 1) }
 pub fn App.next_speed(edit self) { @speed = Speed.all[(Int(@speed) + 1) % Speed.all.size] }
 
 pub fn App.move_stack(edit self, step: Point) {
-  @refusal.clear()
-  @day.policy.nudge_stack(@picked_stack, step) catch obstacle { @refuse(obstacle.message) }
+  @day.policy.nudge_stack(@picked_stack, step) catch obstacle {
+    return @show_notice(obstacle.message)
+  }
+
+  @notice = none
 }
 
 pub fn App.turn_runway(edit self) { @day.policy.direction = @day.policy.direction.opposite() }
@@ -126,8 +130,8 @@ pub fn App.release_picked(edit self) {
 
 pub fn App.send_picked(edit self) {
   id = @picked_flight() else return
-  @refusal.clear()
-  @day.send(id, @picked_stack) catch refusal { @refuse_order(id, refusal) }
+  @day.send(id, @picked_stack) catch refusal { return @refuse_order(id, refusal) }
+  @notice = none
 }
 
 pub fn App.withdraw_picked(edit self) {
@@ -140,7 +144,7 @@ pub fn App.ask_to_divert(edit self, refuge: Refuge) {
     return @refuse_order(id, refusal)
   }
 
-  @refusal.clear()
+  @notice = none
   @pending_diversion = Diversion { plane: id, refuge }
 }
 
@@ -151,10 +155,9 @@ pub fn App.confirm_diversion(edit self) {
 }
 
 fn App.refuse_order(edit self, id: FlightId, refusal: Refusal) {
-  @refuse(refusal.message(@day.flight(id).plan.callsign))
+  @show_notice(refusal.message(@day.flight(id).plan.callsign))
 }
 
-fn App.refuse(edit self, take message: Text) {
-  @refusal = message
-  @refusal_count += 1
+fn App.show_notice(edit self, take text: Text) {
+  @notice = Notice { text, serial: if @notice is some(last) { last.serial + 1 } else { 0 } }
 }

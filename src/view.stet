@@ -1,7 +1,7 @@
 // What the screen shows, and what each key does.
 import extra/term_ui as ui
 import extra/tui { Run, Style }
-import ./app { App, Board, Diversion }
+import ./app { App, Board, Diversion, Notice }
 import ./boards
 import ./briefing { Page }
 import ./clock { time_text }
@@ -17,7 +17,7 @@ import ./weather { Approach }
 
 const min_columns = 80
 const min_rows = 24
-const refusal_time = 3s
+const notice_time = 3s
 const news_minutes = 5
 
 const airport_keys: List<(Str, Str)> = [
@@ -49,14 +49,14 @@ pub fn show(edit app: App) {
     }
   })
 
-  expire_refusal(edit app)
+  expire_notice(edit app)
   if ui.is_pressed(:char('q')) { ui.quit() }
 }
 
 // This runs on every screen, or the timer would start again after the briefing.
-fn expire_refusal(edit app: App) {
-  if app.refusal.is_empty() { return }
-  if ui.after("refusal {app.refusal_count}", refusal_time) { app.refusal.clear() }
+fn expire_notice(edit app: App) {
+  serial = app.notice?.serial else return
+  if ui.after("notice {serial}", notice_time) { app.notice = none }
 }
 
 fn briefing_page(edit app: App, page: Page) {
@@ -133,7 +133,7 @@ fn diversion_question(edit app: App, diversion: Diversion) {
 
 fn controls(edit app: App) {
   news_line(app.day)
-  key_lines(app.board, app.refusal)
+  key_lines(app.board, app.notice)
 
   policy_keys(edit app)
   board_keys(edit app)
@@ -228,18 +228,18 @@ fn news_line(day: Day) {
   }
 }
 
-// A refusal takes the place of the upper line.
-fn key_lines(board: Board, refusal: Str) {
+// A notice takes the place of the upper line.
+fn key_lines(board: Board, notice: Notice?) {
   (other_board, flight_keys): (Str, List<(Str, Str)>) = match board {
     :at_home => ("in the air", [("j k", "flight"), ("d", "delay it"), ("u", "undo")])
     :in_the_air =>
       ("at home", [("j k", "row"), ("s", "send"), ("u", "undo"), ("x", "divert"), ("h", "home")])
   }
 
-  if refusal.is_empty() {
-    key_line(airport_keys + [("v", other_board)])
+  if notice is some(shown) {
+    ui.label(" {shown.text}", style: look.caution)
   } else {
-    ui.label(" {refusal}", style: look.caution)
+    key_line(airport_keys + [("v", other_board)])
   }
 
   key_line(flight_keys + game_keys)

@@ -54,6 +54,16 @@ test "a refusal that's repeated in the same words gets its own three seconds" {
   expect not player.wait(2s).contains(refusal) and player.upper_key_line() == keys
 }
 
+test "a refusal gets its own three seconds if it comes just as another goes" {
+  // The first is cleared by a move among the same keys, or runs out in the same instant.
+  (time, keys): (Duration, Text) = each((2s, "{right}{left}{left}"), (3s, "{left}"))
+  var player = Player.on_day(1)
+  _ = player.press(" {left.repeat(5)}")
+  player.session.advance(time)
+  _ = player.press(keys)
+  expect player.wait(2950ms).contains(off_radar) and not player.wait(50ms).contains(off_radar)
+}
+
 test "a refused key changes only the upper key line, and for just three seconds" (
   actions: [Action; 24],
 ) {
