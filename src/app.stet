@@ -1,7 +1,7 @@
 // The state of the interface, and what the player can do to it.
 import ./briefing { Page }
 import ./day { Day }
-import ./flight { Refuge }
+import ./flight { Flight, Refuge }
 import ./map { Point }
 import ./orders { Refusal }
 import ./report { Report }
@@ -18,28 +18,65 @@ pub table Speed | period: Duration | mark: Str {
 // The lists that take turns below the stacks.
 pub type Board = at_home | in_the_air
 
+// Returns the board's rows, in the timetable's order.
+pub fn Board.flights(self, day: Day) -> List<FlightId> {
+  claim every id in result { id < day.traffic.flights.size }
+  claim every id, flight in day.traffic.flights { result.has(id) == @lists(flight) }
+
+  match self {
+    :at_home => day.departure_queue()
+    :in_the_air => day.traffic.ids_where(flight => flight.phase.is_arriving())
+  }
+}
+
+spec fn Board.lists(self, flight: Flight) -> Bool {
+  match self {
+    :at_home => flight.phase is :at_home
+    :in_the_air => flight.phase is :inbound | :holding(_) | :cleared(_)
+  }
+}
+
+// When its flight has left the board, a pick passes to the next in the timetable, or else to the
+// last. An empty board keeps its old pick, to go on from when it fills again.
+fn Board.pass_on(self, pick: FlightId, day: Day) -> FlightId {
+  claim @is_current(result, day.traffic.flights)
+
+  listed = @flights(day)
+  listed.first_where(id => id >= pick) else listed.last() else pick
+}
+
+spec fn Board.is_current(self, pick: FlightId, flights: [Flight]) -> Bool {
+  (pick < flights.size and @lists(flights[pick])) or every flight in flights { not @lists(flight) }
+}
+
 pub data Diversion { plane: FlightId, refuge: Refuge }
 
 // What the screen says about a key that was refused. `serial` tells a notice from the one that it
 // replaces, even if their words are the same.
 pub data Notice { text: Text, serial: Size }
 
-pub data App {
-  day_number: u32,
-  day: Day,
+pub type App {
+  pub readonly day_number: u32,
+  pub readonly day: Day,
   // How the same day goes with nobody at the controls.
-  left_alone: Report,
-  speed: Speed = :normal,
-  is_paused: Bool = false,
-  picked_stack: Stack = :alder,
-  board: Board = :at_home,
-  // The flight that was last picked on each board, which may have left it since.
-  picks: [FlightId; 2] = [0, 0],
+  pub readonly left_alone: Report,
+  pub readonly speed: Speed = :normal,
+  pub is_paused: Bool = false,
+  pub picked_stack: Stack = :alder,
+  pub readonly board: Board = :at_home,
+  // The flight that's picked on each board, in the order of `Board.all`.
+  picks: [FlightId; 2],
   // What the player is being asked about. The clock waits for their answer.
-  pending_diversion: Diversion? = none,
-  notice: Notice? = none,
-  briefing_page: Page? = none,
-  is_listing_flights: Bool = false,
+  pub pending_diversion: Diversion? = none,
+  pub notice: Notice? = none,
+  pub briefing_page: Page? = none,
+  pub is_listing_flights: Bool = false,
+}
+  // Whatever changes a board, its pick is one of the flights on it, unless there are none.
+  claim every board: Board { board.is_current(@picks[Int(board)], @day.traffic.flights) }
+
+fn passed_on(picks: [FlightId; 2], day: Day) -> [FlightId; 2] {
+  [Board.at_home.pass_on(picks[0], day), Board.in_the_air.pass_on(picks[1], day)]
 }
 
 pub fn App.new(day_number: u32) -> App { App.for_day(day_number, Day.generate(day_number)) }
@@ -47,7 +84,7 @@ pub fn App.new(day_number: u32) -> App { App.for_day(day_number, Day.generate(da
 pub fn App.for_day(day_number: u32, take day: Day) -> App {
   var unattended = copy day
   unattended.run_to_end()
-  App { day_number, day, left_alone: unattended.report() }
+  App { day_number, picks: passed_on([0, 0], day), day, left_alone: unattended.report() }
 }
 
 pub fn App.replay_day(edit self) { self = App.new(@day_number) }
@@ -78,44 +115,23 @@ pub fn App.loosen_flow(edit self) { @day.policy.flow = @day.policy.flow.looser()
 pub fn App.is_clock_running(self) -> Bool { not @is_paused and @pending_diversion is none }
 
 pub fn App.advance(edit self) {
-  @keep_picks()
   @day.advance()
+  @picks = passed_on(@picks, @day)
 }
 
 pub fn App.switch_board(edit self) {
   @board = if @board is :at_home { :in_the_air } else { :at_home }
 }
 
-fn App.flights_on(self, board: Board) -> List<FlightId> {
-  @day.traffic.ids_where(flight => match board {
-    :at_home => flight.phase is :at_home
-    :in_the_air => flight.phase.is_arriving()
-  })
-}
-
-pub fn App.flights_on_board(self) -> List<FlightId> { @flights_on(@board) }
-
-// When the picked flight has left the board, the pick passes to the next in the timetable, or else
-// to the last.
-fn App.picked_on(self, board: Board) -> FlightId? {
-  listed = @flights_on(board)
-  listed.first_where(id => id >= @picks[Int(board)]) else listed.last()
-}
-
-pub fn App.picked_flight(self) -> FlightId? { @picked_on(@board) }
-
-// Stops a plane that takes off later from taking a pick away from the one that has it. This comes
-// before anything that puts a flight on a board or takes one off.
-fn App.keep_picks(edit self) {
-  for board in Board.all {
-    if @picked_on(board) is some(id) { @picks[Int(board)] = id }
-  }
+// Returns the pick of the board that's showing, or none if that board is empty.
+pub fn App.picked_flight(self) -> FlightId? {
+  if @board.flights(@day).is_empty() { none } else { @picks[Int(@board)] }
 }
 
 // Moves the pick up or down the board, and stops at either end.
 pub fn App.move_pick(edit self, rows: Int) {
   picked = @picked_flight() else return
-  listed = @flights_on_board()
+  listed = @board.flights(@day)
   position = listed.find(picked) else panic("the picked flight is on the board")
   if listed.get(position + rows) is some(id) { @picks[Int(@board)] = id }
 }
@@ -150,8 +166,8 @@ pub fn App.ask_to_divert(edit self, refuge: Refuge) {
 
 pub fn App.confirm_diversion(edit self) {
   Diversion { plane, refuge } = @pending_diversion.take() else return
-  @keep_picks()
-  @day.divert(plane, refuge) catch refusal { @refuse_order(plane, refusal) }
+  @day.divert(plane, refuge) catch refusal { return @refuse_order(plane, refusal) }
+  @picks = passed_on(@picks, @day)
 }
 
 fn App.refuse_order(edit self, id: FlightId, refusal: Refusal) {

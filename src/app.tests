@@ -8,7 +8,7 @@ type Step = switch_board | down | up | delay_or_divert | wait(u8)
 fn check_picks(app: App, edit picks: [FlightId; 2]) {
   for index, board in Board.all {
     showing = App { ..app, board }
-    listed = showing.flights_on_board()
+    listed = board.flights(app.day)
     last = listed.last() else continue
     pick = picks[index]
     if not listed.has(pick) { picks[index] = listed.first_where(id => id > pick) else last }
@@ -18,7 +18,7 @@ fn check_picks(app: App, edit picks: [FlightId; 2]) {
 
 fn check_steps(flight_count: Size, steps: [Step]) {
   day = Day.new(List.filled(flight_count, sample_plan()), Weather {})
-  var app = App { day_number: 0, left_alone: day.report(), day }, picks: [FlightId; 2] = [0, 0]
+  var app = App.for_day(0, day), picks: [FlightId; 2] = [0, 0]
   for step in steps {
     match step {
       :switch_board => app.switch_board()

@@ -151,7 +151,7 @@ fn side_boards(app: App) {
   ui.canvas((edit frame) => match app.board {
     :at_home => boards.draw_departures(edit frame, app.day, app.picked_flight())
     :in_the_air =>
-      boards.draw_planes(edit frame, app.day, app.flights_on_board(), app.picked_flight())
+      boards.draw_planes(edit frame, app.day, app.board.flights(app.day), app.picked_flight())
   })
 }
 

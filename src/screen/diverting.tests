@@ -88,11 +88,7 @@ test "on day 1, KS323 is sent back as it takes off, and doesn't set out again" {
   expect player.time_when("KS323", phase => phase is :diverted(_)) == "13:13"
   id = id_named(player.app.day, "KS323")
   while not player.app.day.is_over() {
-    for _ in Board.all {
-      _ = player.press("v")
-      expect not player.app.flights_on_board().has(id)
-    }
-
+    for board in Board.all { expect not board.flights(player.app.day).has(id) }
     player.advance()
   }
 

@@ -44,7 +44,7 @@ pub fn Player.press(edit self, keys: Str) -> Text {
 
 // Picks a flight on the board that's showing.
 pub fn Player.pick(edit self, callsign: Str) {
-  listed = @app.flights_on_board()
+  listed = @app.board.flights(@app.day)
   row = listed.find(id_named(@app.day, callsign)) else panic("{callsign} isn't on the board")
   _ = @press("k".repeat(listed.size) + "j".repeat(row))
   expect @picked_row().starts_with(callsign)
