@@ -1,11 +1,13 @@
 // Draws the boards beside the radar: who is in each stack, and who is at home or in the air.
 import extra/tui { Frame, Style }
+import ./app { Board }
 import ./clock { time_text }
 import ./controller
 import ./day { Day }
 import ./flight { Flight }
 import ./forecast { Departure }
 import ./look
+import ./policy { Policy }
 import ./runway { final_minutes }
 import ./stacks { Hold, Stack, top_level }
 import ./traffic { FlightId }
@@ -45,31 +47,53 @@ fn draw_level(edit frame: Frame, column: Int, day: Day, hold: Hold) {
   frame.put(column, row, text, look.fuel_style(flight.spare_fuel()))
 }
 
-// A list scrolls to keep one flight in sight below the pick.
-fn first_in_sight(picked: Int, count: Int, room: Int) -> Int {
-  max(min(picked + 2, count) - room, 0)
+// A board's title, the heads of its columns, and what it says when it's empty.
+table wording(board: Board) -> (Str, Str, Str) {
+  :at_home    => ("AT HOME", "flight  from   late leave land", "No flights are left.")
+  :in_the_air => ("IN THE AIR", "flight  place         spare", "No planes are on their way.")
 }
 
-pub fn draw_departures(edit frame: Frame, day: Day, picked: FlightId?) {
-  frame.put(1, 0, "AT HOME ", look.strong)
-  frame.append(
-    "flow {day.policy.flow.title}".pad_end(16),
-    if day.policy.flow is :unlimited { look.faint } else { look.caution },
-  )
-  if day.policy.is_ground_stopped {
-    frame.append("STOPPED", Style { ..look.danger, reverse: true })
-  }
+// Only an empty board has no pick.
+pub fn draw_flights(edit frame: Frame, day: Day, board: Board, pick: FlightId?) {
+  (title, column_heads, empty_message) = wording(board)
+  frame.put(1, 0, "{title} ", look.strong)
+  append_flow(edit frame, board, day.policy)
+  picked = pick else return frame.put(1, 1, empty_message, look.faint)
+  frame.put(1, 1, column_heads, look.faint)
 
-  departures = forecast.departures(day)
-  if departures.is_empty() { return frame.put(1, 1, "No flights are left.", look.faint) }
-  frame.put(1, 1, "flight  from   late leave land", look.faint)
-
-  room = frame.rows - 2
-  position = departures.find_where(departure => departure.id == picked) else 0
-  first = first_in_sight(position, departures.size, room)
-  for index, departure in departures[first..].first_items(room) {
-    draw_departure(edit frame, 2 + index, day, departure, departure.id == picked)
+  listed = board.flights(day)
+  ids = in_sight(listed, picked, frame.rows - 2)
+  match board {
+    :at_home => for index, departure in forecast.departures_of(day, ids) {
+      draw_departure(edit frame, 2 + index, day, departure, departure.id == picked)
+    }
+    :in_the_air => for index, id in ids {
+      draw_plane(edit frame, 2 + index, day, day.flight(id), id == picked)
+    }
   }
+}
+
+// The flow and the ground stop can be set from either board. AT HOME shows both, and IN THE AIR
+// just the one that's keeping flights at home.
+fn append_flow(edit frame: Frame, board: Board, policy: Policy) {
+  flow = "flow {policy.flow.title}"
+  is_limited = policy.flow is not :unlimited
+  stop_style = Style { ..look.danger, reverse: true }
+  match board {
+    :at_home => {
+      frame.append(flow.pad_end(16), if is_limited { look.caution } else { look.faint })
+      if policy.is_ground_stopped { frame.append("STOPPED", stop_style) }
+    }
+    :in_the_air if policy.is_ground_stopped => frame.append("departures STOPPED", stop_style)
+    :in_the_air => if is_limited { frame.append(flow, look.caution) }
+  }
+}
+
+// Returns the flights that fit in `room` rows. A board scrolls to keep one in sight below the pick.
+fn in_sight(listed: [FlightId], picked: FlightId, room: Int) -> [FlightId] {
+  position = listed.find(picked) else panic("the picked flight is on the board")
+  first = max(min(position + 2, listed.size) - room, 0)
+  listed[first..].first_items(room)
 }
 
 fn draw_departure(edit frame: Frame, row: Int, day: Day, departure: Departure, is_picked: Bool) {
@@ -95,30 +119,6 @@ fn draw_departure(edit frame: Frame, row: Int, day: Day, departure: Departure, i
   }
 }
 
-pub fn draw_planes(edit frame: Frame, day: Day, planes: [FlightId], picked: FlightId?) {
-  frame.put(1, 0, "IN THE AIR ", look.strong)
-
-  // The keys for these work on either board.
-  if day.policy.is_ground_stopped {
-    frame.append("departures STOPPED", Style { ..look.danger, reverse: true })
-  } else if day.policy.flow is not :unlimited {
-    frame.append("flow {day.policy.flow.title}", look.caution)
-  }
-
-  if planes.is_empty() {
-    return frame.put(1, 1, "No planes are on their way.", look.faint)
-  }
-
-  frame.put(1, 1, "flight  place         spare", look.faint)
-
-  room = frame.rows - 2
-  position = planes.find_where(id => id == picked) else 0
-  first = first_in_sight(position, planes.size, room)
-  for index, id in planes[first..].first_items(room) {
-    draw_plane(edit frame, 2 + index, day, day.flight(id), id == picked)
-  }
-}
-
 fn draw_plane(edit frame: Frame, row: Int, day: Day, flight: Flight, is_picked: Bool) {
   text = "{flight.plan.callsign} {flight.plan.weight.mark} {place(flight, day).pad_end(14)}"
   frame.put(1, row, text.pad_end(width - 1), Style { reverse: is_picked })
@@ -127,7 +127,7 @@ fn draw_plane(edit frame: Frame, row: Int, day: Day, flight: Flight, is_picked: 
   spare = flight.spare_fuel()
   style = Style { ..look.fuel_style(spare), reverse: is_picked }
   frame.put(1 + text.size, row, "{spare}".pad_start(5), style)
-  if flight.phase is :holding(_) and forecast.stays_closed(day, forecast.endurance(day, flight)) {
+  if forecast.will_run_short(day, flight) {
     frame.append("!", Style { ..look.danger, reverse: is_picked })
   }
 }

@@ -18,14 +18,20 @@ pub fn sky_at(day: Day, time: Minute) -> Sky {
   day.weather.at(time + slip)
 }
 
+// Returns whether a plane is holding, and is forecast to use up its spare fuel before either end of
+// the runway opens.
+pub fn will_run_short(day: Day, flight: Flight) -> Bool {
+  flight.phase is :holding(_) and stays_closed(day, endurance(day, flight))
+}
+
 // Returns whether both ends are forecast to be closed now, and in each of the next `minutes`.
-pub fn stays_closed(day: Day, minutes: Int) -> Bool {
+fn stays_closed(day: Day, minutes: Int) -> Bool {
   every time in day.now..=day.now + minutes { not sky_at(day, time).is_flyable() }
 }
 
 // Returns how many whole minutes a holding plane's spare fuel should last, from the next minute on,
 // if it stays on its square.
-pub fn endurance(day: Day, flight: Flight) -> Int {
+fn endurance(day: Day, flight: Flight) -> Int {
   var minutes = 0, spare = flight.spare_fuel()
   loop {
     spare -= if sky_at(day, day.now + minutes + 1).has_storm_at(flight.position) { 2 } else { 1 }
@@ -39,9 +45,12 @@ pub data Departure { id: FlightId, leaves: Minute, arrives: Minute }
 pub fn Departure.misses_curfew(self) -> Bool { @leaves >= curfew }
 
 // Returns when each flight that's at home will leave and arrive, in the timetable's order.
-pub fn departures(day: Day) -> List<Departure> {
+pub fn departures(day: Day) -> List<Departure> { departures_of(day, day.departure_queue()) }
+
+// Returns the same for some of those flights.
+pub fn departures_of(day: Day, ids: [FlightId]) -> List<Departure> {
   times = day.leaving_times()
-  day.departure_queue().map(id => Departure {
+  ids.map(id => Departure {
     id,
     leaves: times[id],
     arrives: times[id] + day.flight(id).plan.trip_minutes(),

@@ -148,11 +148,9 @@ fn side_boards(app: App) {
     height: :fixed(boards.stacks_height),
     (edit frame) => boards.draw_stacks(edit frame, app.day, app.picked_stack),
   )
-  ui.canvas((edit frame) => match app.board {
-    :at_home => boards.draw_departures(edit frame, app.day, app.picked_flight())
-    :in_the_air =>
-      boards.draw_planes(edit frame, app.day, app.board.flights(app.day), app.picked_flight())
-  })
+  ui.canvas(
+    (edit frame) => boards.draw_flights(edit frame, app.day, app.board, app.picked_flight())
+  )
 }
 
 fn policy_keys(edit app: App) {
