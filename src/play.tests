@@ -1,10 +1,11 @@
 // Whole days, played at random to check the rules, and by simple strategies to check the balance.
 import random { Rng }
+import ./advice
 import ./controller
 import ./day { Day }
 import ./flight { Flight, Refuge }
 import ./map { Point }
-import ./outlook
+import ./news
 import ./policy { Flow, Policy }
 import ./report { Report }
 import ./samples { compass }
@@ -112,14 +113,14 @@ fn check_minute(before: Flight, after: Flight, day: Day) {
 
 // Checks that whatever the player is advised is true just now.
 fn check_advice(day: Day) {
-  advice = outlook.advice(day) else return
+  text = advice.for_now(day) else return
   (sky, flights) = (day.sky(), day.traffic.flights)
-  if advice.contains("Press r") {
+  if text.contains("Press r") {
     expect sky.is_flyable() and not sky.approach(day.policy.direction).is_usable()
-  } else if advice.contains("burning double") {
+  } else if text.contains("burning double") {
     expect flights.any(flight => flight.phase is :holding(_) and sky.has_storm_at(flight.position))
   } else {
-    expect advice.contains("late flights were kept at home") and sky.is_flyable()
+    expect text.contains("late flights were kept at home") and sky.is_flyable()
     expect flights.any(flight => flight.phase is :at_home or flight.leaves > flight.plan.departs)
   }
 }
@@ -134,10 +135,10 @@ fn check_news(before: [Flight], day: Day) {
   }
 
   if lost.is_empty() { return }
-  (news, _) = outlook.headline(day, day.events.last() else panic("a diversion is an event"))
-  expect news.contains(lost.first_items(6).map(flight => flight.plan.callsign).join(", "))
+  (text, _) = news.headline(day) else panic("a diversion is news")
+  expect text.contains(lost.first_items(6).map(flight => flight.plan.callsign).join(", "))
   action = if is_sent_back(lost[0]) { " turns back to " } else { " diverts to " }
-  expect news.contains(if lost.size == 1 { action } else { " {lost.size} planes divert: " })
+  expect text.contains(if lost.size == 1 { action } else { " {lost.size} planes divert: " })
 }
 
 fn check_evening(day: Day) {

@@ -1,14 +1,17 @@
 // What the screen shows, and what each key does.
 import extra/term_ui as ui
 import extra/tui { Run, Style }
+import ./advice
 import ./app { App, Board, Diversion, Notice }
 import ./boards
 import ./briefing { Page }
 import ./clock { time_text }
+import ./costs
 import ./day { Day }
 import ./evening
 import ./look
 import ./map { Point }
+import ./news
 import ./outlook
 import ./radar
 import ./report { diversion_price }
@@ -18,7 +21,6 @@ import ./weather { Approach }
 const min_columns = 80
 const min_rows = 24
 const notice_time = 3s
-const news_minutes = 5
 
 const airport_keys: List<(Str, Str)> = [
   ("a b c", "stack"),
@@ -100,11 +102,8 @@ fn tower(edit app: App) {
   })
 
   ui.row(height: :fixed(outlook.height), () => {
-    ui.canvas((edit frame) => outlook.draw_forecast(edit frame, app.day))
-    ui.canvas(
-      width: :fixed(boards.width),
-      (edit frame) => outlook.draw_costs(edit frame, app.day.report()),
-    )
+    ui.canvas((edit frame) => outlook.draw(edit frame, app.day))
+    ui.canvas(width: :fixed(boards.width), (edit frame) => costs.draw(edit frame, app.day.report()))
   })
 
   if app.pending_diversion is some(diversion) {
@@ -218,11 +217,10 @@ fn wind_text(knots: Int) -> Text {
 
 // Shows fresh news, or else any advice.
 fn news_line(day: Day) {
-  if day.events.last() is some(event) and day.now - event.time < news_minutes {
-    (text, style) = outlook.headline(day, event)
+  if news.headline(day) is some((text, style)) {
     ui.label(" {text}", style: style)
   } else {
-    ui.label(" {outlook.advice(day) else ""}", style: look.caution)
+    ui.label(" {advice.for_now(day) else ""}", style: look.caution)
   }
 }
 
