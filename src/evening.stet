@@ -156,9 +156,13 @@ fn flight_line(flight: Flight) -> Text {
   plan = flight.plan
   outcome = match flight.phase {
     :landed(slot) => "landed on {slot.direction.number} at {time_text(slot.time)}"
-    :diverted(reason) => match reason.refuge() {
-      :alternate => "diverted to {plan.alternate.title}: {reason.label()}"
-      :home => "turned back to {plan.home.title}: {reason.label()}"
+    :diverted(reason) => {
+      action = match reason.refuge() {
+        :alternate => "diverted"
+        :home => "turned back"
+      }
+
+      "{action} to {plan.name_of(reason.refuge())}: {reason.label()}"
     }
     :canceled => "canceled"
     :at_home | :inbound | :holding(_) | :cleared(_) | :diverting(_) => panic("the day isn't over")

@@ -57,6 +57,13 @@ pub fn Plan.position_of(self, refuge: Refuge) -> Point {
   }
 }
 
+pub fn Plan.name_of(self, refuge: Refuge) -> Str {
+  match refuge {
+    :alternate => @alternate.title
+    :home => @home.title
+  }
+}
+
 pub type DiversionReason = short_of_fuel | stacks_full | on_order(Refuge)
 
 pub table DiversionReason.label(self) -> Str {

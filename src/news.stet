@@ -40,11 +40,14 @@ fn describe(day: Day, news: News) -> (Text, Style) {
     :diverted(id, reason) => {
       plan = day.flight(id).plan
       action = match reason.refuge() {
-        :alternate => "diverts to {plan.alternate.title}"
-        :home => "turns back to {plan.home.title}"
+        :alternate => "diverts"
+        :home => "turns back"
       }
 
-      ("{plan.callsign} {action}: {reason.label()}.", look.danger)
+      (
+        "{plan.callsign} {action} to {plan.name_of(reason.refuge())}: {reason.label()}.",
+        look.danger,
+      )
     }
   }
 }

@@ -116,9 +116,10 @@ fn tower(edit app: App) {
 // This takes the place of the controls, so their keys and the clock wait for the answer.
 fn diversion_question(edit app: App, diversion: Diversion) {
   plan = app.day.flight(diversion.plane).plan
+  airport = plan.name_of(diversion.refuge)
   (order, answer): (Text, Str) = match diversion.refuge {
-    :alternate => ("Divert {plan.callsign} to {plan.alternate.title}", "divert it")
-    :home => ("Send {plan.callsign} back to {plan.home.title}", "send it back")
+    :alternate => ("Divert {plan.callsign} to {airport}", "divert it")
+    :home => ("Send {plan.callsign} back to {airport}", "send it back")
   }
 
   price = look.dollars(diversion_price(diversion.refuge))
