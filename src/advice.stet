@@ -14,7 +14,7 @@ pub fn for_now(day: Day) -> Str? {
     "This approach is closed, but the other is open. Press r to turn the runway."
   } else if day.traffic.flights.any(flight => is_held_in_storm(flight, day.policy, sky)) {
     "Planes are holding in a storm, and burning double. Move their stack."
-  } else if day.history.last()?.runway == :starved {
+  } else if day.history.last()?.runway == :holding_too_few {
     "The runway is standing idle, because late flights were kept at home."
   } else {
     none

@@ -17,7 +17,7 @@ test "a lone flight in clear weather lands without holding" {
   var day = Day.new([sample_plan()], Weather {})
   day.run_to_end()
   expect day.flight(0).phase == :landed(Slot { time: 684, weight: :medium, direction: :eastward })
-  expect day.flight(0).minutes_held == 0
+  expect day.flight(0).minutes_waited == 0
 }
 
 test "planes land in order, with a longer gap behind a heavy" {

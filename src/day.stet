@@ -56,8 +56,8 @@ pub fn Day.new(plans: [Plan], take weather: Weather) -> Day {
   claim every id, flight in result.traffic.flights {
     flight.plan == plans[id]
       and flight.phase is :at_home
-      and flight.minutes_held == 0
-      and flight.fuel_burned_holding == 0
+      and flight.minutes_waited == 0
+      and flight.fuel_burned_waiting == 0
   }
 
   first_departure = plans.map(plan => plan.departs).min() else noon

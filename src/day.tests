@@ -82,7 +82,7 @@ test "a delay keeps one flight at home, until it's taken back" {
   expect departure_times(day) == [720, 700, 700]
 }
 
-test "a delay counts from the next minute if a ground stop has made the flight overdue" {
+test "a delay counts from the next minute if a ground stop has kept the flight past its time" {
   var day = closed_day([sample_plan()])
   day.policy.is_ground_stopped = true
   day.run_until(700)

@@ -18,18 +18,18 @@ pub fn summary(day: Day, left_alone: Report) {
   ui.label("")
   cost_line(
     "Holding too many",
-    "{report.fuel_kg.with_commas()} kg of fuel in {report.minutes_held.with_commas()} min of waiting",
+    "{report.fuel_kg.with_commas()} kg of fuel in {report.minutes_waited.with_commas()} min of waiting",
     report.fuel_cost(),
   )
   cost_line(
     "Holding too few",
-    "{report.starved_minutes} min of idle runway, flights kept at home",
-    report.starved_cost(),
+    "{report.too_few_minutes} min of idle runway, flights kept at home",
+    report.too_few_cost(),
   )
   cost_line(
     "Out of position",
-    "{report.out_of_reach_minutes} min of idle runway, planes overhead",
-    report.out_of_reach_cost(),
+    "{report.out_of_position_minutes} min of idle runway, planes overhead",
+    report.out_of_position_cost(),
   )
   cost_line("Diversions", diversions_text(report), report.diversion_cost())
   cost_line(
@@ -84,8 +84,8 @@ table praise(percent_saved: Int) -> Str {
 // few.
 fn lesson(report: Report) -> Str {
   too_many = report.fuel_cost() + report.diversion_cost()
-  too_few = report.starved_cost() + report.cancellation_cost()
-  if report.out_of_reach_cost() > max(too_many, too_few) {
+  too_few = report.too_few_cost() + report.cancellation_cost()
+  if report.out_of_position_cost() > max(too_many, too_few) {
     "To do better, turn the runway sooner and keep the stacks near its approach."
   } else if too_many >= too_few {
     "To do better, keep flights at home that would arrive during a storm."
@@ -98,10 +98,10 @@ const label_width = 9
 const bars = [" ", "▁", "▂", "▃", "▄", "▅", "▆", "▇", "█"]
 
 table runway_mark(use: RunwayUse) -> (Str, Style) {
-  :closed                   => ("▒", Style { color: :red })
-  :busy                     => ("━", look.good)
-  :quiet                    => ("·", look.faint)
-  :starved or :out_of_reach => ("!", Style { color: :yellow, bold: true })
+  :closed                              => ("▒", Style { color: :red })
+  :busy                                => ("━", look.good)
+  :quiet                               => ("·", look.faint)
+  :holding_too_few or :out_of_position => ("!", Style { color: :yellow, bold: true })
 }
 
 // Draws the planes in the stacks above what the runway was doing, with time running to the right.
@@ -169,7 +169,7 @@ fn flight_line(flight: Flight) -> Text {
   }
 
   delay = "{flight.leaves - plan.departs}".pad_start(7)
-  held = "{flight.minutes_held}".pad_start(6)
+  held = "{flight.minutes_waited}".pad_start(6)
   times = if flight.phase is :canceled {
     " ".repeat(18)
   } else {

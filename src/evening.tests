@@ -6,13 +6,13 @@ expect verdict(0, 0).contains("just as well")
 
 test "the lesson is about the costliest mistake" {
   nothing = Report.of([], [])
-  expect lesson(Report { ..nothing, diverted: 2, starved_minutes: 15 })
+  expect lesson(Report { ..nothing, diverted: 2, too_few_minutes: 15 })
     .contains("keep flights at home")
-  expect lesson(Report { ..nothing, diverted: 2, starved_minutes: 17 }).contains("let flights go")
+  expect lesson(Report { ..nothing, diverted: 2, too_few_minutes: 17 }).contains("let flights go")
   sent_back = Report { ..nothing, diverted: 2, diverted_on_order: 2, sent_back: 2 }
-  expect lesson(Report { ..sent_back, starved_minutes: 9 }).contains("keep flights at home")
-  expect lesson(Report { ..sent_back, starved_minutes: 11 }).contains("let flights go")
-  expect lesson(Report { ..nothing, fuel_kg: 900, out_of_reach_minutes: 1 })
+  expect lesson(Report { ..sent_back, too_few_minutes: 9 }).contains("keep flights at home")
+  expect lesson(Report { ..sent_back, too_few_minutes: 11 }).contains("let flights go")
+  expect lesson(Report { ..nothing, fuel_kg: 900, out_of_position_minutes: 1 })
     .contains("turn the runway")
 }
 
@@ -24,7 +24,15 @@ fn mark_for(uses: [RunwayUse]) -> Text {
 }
 
 test "a stretch that's mostly idle is marked so, even if it was idle for two reasons" {
-  expect mark_for([:starved, :starved, :out_of_reach, :out_of_reach, :busy, :busy, :busy]) == "!"
+  expect mark_for([
+    :holding_too_few,
+    :holding_too_few,
+    :out_of_position,
+    :out_of_position,
+    :busy,
+    :busy,
+    :busy,
+  ]) == "!"
 }
 
 test "a column shows the mark that most of its minutes would have by themselves" {

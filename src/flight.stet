@@ -121,9 +121,9 @@ pub type Flight {
   pub readonly order: Stack? = none,
   // The player sent it out of a stack, and it hasn't joined one since. This can outlast the order.
   pub readonly is_between_stacks: Bool = false,
-  // Flying between stacks, or inbound after its trip should have ended, counts as holding.
-  pub readonly minutes_held: Size = 0,
-  pub readonly fuel_burned_holding: Size = 0,
+  // A plane waits in a stack, between stacks, or inbound after its trip should have ended.
+  pub readonly minutes_waited: Size = 0,
+  pub readonly fuel_burned_waiting: Size = 0,
 }
   // **Fuel.** Wherever a plane is, it can reach its alternate, or its home once it has been sent
   // back, and still have half an hour's fuel.
@@ -146,8 +146,8 @@ pub type Flight {
 pub spec fn Flight.is_unflown_since(self, earlier: Flight) -> Bool {
   @position == earlier.position
     and @fuel == earlier.fuel
-    and @minutes_held == earlier.minutes_held
-    and @fuel_burned_holding == earlier.fuel_burned_holding
+    and @minutes_waited == earlier.minutes_waited
+    and @fuel_burned_waiting == earlier.fuel_burned_waiting
 }
 
 pub fn Flight.new(take plan: Plan) -> Flight {
@@ -292,8 +292,8 @@ pub fn Flight.fly_toward(edit self, target: Point, is_in_storm: Bool, now: Minut
   @position = next
   @fuel -= burned
   if is_holding or @is_between_stacks or (@phase is :inbound and now > @expected()) {
-    @minutes_held += 1
-    @fuel_burned_holding += burned
+    @minutes_waited += 1
+    @fuel_burned_waiting += burned
   }
 }
 

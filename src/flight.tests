@@ -21,7 +21,7 @@ test "a plane holds until its spare fuel is gone, and reaches its alternate with
   var flight = holding_overhead()
   while flight.phase is :holding(_) { flight.fly_toward(airport, is_in_storm, 660) }
   expect flight.phase == :diverting(:short_of_fuel)
-  expect flight.minutes_held == minutes and flight.fuel_burned_holding == 22
+  expect flight.minutes_waited == minutes and flight.fuel_burned_waiting == 22
 
   while flight.phase is :diverting(_) { flight.fly_to_refuge() }
   expect flight.phase == :diverted(:short_of_fuel)

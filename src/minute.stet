@@ -29,15 +29,15 @@ pub spec fn is_flown_once(before: Flight, after: Flight, sky: Sky) -> Bool {
 // full.
 pub spec fn is_charged_once(before: Flight, after: Flight, sky: Sky, now: Minute) -> Bool {
   is_inbound = before.phase is :inbound or must_go_around(before, sky, now)
-  is_overdue = now - before.leaves > before.plan.trip_minutes()
+  is_past_trip_end = now - before.leaves > before.plan.trip_minutes()
   has_waited = (before.phase is :holding(_)
       or before.is_between_stacks
-      or (is_inbound and is_overdue))
+      or (is_inbound and is_past_trip_end))
     and after.phase is not :diverting(:short_of_fuel) | :diverted(:short_of_fuel)
   (minutes, fuel) = if has_waited { (1, before.fuel - after.fuel) } else { (0, 0) }
 
-  after.minutes_held == before.minutes_held + minutes
-    and after.fuel_burned_holding == before.fuel_burned_holding + fuel
+  after.minutes_waited == before.minutes_waited + minutes
+    and after.fuel_burned_waiting == before.fuel_burned_waiting + fuel
 }
 
 // Only the player gives orders. A plane that's between stacks stays so for as long as it's inbound,

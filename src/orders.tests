@@ -13,7 +13,7 @@ test "on day 1, BR236 is charged once for each minute from Birch to Alder, throu
   var day = Day.generate(1), stormy_minutes = 0
   day.run_until(13 * 60 + 13)
   id = id_named(day, "BR236")
-  expect day.flight(id).minutes_held == 3 and time_text(day.flight(id).expected()) == "13:20"
+  expect day.flight(id).minutes_waited == 3 and time_text(day.flight(id).expected()) == "13:20"
   queued_at = day.flight(id).queued_at
   day.send(id, :alder)
   while day.flight(id).phase is :inbound {
@@ -24,7 +24,7 @@ test "on day 1, BR236 is charged once for each minute from Birch to Alder, throu
   flight = day.flight(id)
   expect time_text(day.now) == "13:27" and stormy_minutes > 0
   expect flight.phase == :holding(Hold { stack: :alder, level: 6 })
-  expect flight.minutes_held == 17 and Report.of([flight], []).fuel_kg == 680
+  expect flight.minutes_waited == 17 and Report.of([flight], []).fuel_kg == 680
   expect flight.order is none and flight.queued_at == queued_at
 }
 
@@ -37,15 +37,15 @@ test "a plane that's sent out of a storm is charged the usual burn, even once th
   day.run_until(686)
   expect day.flight(0).phase is :inbound and day.now < before.expected()
   expect day.flight(0).fuel == before.fuel - 4
-  expect day.flight(0).minutes_held == before.minutes_held + 4
-  expect day.flight(0).fuel_burned_holding == before.fuel_burned_holding + 4
+  expect day.flight(0).minutes_waited == before.minutes_waited + 4
+  expect day.flight(0).fuel_burned_waiting == before.fuel_burned_waiting + 4
 }
 
 test "a plane that's sent before it has held is charged only once it's overdue" {
   var day = closed_day([sample_plan()], 661)
   day.send(0, :birch)
   while day.flight(0).phase is :inbound { day.advance() }
-  expect day.now == 691 and day.flight(0).minutes_held == 691 - 689
+  expect day.now == 691 and day.flight(0).minutes_waited == 691 - 689
 }
 
 test "a plane between stacks counts as holding in the blame for an idle minute" {
@@ -53,14 +53,14 @@ test "a plane between stacks counts as holding in the blame for an idle minute" 
   var day = Day.new([sample_plan()], storm_over(-4, 0))
   for _ in 0..4 { day.delay(0) }
   day.run_until(716)
-  expect day.history.last()?.runway == :starved
+  expect day.history.last()?.runway == :holding_too_few
   day.advance()
   day.send(0, :birch)
   day.run_until(722)
   day.withdraw_order(0)
   day.advance()
   expect day.history.last_items(6)
-    .all(sample => sample.runway is :out_of_reach and sample.holding == 0)
+    .all(sample => sample.runway is :out_of_position and sample.holding == 0)
 }
 
 test "a new order replaces an old one, and the plane follows a stack that's moved" {
@@ -139,7 +139,7 @@ test "a plane that's diverted gives up its level or its order, and flies from th
 
   // Those minutes are free.
   day.run_to_end()
-  expect day.now == 680 + minutes and day.flight(0).minutes_held == before.minutes_held
+  expect day.now == 680 + minutes and day.flight(0).minutes_waited == before.minutes_waited
   expect day.flight(0).position == position and day.flight(0).fuel == before.fuel - minutes
   expect day.events == [Event { time: 680, news: :diverted(0, :on_order(refuge)) }]
 }
@@ -168,7 +168,7 @@ test "a plane that's sent back out of a storm flies above it" {
   day.divert(0, :home)
   day.run_to_end()
   expect day.flight(0).fuel == before.fuel - 17
-  expect day.flight(0).fuel_burned_holding == before.fuel_burned_holding
+  expect day.flight(0).fuel_burned_waiting == before.fuel_burned_waiting
 }
 
 test "a flight that's at home, diverting or down takes no order" {

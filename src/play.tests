@@ -64,8 +64,8 @@ fn divert(edit day: Day, id: FlightId, refuge: Refuge) {
 fn check_order(id: FlightId, before: Flight, day: Day) {
   after = day.flight(id)
   if before.is_between_stacks and after.phase.is_arriving() {
-    expect after.minutes_held == before.minutes_held + 1
-    expect after.fuel_burned_holding == before.fuel_burned_holding + 1
+    expect after.minutes_waited == before.minutes_waited + 1
+    expect after.fuel_burned_waiting == before.fuel_burned_waiting + 1
   }
 
   stack = before.order else return
@@ -91,7 +91,7 @@ fn check_minute(before: Flight, after: Flight, day: Day) {
   expect after.fuel >= after.position.minutes_to(goal) + 30
   if is_sent_back(before) {
     expect is_sent_back(after) and after.position == before.position.step_toward(goal)
-    expect after.fuel_burned_holding == before.fuel_burned_holding
+    expect after.fuel_burned_waiting == before.fuel_burned_waiting
   }
 
   match (before.phase, after.phase) {

@@ -27,9 +27,9 @@ pub type RunwayUse =
   // Nothing is late, so an empty runway costs nothing.
   | quiet
   // Idle, because the late flights were kept at home and too few were holding.
-  | starved
+  | holding_too_few
   // Idle with planes overhead, because of the runway's direction or where the stacks are.
-  | out_of_reach
+  | out_of_position
 
 // One minute of the day. `holding` is how many planes were in the stacks.
 pub data Sample { time: Minute, runway: RunwayUse, holding: Size }
@@ -45,11 +45,11 @@ pub fn Sample.take_at(now: Minute, traffic: Traffic, sky: Sky) -> Sample {
   claim result.holding == flights.count(flight => flight.phase is :holding(_))
 
   // **Mistakes.** The runway is idle exactly when it could be used, isn't, and a flight is late.
-  claim (result.runway is :starved | :out_of_reach) == is_idle
+  claim (result.runway is :holding_too_few | :out_of_position) == is_idle
 
-  // It's out of reach if planes are holding and none is cleared, or if one has been in the air too
-  // long. Otherwise it's starved. A plane between stacks counts as holding.
-  claim (result.runway is :out_of_reach)
+  // Planes are out of position if some are holding and none is cleared, or if one has been in the
+  // air too long. Otherwise too few are holding. A plane between stacks counts as holding.
+  claim (result.runway is :out_of_position)
     == (is_idle and (is_stalled or flights.any(flight => is_late_overhead(flight, now))))
 
   holding = traffic.flights.count(flight => flight.phase is :holding(_))
@@ -82,16 +82,16 @@ fn runway_use(flights: [Flight], sky: Sky, now: Minute) -> RunwayUse {
     :closed
   } else if flights.any(flight => occupies_runway(flight, now)) {
     :busy
-  } else if not flights.any(flight => is_overdue(flight, now)) {
+  } else if not flights.any(flight => is_behind_timetable(flight, now)) {
     :quiet
-  } else if are_out_of_reach(flights, now) {
-    :out_of_reach
+  } else if are_out_of_position(flights, now) {
+    :out_of_position
   } else {
-    :starved
+    :holding_too_few
   }
 }
 
-fn are_out_of_reach(flights: [Flight], now: Minute) -> Bool {
+fn are_out_of_position(flights: [Flight], now: Minute) -> Bool {
   is_any_holding = flights.any(flight => flight.phase is :holding(_) or flight.is_between_stacks)
   is_any_cleared = flights.any(flight => flight.phase is :cleared(_))
   (is_any_holding and not is_any_cleared)
@@ -103,7 +103,7 @@ fn occupies_runway(flight: Flight, now: Minute) -> Bool {
   flight.phase is :landed(slot) and now < slot.time + slot.gap_for(:light)
 }
 
-fn is_overdue(flight: Flight, now: Minute) -> Bool {
+fn is_behind_timetable(flight: Flight, now: Minute) -> Bool {
   is_awaited = flight.phase is :at_home or flight.phase.is_arriving()
   is_awaited and now > flight.plan.departs + flight.plan.trip_minutes() + grace_minutes
 }
@@ -119,10 +119,10 @@ pub data Report {
   // And how many of those went back home.
   sent_back: Size,
   canceled: Size,
-  minutes_held: Int,
+  minutes_waited: Int,
   fuel_kg: Int,
-  starved_minutes: Size,
-  out_of_reach_minutes: Size,
+  too_few_minutes: Size,
+  out_of_position_minutes: Size,
 }
 
 pub fn Report.of(flights: [Flight], history: [Sample]) -> Report {
@@ -151,10 +151,10 @@ pub fn Report.of(flights: [Flight], history: [Sample]) -> Report {
   claim result.diversion_cost() == flights.sum(flight => charge_for_diverting(flight))
 
   // **Mistakes.** It totals all the fuel that was burned waiting, and every idle minute.
-  claim result.minutes_held == flights.sum(flight => flight.minutes_held)
-  claim result.fuel_kg == flights.sum(flight => kg_burned_holding(flight))
-  claim result.starved_minutes == history.count(sample => sample.runway is :starved)
-  claim result.out_of_reach_minutes == history.count(sample => sample.runway is :out_of_reach)
+  claim result.minutes_waited == flights.sum(flight => flight.minutes_waited)
+  claim result.fuel_kg == flights.sum(flight => kg_burned_waiting(flight))
+  claim result.too_few_minutes == history.count(sample => sample.runway is :holding_too_few)
+  claim result.out_of_position_minutes == history.count(sample => sample.runway is :out_of_position)
 
   Report {
     at_home: flights.count(flight => flight.phase is :at_home),
@@ -168,10 +168,10 @@ pub fn Report.of(flights: [Flight], history: [Sample]) -> Report {
       flight => flight.phase is :diverting(:on_order(:home)) | :diverted(:on_order(:home))
     ),
     canceled: flights.count(flight => flight.phase is :canceled),
-    minutes_held: flights.sum(flight => flight.minutes_held),
-    fuel_kg: flights.sum(flight => flight.fuel_burned_holding * flight.plan.weight.kg_a_minute),
-    starved_minutes: history.count(sample => sample.runway is :starved),
-    out_of_reach_minutes: history.count(sample => sample.runway is :out_of_reach),
+    minutes_waited: flights.sum(flight => flight.minutes_waited),
+    fuel_kg: flights.sum(flight => flight.fuel_burned_waiting * flight.plan.weight.kg_a_minute),
+    too_few_minutes: history.count(sample => sample.runway is :holding_too_few),
+    out_of_position_minutes: history.count(sample => sample.runway is :out_of_position),
   }
 }
 
@@ -183,15 +183,15 @@ spec fn charge_for_diverting(flight: Flight) -> Int {
   }
 }
 
-spec fn kg_burned_holding(flight: Flight) -> Int {
+spec fn kg_burned_waiting(flight: Flight) -> Int {
   match flight.plan.weight {
-    :light => 10 * flight.fuel_burned_holding
-    :medium => 40 * flight.fuel_burned_holding
-    :heavy => 110 * flight.fuel_burned_holding
+    :light => 10 * flight.fuel_burned_waiting
+    :medium => 40 * flight.fuel_burned_waiting
+    :heavy => 110 * flight.fuel_burned_waiting
   }
 }
 
-pub fn Report.idle_minutes(self) -> Int { @starved_minutes + @out_of_reach_minutes }
+pub fn Report.idle_minutes(self) -> Int { @too_few_minutes + @out_of_position_minutes }
 
 pub fn Report.fuel_cost(self) -> Int {
   claim result == @fuel_kg
@@ -199,14 +199,14 @@ pub fn Report.fuel_cost(self) -> Int {
   @fuel_kg * fuel_kg_price
 }
 
-pub fn Report.starved_cost(self) -> Int { @starved_minutes * idle_minute_price }
+pub fn Report.too_few_cost(self) -> Int { @too_few_minutes * idle_minute_price }
 
-pub fn Report.out_of_reach_cost(self) -> Int { @out_of_reach_minutes * idle_minute_price }
+pub fn Report.out_of_position_cost(self) -> Int { @out_of_position_minutes * idle_minute_price }
 
 pub fn Report.idle_cost(self) -> Int {
-  claim result == 1000 * (@starved_minutes + @out_of_reach_minutes)
+  claim result == 1000 * (@too_few_minutes + @out_of_position_minutes)
 
-  @starved_cost() + @out_of_reach_cost()
+  @too_few_cost() + @out_of_position_cost()
 }
 
 pub fn Report.diversion_cost(self) -> Int {
@@ -217,7 +217,7 @@ pub fn Report.cancellation_cost(self) -> Int { @canceled * cancellation_price }
 
 pub fn Report.total_cost(self) -> Int {
   // **Mistakes.** Both are charged for, and so is each flight that's lost.
-  spec idle_minutes = @starved_minutes + @out_of_reach_minutes
+  spec idle_minutes = @too_few_minutes + @out_of_position_minutes
   spec diversions = 8000 * (@diverted - @sent_back) + 5000 * @sent_back
   claim result == @fuel_kg + 1000 * idle_minutes + diversions + 12000 * @canceled
 

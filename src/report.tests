@@ -20,14 +20,14 @@ test "holding is charged by the fuel that each kind of plane burns" {
 
   // It reaches its stack at 677, and is cleared at 685.
   report = evening(Day.new([sample_plan(weight: weight)], storm_over(0, 0, 600, 685)))
-  expect report.minutes_held == 8 and report.fuel_kg == 8 * kg
+  expect report.minutes_waited == 8 and report.fuel_kg == 8 * kg
   expect report.total_cost() == 8 * kg
 }
 
 test "a storm's extra burn is charged too" {
   // It holds from 677 until 720, and nine of those minutes count double.
   report = evening(Day.new([sample_plan(extra_fuel: 90)], storm_in_alder()))
-  expect report.minutes_held == 43 and report.fuel_kg == (43 + 9) * 40
+  expect report.minutes_waited == 43 and report.fuel_kg == (43 + 9) * 40
   expect report.fuel_cost() == (43 + 9) * 40
 }
 
@@ -47,7 +47,7 @@ test "a plane that's kept from the stacks is charged from when it was due, and n
   }
 
   expect day.flight(0).queued_at is none and day.sky().has_storm_at(day.flight(0).position)
-  expect day.report().minutes_held == 31 and day.report().fuel_kg == 31 * 40
+  expect day.report().minutes_waited == 31 and day.report().fuel_kg == 31 * 40
 }
 
 // Returns the kg that a flight adds to the bill in each of the next `minutes`.
@@ -90,7 +90,7 @@ test "holding too few leaves the runway idle when the sky clears" {
 
   // The sky is clear from 720, and the flight lands at 745.
   report = evening(day)
-  expect report.starved_minutes == 25 and report.out_of_reach_minutes == 0
+  expect report.too_few_minutes == 25 and report.out_of_position_minutes == 0
   expect report.fuel_kg == 0 and report.total_cost() == 25 * 1000
 }
 
@@ -106,9 +106,9 @@ test "a delay that's timed to the end of the storm burns no fuel" {
 test "choosing the closed end doesn't hide an idle runway" {
   // It's late from 700, and diverts at 708.
   report = evening(Day.new([sample_plan()], storm_over(-4, 0)))
-  expect report.starved_minutes == 0 and report.out_of_reach_minutes == 8
+  expect report.too_few_minutes == 0 and report.out_of_position_minutes == 8
   expect report.diverted == 1
-  expect report.total_cost() == report.fuel_kg + report.out_of_reach_minutes * 1000 + 8000
+  expect report.total_cost() == report.fuel_kg + report.out_of_position_minutes * 1000 + 8000
 }
 
 test "on day 11, planes that only the runway's direction keeps holding are out of position" {
@@ -117,15 +117,15 @@ test "on day 11, planes that only the runway's direction keeps holding are out o
   day.run_until(14 * 60)
   day.policy.is_ground_stopped = false
   day.run_until(14 * 60 + 30)
-  expect day.history.last_items(13).all(sample => sample.runway is :out_of_reach)
+  expect day.history.last_items(13).all(sample => sample.runway is :out_of_position)
 
   // Then a plane is cleared, and none has yet been in the air too long.
   day.run_until(14 * 60 + 38)
   expect day.history.last_items(8)
-    .all(sample => sample.runway is :starved and 11 <= sample.holding <= 13)
+    .all(sample => sample.runway is :holding_too_few and 11 <= sample.holding <= 13)
 
   report = evening(day)
-  expect report.starved_minutes == 40 and report.out_of_reach_minutes == 58
+  expect report.too_few_minutes == 40 and report.out_of_position_minutes == 58
 }
 
 test "a runway that the weather has closed isn't idle" {
@@ -152,7 +152,7 @@ test "a plane that's sent back costs $5,000 at once, and nothing more whatever i
 test "the gaps in a full stream of landings aren't idle" {
   plans = List.filled(6, sample_plan(weight: :heavy, extra_fuel: 60))
   report = evening(Day.new(plans, Weather {}))
-  expect report.landed == 6 and report.idle_minutes() == 0 and report.minutes_held == 60
+  expect report.landed == 6 and report.idle_minutes() == 0 and report.minutes_waited == 60
 }
 
 test "days 1 and 2, left alone, have these reports" {
@@ -162,7 +162,7 @@ test "days 1 and 2, left alone, have these reports" {
   )
   report = evening(Day.generate(number))
   expect (report.landed, report.diverted, report.canceled) == outcomes
-  expect (report.fuel_kg, report.minutes_held) == waiting
-  expect report.starved_minutes == 0 and report.out_of_reach_minutes == idle
+  expect (report.fuel_kg, report.minutes_waited) == waiting
+  expect report.too_few_minutes == 0 and report.out_of_position_minutes == idle
   expect report.total_cost() == total
 }

@@ -58,8 +58,8 @@ pub fn Traffic.new(timetable: [Plan]) -> Traffic {
   claim every i in 0..timetable.size {
     result.flights[i].plan == timetable[i]
       and result.flights[i].phase is :at_home
-      and result.flights[i].minutes_held == 0
-      and result.flights[i].fuel_burned_holding == 0
+      and result.flights[i].minutes_waited == 0
+      and result.flights[i].fuel_burned_waiting == 0
   }
 
   Traffic { flights: timetable.map(plan => Flight.new(plan)) }

@@ -9,7 +9,7 @@ test "the screen advises turning the runway, until that's done" {
   expect not player.press("r").contains("Press r")
 }
 
-test "the screen warns of planes in a storm, and of a runway that's starved" {
+test "the screen warns of planes in a storm, and of holding too few" {
   var player = Player.new(Day.new([sample_plan()], storm_over(0, 0, 600, 700)))
   _ = player.press("g")
   player.run_until(705)

@@ -16,8 +16,8 @@ fn after_every_mistake() -> Player {
   report = player.app.day.report()
   counts = [
     report.fuel_kg,
-    report.starved_minutes,
-    report.out_of_reach_minutes,
+    report.too_few_minutes,
+    report.out_of_position_minutes,
     report.diverted,
     report.canceled,
   ]
@@ -46,7 +46,7 @@ test "the evening report totals both mistakes" {
 test "the running costs show every kind of cost, and a cancellation is announced" {
   var player = after_every_mistake()
   (screen, report) = (player.screen(), player.app.day.report())
-  idle = report.starved_minutes + report.out_of_reach_minutes
+  idle = report.too_few_minutes + report.out_of_position_minutes
   lost = 8000 * report.diverted + 12000 * report.canceled
   expect shows_cost(screen, "Holding fuel", report.fuel_kg)
   expect shows_cost(screen, "Idle runway, {idle} min", 1000 * idle)
@@ -63,11 +63,15 @@ test "each line of the evening report shows its own count and cost" {
   lines: List<(Text, Text, Int)> = [
     (
       "Holding too many",
-      "{report.fuel_kg.with_commas()} kg of fuel in {report.minutes_held.with_commas()} min",
+      "{report.fuel_kg.with_commas()} kg of fuel in {report.minutes_waited.with_commas()} min",
       report.fuel_kg,
     ),
-    ("Holding too few", "{report.starved_minutes} min", 1000 * report.starved_minutes),
-    ("Out of position", "{report.out_of_reach_minutes} min", 1000 * report.out_of_reach_minutes),
+    ("Holding too few", "{report.too_few_minutes} min", 1000 * report.too_few_minutes),
+    (
+      "Out of position",
+      "{report.out_of_position_minutes} min",
+      1000 * report.out_of_position_minutes,
+    ),
     ("Diversions", "{report.diverted} flight", 8000 * report.diverted),
     ("Cancellations", "{report.canceled} flight", 12000 * report.canceled),
   ]

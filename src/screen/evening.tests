@@ -37,7 +37,7 @@ test "the evening's list says when each flight left, how long it held and where 
   _ = player.press("d")
   _ = player.evening()
   expect line_from(player.press("l"), "KS100").trim()
-    == "KS100 M  Ashford  11:10     10    {player.app.day.report().minutes_held}  diverted to Northby: short of fuel"
+    == "KS100 M  Ashford  11:10     10    {player.app.day.report().minutes_waited}  diverted to Northby: short of fuel"
 }
 
 test "the list's Held column counts the minutes that a plane was late and inbound" {

@@ -15,12 +15,12 @@ test "on day 1, s sends WE734 from Birch to Alder, and it lands" {
   expect player.picked_row().starts_with("WE734 M Alder 1 ")
   expect player.time_when("WE734", phase => phase is :cleared(_)) == "18:25"
   expect player.time_when("WE734", phase => phase is :landed(_)) == "18:32"
-  expect flight_named(player.app.day, "WE734").minutes_held == 43
+  expect flight_named(player.app.day, "WE734").minutes_waited == 43
 
   _ = player.evening()
   report = player.app.day.report()
   expect (report.landed, report.diverted) == (55, 25)
-  expect (report.fuel_kg, report.minutes_held, report.total_cost()) == (77_290, 1595, 315_290)
+  expect (report.fuel_kg, report.minutes_waited, report.total_cost()) == (77_290, 1595, 315_290)
 }
 
 test "on day 1, KS500 gives up on Alder when it fills, and lands from Cedar" {
@@ -35,7 +35,7 @@ test "on day 1, KS500 gives up on Alder when it fills, and lands from Cedar" {
   expect flight_named(player.app.day, "KS500").position == player.app.day.policy.fix(:cedar)
   expect player.picked_row() == "KS500 M lands 16:16"
   expect player.time_when("KS500", phase => phase is :landed(_)) == "16:16"
-  expect flight_named(player.app.day, "KS500").minutes_held == 35
+  expect flight_named(player.app.day, "KS500").minutes_waited == 35
   _ = player.evening()
   expect player.app.day.report().total_cost() == 315_770
 }
