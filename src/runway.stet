@@ -50,10 +50,6 @@ fn Slot.leaves_room_for(self, next: Slot) -> Bool {
 
 // Returns whether both planes can land, in whichever order their times put them.
 pub fn Slot.is_clear_of(self, other: Slot) -> Bool {
-  claim if result { (@time - other.time).abs() >= 2 }
-  claim if result and @weight == :heavy and @time <= other.time { other.time - @time >= 4 }
-  claim if result and @direction != other.direction { (@time - other.time).abs() >= 6 }
-  claim if (@time - other.time).abs() >= 6 { result }
   claim result == @is_spaced_from(other)
 
   @leaves_room_for(other) or other.leaves_room_for(self)

@@ -164,9 +164,7 @@ pub fn Traffic.step_down(edit self, stack: Stack, now: Minute) {
     invariant every id, flight in @flights { (old self).is_stepped_down(id, flight, stack, level) }
 
     // No plane has just come down into this level.
-    invariant not (old self).is_taken(stack, level + 1)
-      or (old self).is_taken(stack, level)
-      or level < 1
+    invariant not (old self).is_taken(stack, level + 1) or (old self).is_taken(stack, level)
 
     below = Hold { stack, level: level - 1 }
     if @occupant(Hold { stack, level }) is some(id) and @occupant(below) is none {
@@ -216,6 +214,8 @@ pub fn Traffic.is_free(self, slot: Slot) -> Bool {
 }
 
 pub fn Traffic.clear_to_land(edit self, id: FlightId, slot: Slot) {
+  // The first of these stops a test that sets up a clash, since tests aren't proved. The second
+  // never runs, and makes the controller prove that it can't fail the first.
   require @is_free(slot)
   proved require @is_free(slot)
   claim @flights[id].phase == :cleared(slot) and @flights[id].is_unflown_since((old @flights)[id])
