@@ -1,14 +1,30 @@
 # Holding Above the Storm
 
-A management game for the terminal. Thunderstorms drift across the approaches to your airport, and
-80 flights are due between noon and seven. A controller lands the planes, and you set the policy:
-where they hold, which way the runway faces and who stays at home. You can also send a plane to
-another stack, divert it or send it back home. Hold too many in the air and they waste fuel, or
-divert. Hold too few and the runway stands idle when the sky clears. The evening report prices both
-mistakes, and compares your day with the same day left alone.
+This is a management game for the terminal. Thunderstorms drift across the approaches to your
+airport, and 80 flights are due between noon and seven. Your job is to get through the day as
+cheaply as you can.
+
+A controller lands the planes, and you set the policy. You choose which way the runway faces, who
+stays at home, and where to put the three *stacks*, in which planes circle at separate levels until
+they're *cleared* to land. If you hold too many in the air, they waste fuel or divert. If you hold
+too few, the runway stands idle when the sky clears. The evening report prices both mistakes, and
+compares your day with the same day left alone.
+
+## An example
+You need a UTF-8 terminal of at least 80 by 24. A day's number fixes its flights and its weather,
+and without `--day` you get one at random.
+
+    stet build
+    tmp/main --day 7
+
+1. Press Space twice, to page through the briefing. The clock starts at 12:00.
+2. When it reads 13:12, about 36 seconds later, press Space to pause.
+3. Press `-` once, to limit the flow of flights from home to 20 an hour.
+
+At 80 by 24, you then see this:
 
 ```text
- 13:12 >        Runway 09 CLOSED by storm                  Wind → 10 kt   Day 7
+ 13:12 PAUSED   Runway 09 CLOSED by storm                  Wind → 10 kt   Day 7
                       ░░░                        Alder      Birch      Cedar
                   ░░░▒▓↖Northby                 ·  6  ·    ·  6  ·    ·  6  ·
      ·     ·   ░░░▒▒▒▒▒▒▒▒▒░░·     ·     ·      ·  5  ·    ·  5  ·    ·  5  ·
@@ -28,26 +44,33 @@ mistakes, and compares your day with the same day left alone.
        ╷now        ╷13:42      ╷14:12           Holding fuel             $2,310
 >rwy 09██████████████████~~~~~~~~~~~~~~──────── Idle runway, 0 min           $0
  rwy 27██████████████────────────────────────── Flights lost, 0              $0
- due       2 1 2   1 1 1   2 1 1 1 1 1 1   1 1  Total, 13 landed         $2,310
+ due     1 1 1 2   1 1 1   2 1 1 1 1 1 1   1 1  Total, 13 landed         $2,310
  13:08 KS211 goes around, as its approach has closed.
  a b c stack  ←↑↓→ move it  r runway  g ground stop  - + flow  v in the air
  j k flight  d delay it  u undo  space pause  f speed  ? help  q quit
 ```
 
-## Playing
-    stet build
-    tmp/main            # a day at random
-    tmp/main --day 7    # always the same flights and weather
+The radar, on the left, shows that a storm has closed the runway. Two planes are waiting in the
+stacks, at the top right, with 45 and 40 minutes of fuel to spare. The board below them lists the
+flights that are still at home, and its `!` warns that BR288 would arrive while both ends of the
+runway are closed. Under the radar, the forecast has runway 27 clearing first, and beside that is
+your bill so far.
 
-It needs a UTF-8 terminal of at least 80 by 24. A day takes about four minutes, and opens with a
-briefing that explains the screen, the orders and the prices.
+## Playing a day
+A day takes about four minutes. It opens with a briefing that explains the screen, the orders and
+the prices, and it ends when every flight has landed, diverted or been canceled.
+
+A trip takes about half an hour or more, so go by the forecast and not the radar. Stop flights
+before a storm comes, and let them go while it's still overhead. Turn the runway when only its other
+end is open, and keep the stacks near the approach and out of the storms. A `!` beside a holding
+plane warns that it's forecast to divert before either end opens.
 
 | Key | What it does |
 |-|-|
-| `a` `b` `c`, then the arrows | Pick a holding stack, and move it |
+| `a` `b` `c`, then the arrows | Pick a stack, and move it |
 | `r` | Turn the runway around |
 | `g` | Stop all departures from home, or let them go again |
-| `-` `+` | Set how many flights may leave home in an hour |
+| `-`, `+` or `=` | Let fewer or more flights leave home in an hour |
 | `v` | Switch the lower board between AT HOME and IN THE AIR |
 | `j` `k` | Pick a flight on that board |
 | `d`, `u` | At home: delay it 10 minutes, or undo its delays |
@@ -58,110 +81,69 @@ briefing that explains the screen, the orders and the prices.
 | `?`, `q` | Show the briefing, or quit |
 | `l`, `p`, `n` | In the evening: list every flight, play the day again or go on to the next |
 
-A trip takes half an hour or more, so go by the forecast and not the radar: stop flights before the
-storm comes, and let them go while it's still overhead. In the air, a `!` marks a holding plane whose
-spare minutes of fuel are forecast to run out before either end of the runway opens. They go twice as
-fast in a storm, and the `!` allows for the storms that are forecast where the plane is now.
-
-`d` keeps a flight at home until 10 minutes after the leaving time on the board. It keeps its place,
-so under a flow it takes the first turn from then on that no earlier flight is ready for.
-
 The controller has two limits, which your orders can make up for:
 - A plane with no order chooses its stack without regard to fuel. It may divert on the way, though
   it could have gone by another.
 - A plane that can't last until its turn keeps its place. It may hold up one that could have landed.
 
 ## What's proved
-The numbers are those of the rules in NOTES.md. The proofs hold for any timetable, weather and play,
-but they don't rule out a crash. A plane that's *cleared* has been given a minute to land in, which
-is its *slot*. It flies to a *gate*, four squares from the runway, and then down the final approach.
+The proofs hold for any timetable, weather and play, but they don't rule out a crash. The numbers
+are those of the rules in NOTES.md, which gives each one in full.
 
-1. **Levels.** No two planes are ever assigned the same level of one stack. In every stack, a plane
-   comes down when the level below it is empty, one level a minute.
-2. **Fuel.** A plane always has the fuel to reach its alternate with 30 minutes left, or its home
-   once you've sent it back. A plane that diverts flies straight there.
-   - Each minute, a plane in the air moves one square at most and burns one minute's fuel, or two if
-     it holds in a storm.
-   - No plane stays inbound or holding without the fuel to land here. That's enough to reach the
-     runway by the nearer gate, and still divert from there.
-   - A holding plane diverts for fuel only if another minute would leave it with less than that. An
-     inbound one does so only if a minute's flying toward one of the stacks would, even if it could
-     have gone by another.
-   - A plane that reaches a stack is turned away only if the top level of every stack is taken.
-3. **Accounts.** A day starts with one flight for each line of its timetable, and is over exactly
-   when each has landed, diverted or been canceled. No flight is added, dropped or swapped, and one
-   that has finished never changes again. The report has each flight in exactly one count, and it's
-   the right one.
-4. **Gaps.** Any two landings are at least as far apart as NOTES.md says for their weights, the
-   tailwind at clearance and a turn of the runway. A plane lands only in the minute of its slot.
-5. **Weather.** No plane lands, or stays cleared to land, while there's a storm on its final
-   approach or more than 10 knots of wind behind it, and a cleared plane does fly down that
-   approach. No minute ends with a cleared plane inside a storm. A plane goes around only if its
-   approach has closed, or there's a storm in the square that it would fly into.
-6. **Delays.** A delay changes only the chosen flight, and only if it's at home. No flight leaves
-   before its time in the timetable, before its delay is over or in a ground stop. With no limit on
-   the flow, nothing else keeps it. It's canceled exactly if it's still at home at 20:00.
-   - A delay lasts until 10 minutes after the flight's forecast leaving time, and so puts that time
-     back by 10 minutes or more. If the time was already past the curfew, nothing changes. That the
-     board shows this time, and that it comes true, are only tested.
-   - Once a flight's time has come and its delay is over, none that's later in the timetable leaves
-     before it.
-7. **Mistakes.** The total cost is the fuel burned in waiting, the idle runway and the lost flights,
-   at the prices in NOTES.md.
-   - A plane waits when it's in a stack, between stacks, or inbound after its trip should have
-     ended. Each such minute is charged exactly once, for the fuel that it burned, and no other is.
-   - A plane is between stacks from when you send it out of one until it joins one or diverts,
-     whatever becomes of the order. It never burns double there.
-   - Each of the runway's minutes is recorded once. It's idle exactly when the weather allows a
-     landing, the longest gap behind the last one has passed and a flight is late. It's put down to
-     "holding too few" or "out of position" as NOTES.md says.
-8. **Flying by an order.** An order lapses if its stack is full or too far just before the plane
-   flies. Otherwise the plane doesn't divert that minute: it flies straight toward the stack,
-   wherever that now is, and keeps the order until it gets there.
-9. **Giving an order.** Sending a plane, withdrawing its order, diverting it or sending it back
-   changes no other flight, and none that's cleared. It doesn't change the plane's position, its
-   fuel or its place in the queue. An order is refused exactly when NOTES.md says, and then changes
-   nothing. The screen makes the same check before `x` or `h` asks its question, and there it's only
-   tested.
-10. **Sending back.** The bill has $5,000 for each plane that you've sent back, and $8,000 for each
-    other one that has diverted, once each. A diversion never changes from one kind to the other.
+1. No two planes are ever assigned the same level of one stack, and planes step down into empty
+   levels.
+2. A plane can always reach its alternate airport with its reserve, or its home once you've sent it
+   back. None goes on waiting without the fuel to land here, and a holding plane diverts for fuel no
+   sooner. An inbound one does so only if flying toward one of the stacks would leave it short, even
+   if it could have gone by another.
+3. Every flight is counted exactly once, and the day is over exactly when all have finished.
+4. Any two landings have the gap between them that the rule gives.
+5. No plane lands with a storm on its final approach or too much wind behind it, and no minute ends
+   with a cleared plane inside a storm.
+6. A delay changes only the picked flight, and only at home. Unless it's past curfew, its forecast
+   leaving time goes back at least 10 minutes. No flight leaves before its time, in a ground stop or
+   ahead of an earlier one that's ready. With no limit on the flow, nothing else holds it up.
+7. Each minute of waiting or of idle runway is charged exactly once, and the total is those charges
+   and the price of the lost flights.
+8. A plane that you send to a stack flies straight there without diverting, unless the order lapses
+   because the stack is full or too far.
+9. An order changes no other plane, moves none and burns no fuel. It's refused exactly when NOTES.md
+   says, and then changes nothing.
+10. A plane that you send back is charged $5,000 once, and never the $8,000 as well.
 
-It's also proved that the controller clears a plane only if it would reach the runway with its
-diversion fuel. Within one stack, it never passes over a plane that's ahead in the queue and could
-make an approach. Planes that are short of fuel lead that queue, and the rest follow in the order
-that they came, whatever their levels. A new clearance is for the way that the runway faces, and the
-passing of time never changes the player's policy or sends a plane back. The stacks' centers stay on
-the radar, apart and off the final approaches.
+It's also proved that the controller clears only planes with the fuel for the approach. Within one
+stack, it never passes over a plane that's ahead in the queue and could make an approach. The stacks'
+centers stay on the radar, apart and off the final approaches. A board that has any flights always
+has one of them picked.
 
-## What's checked as it runs
-The game panics if a plane isn't on the runway when its slot comes, or if a flight is told to do
-what its phase doesn't allow, such as to take off twice.
+Two things are checked as the game runs. It panics if a plane isn't on the runway in the minute that
+it was cleared for, or if a flight is told to do what it can't, such as to take off twice.
 
 ## What's only tested
-- The game doesn't crash, and every day ends.
-- Which squares a storm covers, and how hard the wind blows. The proofs take the weather as given.
-- How long a trip should take, which decides when a flight is late and when its inbound minutes are
-  charged, and how much fuel it has for holding.
-- Which stack a plane with no order heads for, that a holding plane follows a stack that's moved,
-  and that a plane still has its place in the queue when it joins a stack again.
-- That each key gives the right order to the plane that's highlighted, and which reason is given
-  when an order is refused or lapses.
-- That a day with no plane sent back plays and costs as it did before you could send one,
-  and that one with no delay keeps its cost under any flow or ground stop.
-- That a refused key hides no news (rule 11), and that a pick moves in the same way whether or not
-  its board is showing.
-- The controller's order between stacks, that no plane delays one that's ahead of it in the queue,
-  and that it clears each plane as soon as it can. One that cleared nobody would pass the proofs.
-- That the report is given the whole day, and that the screen shows its numbers.
-- The limits on the flow, the timetable, the forecast, the `!`, the news, the advice, the keys and
-  the rest of the screen.
+The tests play whole days at random, compare the controller and the departures with slow, plain
+versions, and read the screen after pressing keys. Only they check the following.
 
-The tests play whole days at random and check the rules each minute, and they compare the controller
-and the departures with slow, plain versions. They also play simple strategies, to check that holding
-too many and holding too few both lose to good timing.
+- The game doesn't crash, every day ends, and good timing beats holding too many or too few.
+- The storms, the wind, the timetable, each trip's length and its fuel for holding are right. The
+  proofs take these as given, though a trip's length decides when a flight is late or charged.
+- A plane with no order heads for the right stack, a holding plane follows a stack that's moved, and
+  one that joins a stack again keeps its place in the queue.
+- The controller keeps the order between stacks, lets no plane delay one that's ahead of it, and
+  clears each as soon as it can. One that cleared nobody would pass the proofs.
+- The flow keeps to its limit, the board shows the forecast leaving times, and those come true.
+- Each key gives the right order to the highlighted plane, `x` and `h` check an order before they
+  ask about it, and the right reason is given when one is refused or lapses.
+- The report is given the whole day, and the screen shows its numbers.
+- A refused key hides no news (rule 11), and a pick passes to the right flight even while its board
+  is hidden. The forecast, the `!`, the news, the advice and the rest of the screen are right.
 
 ## The code
-src/day.stet runs a minute of the game, and is the place to start. src/minute.stet spells out what
-its claims say of that minute. The rules about one plane are in src/flight.stet, and those between
-planes in src/traffic.stet. src/orders.stet says when an order is refused or lapses. src/view.stet
-lays out the screen and has the keys.
+`stet prove` checks the proofs, and `stet test --scripts` runs the tests.
+
+Start with src/day.stet, which runs a minute of the game. src/minute.stet spells out what its claims
+say of that minute. The rules about one plane are in src/flight.stet, and those between planes in
+src/traffic.stet. src/orders.stet says when an order is refused or lapses. src/view.stet lays out
+the screen and has the keys, which change the day through src/app.stet.
+
+A module's tests are beside it, and share the flights and storms in src/samples.tests. The tests of
+the screen are in src/screen, with a file for each topic and their tools in player.tests.
