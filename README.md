@@ -112,9 +112,9 @@ are those of the rules in NOTES.md, which gives each one in full.
 10. A plane that you send back is charged $5,000 once, and never the $8,000 as well.
 
 It's also proved that the controller clears only planes with the fuel for the approach. Within one
-stack, it never passes over a plane that's ahead in the queue and could make an approach. The stacks'
-centers stay on the radar, apart and off the final approaches. A board that has any flights always
-has one of them picked.
+stack, it never passes over a plane that's ahead in the queue and could make an approach. The
+stacks' centers stay on the radar, apart and off the final approaches. A board that has any flights
+always has one of them picked.
 
 Two things are checked as the game runs. It panics if a plane isn't on the runway in the minute that
 it was cleared for, or if a flight is told to do what it can't, such as to take off twice.

@@ -26,8 +26,8 @@ test "each board keeps its own pick" {
 
 test "a plane that takes off doesn't take the pick from the one that has it" {
   (before, after) = each(("v", ""), ("vv", "v"))
-  var player =
-    Player.new(Day.new([sample_plan(), Plan { ..sample_plan(), callsign: "KS200" }], Weather {}))
+  plans = [sample_plan(), Plan { ..sample_plan(), callsign: "KS200" }]
+  var player = Player.new(Day.new(plans, Weather {}))
   _ = player.press("d")
   player.run_until(669)
   _ = player.press(before)
@@ -43,7 +43,7 @@ test "on day 1, NV186's pick passes to WE223 whether or not IN THE AIR is showin
   _ = player.press("v")
   switch = each("", "v")
   player.press_on("NV186", switch)
-  while player.app.day.now < 13 * 60 + 48 { player.advance() }
+  player.run_until(13 * 60 + 48)
   _ = player.press(switch)
   expect player.picked_row().starts_with("WE223")
 }
